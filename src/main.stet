@@ -1,0 +1,34 @@
+// A relay that carries calls through a modeled three-stage (Clos) telephone switch.
+// README.md describes the protocol.
+
+import cli
+import net
+import tasks
+import server/listener
+import ./exchange { Shared }
+import ./shape { PortCount, Shape, UnitCount, MiddleCount }
+import ./talk
+
+// Relays calls through a modeled three-stage telephone switch.
+data Options is cli.Cli {
+  listen: net.Address,            // where callers and instructors connect
+  units: UnitCount = 4,           // how many entry units there are, and how many exit units
+  ports_per_unit: PortCount = 4,  // how many ports each entry or exit unit has
+  middles: MiddleCount = 4,       // how many middle units there are
+}
+
+// The exit code is 2 for a bad option, and 1 for any other failure.
+fn main() {
+  Options { listen: address, units, ports_per_unit, middles } = cli.read<Options>("switch")
+  with Shared = exchange.new(Shape { units, ports_per_unit, middles }) {
+    has_listened = listener.serve(
+      address.host,
+      address.port,
+      talk.options,
+      port => Console.line("listening on {address.line_with_port(port)}"),
+      connection => talk.handle_connection(edit connection),
+      talk.send_goodbye,
+    )
+    if not has_listened { tasks.quit(1) }
+  }
+}

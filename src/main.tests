@@ -1,0 +1,79 @@
+// These tests run the real main on a simulated network and clock, so a wait takes no time and a
+// race can be repeated.
+import tasks
+import server/scenarios { checkpoint, close, send_sigterm, wait, write_bytes }
+
+// Starts a switch with three units of two ports each, so that ports 0 and 1 are on unit 0, 2 and 3
+// on unit 1, and 4 and 5 on unit 2. It has two middle units.
+fn with_switch(scenario: fn()) {
+  scenarios.run(
+    main,
+    settings: [
+      "--listen", "127.0.0.1:8090", "--units", "3", "--ports-per-unit", "2", "--middles", "2",
+    ],
+    scenario,
+  )
+}
+
+// Sends text on the named connection, which stays open, and returns what arrives within a second.
+fn send(connection: Str, text: Str) -> Text {
+  write_bytes(connection, text, 1s).bytes().utf8_lossy()
+}
+
+fn receive(connection: Str) -> Text { send(connection, "") }
+
+// Expects this reply to be the last thing on the connection.
+fn expect_last(connection: Str, text: Str, last: Str) {
+  reply = write_bytes(connection, text, 1s)
+  expect reply.bytes() == last
+  expect reply.is_closed()
+}
+
+test "a port has one owner, until it leaves" with scenarios {
+  with_switch(() => {
+    expect send("a", "register 6\nregister 5\n") == "error no_such_port\nok port 5\n"
+    expect send("a", "register 0\n") == "error already_registered\n"
+    expect send("b", "register 5\r\n") == "error port_taken\n"
+    close("a")
+    wait(1s)
+    expect send("b", "register 5\n") == "ok port 5\n"
+    expect_last("b", "quit\n", "ok quit\n")
+    expect send("c", "register 5\n") == "ok port 5\n"
+  })
+}
+
+test "of clients that register at once, one gets the port" with scenarios {
+  with_switch(() => {
+    replies = simulate(only: [], () => tasks.map_index(3, i => send("client-{i}", "register 1\n")))
+    expect replies.sorted() == ["error port_taken\n", "error port_taken\n", "ok port 1\n"]
+  })
+}
+
+test "a bad line closes a guest's connection, but not a caller's" with scenarios {
+  with_switch(() => {
+    expect_last("guest", "hello\nregister 0\n", "error bad_command\n")
+    expect send("a", "\nregister 0\nhello\n") == "ok port 0\nerror bad_command\n"
+    expect_last("a", "x".repeat(8193) + "\n", "bye line_too_long\n")
+  })
+}
+
+test "a silent guest is disconnected, but a caller may wait" with scenarios {
+  with_switch(() => {
+    expect send("a", "register 0\n") == "ok port 0\n"
+    expect send("guest", "register 0\n") == "error port_taken\n"
+    wait(6m)
+    expect_last("guest", "", "bye idle\n")
+    expect send("a", "register 0\n") == "error already_registered\n"
+  })
+}
+
+test "a shutdown doesn't wait for an idle caller" with scenarios {
+  with_switch(() => {
+    expect send("a", "register 0\n") == "ok port 0\n"
+    since = checkpoint()
+    send_sigterm()
+    expect since.exit_codes() == [0]
+    expect checkpoint().at - since.at < 1000
+    expect receive("a") == "bye shutting_down\n"
+  })
+}
