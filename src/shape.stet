@@ -10,3 +10,6 @@ pub data Shape { units: UnitCount, ports_per_unit: PortCount, middles: MiddleCou
 pub fn Shape.port_count(self) -> Size { @units * @ports_per_unit }
 
 pub fn Shape.has_port(self, port: Int) -> Bool { 0 <= port < @port_count() }
+
+// A port's calls enter at the entry unit with this number, and calls to it leave by that exit unit.
+pub fn Shape.unit_of(self, port: Size) -> Size { port / @ports_per_unit }

@@ -1,0 +1,66 @@
+// The switch itself: the calls that it carries, and the paths that they take.
+import ./paths { Call, Ends, is_open, no_link_is_shared }
+import ./shape { Shape }
+
+pub type Fabric {
+  pub readonly shape: Shape,
+  pub readonly calls: List<Call> = [],  // oldest first
+  next_id: Int = 1,
+}
+  // No internal link carries two calls.
+  claim no_link_is_shared(@calls)
+  // No port is in two calls, and no two calls have the same id.
+  claim every i, a in @calls {
+    every j, b in @calls {
+      i == j or (a.id != b.id and not a.has_port(b.from) and not a.has_port(b.to))
+    }
+  }
+  // A call joins two different ports, through those ports' own units.
+  claim every call in @calls {
+    call.from != call.to and call.ends == ends_of(@shape, call.from, call.to) and call.id < @next_id
+  }
+
+pub type Refusal = own_port | in_call | busy | blocked
+
+pub fn Fabric.new(shape: Shape) -> Fabric { Fabric { shape } }
+
+fn ends_of(shape: Shape, from: Size, to: Size) -> Ends {
+  Ends { entry: shape.unit_of(from), exit: shape.unit_of(to) }
+}
+
+pub fn Fabric.call_at(self, port: Int) -> Call? { @calls.first_where(call => call.has_port(port)) }
+
+pub fn Fabric.is_idle(self, port: Int) -> Bool {
+  claim result == every call in @calls { call.from != port and call.to != port }
+
+  not @calls.any(call => call.has_port(port))
+}
+
+fn Fabric.middles(self) -> List<Size> { List.filled_by(@shape.middles, middle => middle) }
+
+// Sets up a call between two ports.
+pub fn Fabric.connect(edit self, from: Size, to: Size) -> Call fails Refusal {
+  require @shape.has_port(from) and @shape.has_port(to)
+  claim if fails { identical(self, old self) }
+  claim if succeeds {
+    @calls == old @calls + [result] and result.from == from and result.to == to
+  }
+
+  if from == to { fail Refusal.own_port }
+  if not @is_idle(from) { fail Refusal.in_call }
+  if not @is_idle(to) { fail Refusal.busy }
+
+  ends = ends_of(@shape, from, to)
+  middle = paths.find_open(@calls, @middles(), ends) else fail Refusal.blocked
+  call = Call { id: @next_id, from, to, ends, middle }
+  @next_id += 1
+  @calls.push(call)
+  call
+}
+
+// Ends the call with this id, if there is one.
+pub fn Fabric.release(edit self, id: Int) {
+  claim @calls == (old @calls).filter(call => call.id != id)
+
+  @calls.retain(call => call.id != id)
+}
