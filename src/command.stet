@@ -1,12 +1,21 @@
 // The lines that a client can send, and the reasons why one can be refused.
 
-pub type Command = register(port: Int) | quit
+pub type Command = register(port: Int) | dial(port: Int) | hang_up(call: Int) | quit
 
-pub type Refusal = bad_command | no_such_port | port_taken | already_registered
+pub type Refusal =
+  | bad_command
+  | no_such_port
+  | port_taken
+  | already_registered
+  | not_registered
+  | nobody_there
+  | no_such_call
 
 pub fn parse(line: [u8]) -> Command? {
   match (try line.utf8()).words().list() {
     ["register", port] => :register(try parse_number(port))
+    ["dial", port] => :dial(try parse_number(port))
+    ["hangup", call] => :hang_up(try parse_number(call))
     ["quit"] => :quit
     else => none
   }

@@ -22,6 +22,13 @@ fn send(connection: Str, text: Str) -> Text {
 
 fn receive(connection: Str) -> Text { send(connection, "") }
 
+// Registers a client on each of these ports. Its connection is named after the port, as in "p3".
+fn register(ports: [Int]) {
+  for port in ports {
+    expect send("p{port}", "register {port}\n") == "ok port {port}\n"
+  }
+}
+
 // Expects this reply to be the last thing on the connection.
 fn expect_last(connection: Str, text: Str, last: Str) {
   reply = write_bytes(connection, text, 1s)
@@ -75,5 +82,46 @@ test "a shutdown doesn't wait for an idle caller" with scenarios {
     expect since.exit_codes() == [0]
     expect checkpoint().at - since.at < 1000
     expect receive("a") == "bye shutting_down\n"
+  })
+}
+
+test "either end can hang up, and the other is told" with scenarios {
+  with_switch(() => {
+    register([0, 2])
+    expect send("p0", "dial 2\n") == "ok call 1 middle 0\n"
+    expect send("p2", "hangup 1\n") == "incoming 1 from 0\nok hangup 1\n"
+    expect send("p0", "dial 2\nhangup 2\n") == "ended 1 hangup\nok call 2 middle 0\nok hangup 2\n"
+    expect receive("p2") == "incoming 2 from 0\nended 2 hangup\n"
+  })
+}
+
+test "a caller that disconnects ends its call" with scenarios {
+  with_switch(() => {
+    register([0, 2, 4])
+    expect send("p0", "dial 2\n") == "ok call 1 middle 0\n"
+    close("p0")
+    wait(1s)
+    expect receive("p2") == "incoming 1 from 0\nended 1 disconnected\n"
+    expect send("p4", "dial 0\ndial 2\n") == "error nobody_there\nok call 2 middle 0\n"
+  })
+}
+
+test "a refused dial or hangup says why" with scenarios {
+  with_switch(() => {
+    expect send("guest", "dial 0\nhangup 1\n") == "error not_registered\n".repeat(2)
+    register([0, 2, 4])
+    expect send("p0", "dial 6\ndial 1\n") == "error no_such_port\nerror nobody_there\n"
+    expect send("p0", "dial 0\ndial 2\n") == "error own_port\nok call 1 middle 0\n"
+    expect send("p0", "dial 4\nhangup 2\n") == "error in_call\nerror no_such_call\n"
+    expect send("p4", "dial 0\ndial 2\nhangup 1\n")
+      == "error busy\nerror busy\nerror no_such_call\n"
+  })
+}
+
+test "of callers that dial one port at once, one gets through" with scenarios {
+  with_switch(() => {
+    register([0, 1, 2, 5])
+    replies = simulate(only: [], () => tasks.map_index(3, i => send("p{i}", "dial 5\n")))
+    expect replies.sorted() == ["error busy\n", "error busy\n", "ok call 1 middle 0\n"]
   })
 }

@@ -20,6 +20,12 @@ pub fn Ends.unit(self, side: Side) -> Size {
 
 pub fn Call.has_port(self, port: Int) -> Bool { @from == port or @to == port }
 
+pub fn Call.far_port(self, port: Int) -> Size {
+  require @has_port(port)
+
+  if port == @from { @to } else { @from }
+}
+
 pub spec fn share_a_link(a: Call, b: Call) -> Bool {
   a.middle == b.middle and (a.ends.entry == b.ends.entry or a.ends.exit == b.ends.exit)
 }

@@ -15,11 +15,11 @@ pub const options: listener.Options = listener.Options {
   limits: tasks.Limits { cpu: :per_slice(10s), memory: 8 << 20 },
 }
 
-// However a connection ends, its Session is dropped, and that frees its port.
+// However a connection ends, its Session is dropped, and that ends its call and frees its port.
 unique type Session { client: ClientId } cleanup leave(client)
 
 fn leave(client: ClientId) {
-  shared_state.change(Shared, (state, _) => state.leave(client))
+  shared_state.change(Shared, (state, tx) => state.leave(edit tx, client))
 }
 
 pub fn handle_connection(edit connection: Connection) {
