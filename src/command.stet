@@ -1,6 +1,11 @@
 // The lines that a client can send, and the reasons why one can be refused.
 
-pub type Command = register(port: Int) | dial(port: Int) | hang_up(call: Int) | quit
+pub type Command =
+  | register(port: Int)
+  | dial(port: Int)
+  | send(call: Int, payload: List<u8>)
+  | hang_up(call: Int)
+  | quit
 
 pub type Refusal =
   | bad_command
@@ -12,6 +17,8 @@ pub type Refusal =
   | no_such_call
 
 pub fn parse(line: [u8]) -> Command? {
+  if line.strip_prefix("send ") is some(rest) { return parse_send(rest) }
+
   match (try line.utf8()).words().list() {
     ["register", port] => :register(try parse_number(port))
     ["dial", port] => :dial(try parse_number(port))
@@ -21,10 +28,21 @@ pub fn parse(line: [u8]) -> Command? {
   }
 }
 
+// A payload is any bytes but a line's end. Many clients would take a CR for one, so it could make
+// the rest of the payload pass for a notice from the switch.
+fn parse_send(rest: [u8]) -> Command? {
+  (call, after_call) = rest.cut(' ')
+  payload = try after_call
+  if payload.has('\r') { return none }
+  :send(try parse_number(call), payload)
+}
+
 fn parse_number(word: [u8]) -> Int? { Int.of(try word.to_u64()) }
 
 expect parse("register 12") == :register(12)
 expect parse(each("", "register", "register -1", "register 1 2", "register x", "quit 1")) is none
+expect parse("send 3  a b ") == :send(3, " a b ".bytes)
+expect parse(each("send 3", "send x y", "send 3 a\rended 3 hangup")) is none
 expect parse("register 9223372036854775808") is none
 
 test "no line makes the parser panic" (line: List<u8>) { _ = parse(line) }

@@ -10,6 +10,9 @@ import ./fabric { Fabric }
 import ./paths { Call }
 import ./shape { Shape }
 
+// Once a client has this many bytes waiting, whoever would add data or a call to them has to wait.
+const full_outbox_size = 64 << 10
+
 const client_changed = tasks.Notify.new()
 
 pub shared port Shared = SharedState<Exchange>
@@ -17,7 +20,15 @@ pub shared port Shared = SharedState<Exchange>
 // Identifies a connection. An id is never used again.
 pub type ClientId = Int
 
-data Client { port: Size? = none, outbox: List<u8> = [] }
+data Client {
+  port: Size? = none,
+  outbox: List<u8> = [],
+  held_by: ClientId? = none,  // whose full outbox is holding up this client's command
+}
+
+data OutboxFull { client: ClientId }
+
+fn Client.is_full(self) -> Bool { @outbox.size >= full_outbox_size }
 
 pub type Exchange {
   fabric: Frozen<Fabric>,  // frozen so that only the changes that edit it have to copy it
@@ -51,6 +62,7 @@ pub fn Exchange.leave(edit self, edit tx: Tx, client: ClientId) {
     @owners.remove(port)
   }
 
+  @release_held(edit tx, client)
   @clients.remove(client)
 }
 
@@ -61,8 +73,25 @@ pub fn Exchange.has_output(self, client: ClientId) -> Bool {
   not @clients.at(client).outbox.is_empty()
 }
 
-pub fn Exchange.take_output(edit self, client: ClientId) -> List<u8> {
+pub fn Exchange.is_held(self, client: ClientId) -> Bool { @clients.at(client).held_by is not none }
+
+pub fn Exchange.take_output(edit self, edit tx: Tx, client: ClientId) -> List<u8> {
+  @release_held(edit tx, client)
   replace(edit @clients.at_to_edit(client).outbox, [])
+}
+
+// Lets the clients that were waiting for room in this one's outbox try again.
+fn Exchange.release_held(edit self, edit tx: Tx, client: ClientId) {
+  if not @clients.at(client).is_full() { return }
+  for held in @clients.keys_where((_, other) => other.held_by == client) {
+    @clients.at_to_edit(held).held_by = none
+    tx.wake_all(wake_key(held))
+  }
+}
+
+fn Exchange.require_room(self, port: Size) {
+  client = @owners.at(port)
+  if @clients.at(client).is_full() { fail OutboxFull { client } }
 }
 
 pub fn Exchange.tell(edit self, edit tx: Tx, client: ClientId, line: [u8]) {
@@ -76,16 +105,26 @@ fn Exchange.tell_port(edit self, edit tx: Tx, port: Int, line: [u8]) {
   @tell(edit tx, @owners.at(port), line)
 }
 
-// Carries out a command, and puts its reply in the client's outbox.
-pub fn Exchange.run(edit self, edit tx: Tx, client: ClientId, request: Command) {
-  reply = match request {
-    :register(port) => @register(client, port)
-    :dial(port) => @dial(edit tx, client, port)
-    :hang_up(call) => @hang_up(edit tx, client, call)
-    :quit => "ok quit"
+// Carries out a command, and puts its reply in the client's outbox. Returns false if the command is
+// held up by another client's full outbox. It then did nothing, and has to be run again.
+pub fn Exchange.run(edit self, edit tx: Tx, client: ClientId, request: Command) -> Bool {
+  reply = @carry_out(edit tx, client, request) catch OutboxFull(full) {
+    @clients.at_to_edit(client).held_by = full.client
+    return false
   }
 
   @tell(edit tx, client, reply)
+  true
+}
+
+fn Exchange.carry_out(edit self, edit tx: Tx, client: ClientId, request: Command) -> Text {
+  match request {
+    :register(port) => @register(client, port)
+    :dial(port) => @dial(edit tx, client, port)
+    :send(call, payload) => @send(edit tx, client, call, payload)
+    :hang_up(call) => @hang_up(edit tx, client, call)
+    :quit => "ok quit"
+  }
 }
 
 fn Exchange.register(edit self, client: ClientId, port: Int) -> Text {
@@ -116,12 +155,24 @@ fn Exchange.dial(edit self, edit tx: Tx, client: ClientId, to: Int) -> Text {
   if not @fabric.shape.has_port(to) { fail Refusal.no_such_port }
   if not @owners.has(to) { fail Refusal.nobody_there }
 
+  if @fabric.is_idle(from) and @fabric.is_idle(to) { @require_room(to) }
+
   call = @fabric.edit_value(switch => switch.connect(from, to)) catch refusal {
     return "error {refusal.name}"
   }
 
   @tell_port(edit tx, to, "incoming {call.id} from {from}")
   "ok call {call.id} middle {call.middle}"
+}
+
+// A payload crosses the switch within one change, and a call is moved within another. So nothing is
+// ever partway along a path when that path changes.
+fn Exchange.send(edit self, edit tx: Tx, client: ClientId, id: Int, payload: [u8]) -> Text {
+  port = @port_of(client)
+  to = @own_call(port, id).far_port(port)
+  @require_room(to)
+  @tell_port(edit tx, to, concat(["data {id} ", payload]))
+  "ok sent {id}"
 }
 
 fn Exchange.hang_up(edit self, edit tx: Tx, client: ClientId, id: Int) -> Text {

@@ -125,3 +125,97 @@ test "of callers that dial one port at once, one gets through" with scenarios {
     expect replies.sorted() == ["error busy\n", "error busy\n", "ok call 1 middle 0\n"]
   })
 }
+
+test "data goes both ways, and only along its own call" with scenarios {
+  with_switch(() => {
+    register([0, 2, 4])
+    expect send("p0", "send 1 early\n") == "error no_such_call\n"
+    expect send("p0", "dial 2\nsend 1 hi there\n") == "ok call 1 middle 0\nok sent 1\n"
+    expect send("p4", "send 1 intruder\n") == "error no_such_call\n"
+    expect send("p2", "send 1 \n") == "incoming 1 from 0\ndata 1 hi there\nok sent 1\n"
+    expect receive("p0") == "data 1 \n"
+
+    // Port 0 sends on, unaware that it has been hung up on and dialed by someone else.
+    expect send("p2", "hangup 1\n") == "ok hangup 1\n"
+    expect send("p4", "dial 0\n") == "ok call 2 middle 0\n"
+    expect send("p0", "send 1 secret\n")
+      == "ended 1 hangup\nincoming 2 from 4\nerror no_such_call\n"
+    expect receive("p4") == ""
+  })
+}
+
+test "a payload needn't be text" with scenarios {
+  with_switch(() => {
+    register([0, 2])
+    expect send("p0", "dial 2\n") == "ok call 1 middle 0\n"
+    expect receive("p2") == "incoming 1 from 0\n"
+    payload: List<u8> = [0, 255, 27, ' ', 128]
+    _ = write_bytes("p0", concat(["send 1 ", payload, "\n"]), 1s)
+    expect write_bytes("p2", "", 1s).bytes() == concat(["data 1 ", payload, "\n"])
+  })
+}
+
+fn numbered_line(verb: Str, number: Int) -> Text { "{verb} 1 {number} {"x".repeat(8000)}\n" }
+
+// Has port 0 call port 2, which doesn't read, and send until it's held up. Returns how many lines
+// it sent, counting the one that's held.
+fn send_until_held() -> Int {
+  register([0, 2])
+  expect send("p0", "dial 2\n") == "ok call 1 middle 0\n"
+  expect receive("p2") == "incoming 1 from 0\n"
+  for number in 0..100 {
+    reply = send("p0", numbered_line("send", number))
+    if reply == "" { return number + 1 }
+    expect reply == "ok sent 1\n"
+  }
+
+  panic("the sender was never held up")
+}
+
+test "a sender waits for a slow receiver, and nothing is lost" with scenarios {
+  with_switch(() => {
+    count = send_until_held()
+    expect send("p0", "hangup 1\n") == ""
+    expected = List.filled_by(count, number => numbered_line("data", number)).join("")
+    expect receive("p2") == expected + "ended 1 hangup\n"
+    expect receive("p0") == "ok sent 1\nok hangup 1\n"
+  })
+}
+
+test "a receiver that never reads is disconnected, which frees its sender" with scenarios {
+  with_switch(() => {
+    _ = send_until_held()
+    wait(2m)
+    expect receive("p0") == "ended 1 disconnected\nerror no_such_call\n"
+  })
+}
+
+// Leaves port 2 idle, with a full outbox.
+fn leave_backlog() {
+  register([0, 2])
+  expect send("p0", "dial 2\n") == "ok call 1 middle 0\n"
+  for id in 1..100 {
+    expect send("p0", "send {id} {"x".repeat(8000)}\n") == "ok sent {id}\n"
+    if send("p0", "hangup {id}\ndial 2\n") == "ok hangup {id}\n" { return }
+  }
+
+  panic("the dial was never held up")
+}
+
+test "a dial waits for an idle port to catch up on its reading" with scenarios {
+  with_switch(() => {
+    leave_backlog()
+    expect receive("p2").ends_with(" from 0\n")
+    expect receive("p0").starts_with("ok call ")
+  })
+}
+
+test "a shutdown doesn't wait forever for a sender that's held up" with scenarios {
+  with_switch(() => {
+    _ = send_until_held()
+    since = checkpoint()
+    send_sigterm()
+    expect since.exit_codes() == [0]
+    expect receive("p0") == "bye shutting_down\n"
+  })
+}

@@ -12,6 +12,7 @@ pub const options: listener.Options = listener.Options {
   idle_timeout: 5m,  // This is for guests, who may be people typing.
   shutdown_timeout: 4s,
   files_per_connection: 0,
+  memory_per_connection: 256 << 10,  // a full outbox, and another that's being written
   limits: tasks.Limits { cpu: :per_slice(10s), memory: 8 << 20 },
 }
 
@@ -37,7 +38,7 @@ pub fn handle_connection(edit connection: Connection) {
       continue
     }
 
-    run(client, request) catch Refusal(refusal) { refuse(client, refusal) }
+    run(edit connection, client, request) catch Refusal(refusal) { refuse(client, refusal) }
     if request is :quit { break }
     if not is_guest(client) { connection.idle_timeout = forever }
   }
@@ -60,12 +61,27 @@ fn next_line(edit connection: Connection, client: ClientId) -> List<u8> {
 }
 
 fn send_output(edit connection: Connection, client: ClientId) {
-  connection.send(shared_state.change(Shared, (state, _) => state.take_output(client)))
+  connection.send(shared_state.change(Shared, (state, tx) => state.take_output(edit tx, client)))
   connection.mark_idle()
 }
 
-fn run(client: ClientId, request: Command) {
-  shared_state.change(Shared, (state, tx) => state.run(edit tx, client, request))
+// While a command is held up, no more are read, which slows a sender to its receiver's pace. Its
+// own outbox is still written, or two callers that both send could each wait for the other.
+fn run(edit connection: Connection, client: ClientId, request: Command) {
+  while not shared_state.change(Shared, (state, tx) => state.run(edit tx, client, request)) {
+    send_output(edit connection, client)
+    connection.flush()
+
+    // This goes on if the client has closed its sending side, since its data is still owed.
+    _ = connection.wait_for(
+      exchange.wake_key(client),
+      forever,
+      () => shared_state.read(
+        Shared,
+        state => state.has_output(client) or not state.is_held(client),
+      ),
+    )
+  }
 }
 
 fn refuse(client: ClientId, refusal: Refusal) {
