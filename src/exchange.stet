@@ -6,7 +6,7 @@
 import shared_state { SharedState, Table, Tx, Visitor }
 import tasks
 import ./command { Command, Refusal }
-import ./fabric { Fabric }
+import ./fabric { Connected, Fabric }
 import ./paths { Call }
 import ./shape { Shape }
 
@@ -157,12 +157,12 @@ fn Exchange.dial(edit self, edit tx: Tx, client: ClientId, to: Int) -> Text {
 
   if @fabric.is_idle(from) and @fabric.is_idle(to) { @require_room(to) }
 
-  call = @fabric.edit_value(switch => switch.connect(from, to)) catch refusal {
+  Connected { call, moves } = @fabric.edit_value(switch => switch.connect(from, to)) catch refusal {
     return "error {refusal.name}"
   }
 
   @tell_port(edit tx, to, "incoming {call.id} from {from}")
-  "ok call {call.id} middle {call.middle}"
+  "ok call {call.id} middle {call.middle} moved {moves.size}"
 }
 
 // A payload crosses the switch within one change, and a call is moved within another. So nothing is

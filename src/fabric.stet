@@ -1,10 +1,12 @@
 // The switch itself: the calls that it carries, and the paths that they take.
 import ./paths { Call, Ends, is_open, no_link_is_shared }
+import ./rearrange { Move }
 import ./shape { Shape }
 
 pub type Fabric {
   pub readonly shape: Shape,
   pub readonly calls: List<Call> = [],  // oldest first
+  pub rearranges: Bool = true,
   next_id: Int = 1,
 }
   // No internal link carries two calls.
@@ -21,6 +23,9 @@ pub type Fabric {
   }
 
 pub type Refusal = own_port | in_call | busy | blocked
+
+// A new call, and the calls that were moved to fit it.
+pub data Connected { call: Call, moves: List<Move> }
 
 pub fn Fabric.new(shape: Shape) -> Fabric { Fabric { shape } }
 
@@ -39,23 +44,21 @@ pub fn Fabric.is_idle(self, port: Int) -> Bool {
 fn Fabric.middles(self) -> List<Size> { List.filled_by(@shape.middles, middle => middle) }
 
 // Sets up a call between two ports.
-pub fn Fabric.connect(edit self, from: Size, to: Size) -> Call fails Refusal {
+pub fn Fabric.connect(edit self, from: Size, to: Size) -> Connected fails Refusal {
   require @shape.has_port(from) and @shape.has_port(to)
   claim if fails { identical(self, old self) }
-  claim if succeeds {
-    @calls == old @calls + [result] and result.from == from and result.to == to
-  }
 
   if from == to { fail Refusal.own_port }
   if not @is_idle(from) { fail Refusal.in_call }
   if not @is_idle(to) { fail Refusal.busy }
 
   ends = ends_of(@shape, from, to)
-  middle = paths.find_open(@calls, @middles(), ends) else fail Refusal.blocked
-  call = Call { id: @next_id, from, to, ends, middle }
+  middles = @middles()
+  room = rearrange.make_room(edit @calls, middles, ends, @rearranges) else fail Refusal.blocked
+  call = Call { id: @next_id, from, to, ends, middle: room.middle }
   @next_id += 1
   @calls.push(call)
-  call
+  Connected { call, moves: room.moves }
 }
 
 // Ends the call with this id, if there is one.

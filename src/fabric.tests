@@ -3,20 +3,20 @@ const small = Shape { units: 4, ports_per_unit: 2, middles: 2 }
 
 test "a call takes the first middle unit that's free at both ends" {
   var fabric = Fabric(small)
-  expect fabric.connect(0, 2).middle == 0
-  expect fabric.connect(1, 4).middle == 1  // Entry unit 0's link to middle unit 0 is taken.
-  expect fabric.connect(6, 3).middle == 1  // So is exit unit 1's.
-  expect fabric.connect(5, 7).middle == 0
+  expect fabric.connect(0, 2).call.middle == 0
+  expect fabric.connect(1, 4).call.middle == 1  // Entry unit 0's link to middle unit 0 is taken.
+  expect fabric.connect(6, 3).call.middle == 1  // So is exit unit 1's.
+  expect fabric.connect(5, 7).call.middle == 0
 }
 
 test "a port is in one call at a time" {
   var fabric = Fabric(small)
-  call = fabric.connect(0, 2)
+  call = fabric.connect(0, 2).call
   expect fabric.connect(4, 4) fails :own_port
   expect fabric.connect(each(0, 2), 4) fails :in_call
   expect fabric.connect(4, each(0, 2)) fails :busy
   fabric.release(call.id)
-  expect fabric.connect(2, 0).id != call.id
+  expect fabric.connect(2, 0).call.id != call.id
 }
 
 test "a call is blocked if its ends have no free middle unit in common" {
@@ -24,5 +24,26 @@ test "a call is blocked if its ends have no free middle unit in common" {
   _ = fabric.connect(0, 2)
   expect fabric.connect(1, 4) fails :blocked
   expect fabric.connect(4, 3) fails :blocked
-  expect fabric.connect(3, 1).middle == 0
+  expect fabric.connect(3, 1).call.middle == 0
+}
+
+// Entry unit 0 is left with only middle unit 1 free, and exit unit 1 with only middle unit 0.
+fn blocked_from_1_to_3() -> Fabric {
+  var fabric = Fabric(small)
+  _ = fabric.connect(0, 4)
+  holder = fabric.connect(7, 1).call
+  _ = fabric.connect(6, 2)
+  fabric.release(holder.id)
+  fabric
+}
+
+test "a blocked call gets through by moving another, if rearrangement is on" {
+  var fabric = blocked_from_1_to_3()
+  fabric.rearranges = false
+  expect fabric.connect(1, 3) fails :blocked
+
+  fabric.rearranges = true
+  connected = fabric.connect(1, 3)
+  expect connected.moves == [Move { call: 3, from: 1, to: 0 }]
+  expect connected.call.middle == 1
 }

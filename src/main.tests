@@ -3,13 +3,13 @@
 import tasks
 import server/scenarios { checkpoint, close, send_sigterm, wait, write_bytes }
 
-// Starts a switch with three units of two ports each, so that ports 0 and 1 are on unit 0, 2 and 3
-// on unit 1, and 4 and 5 on unit 2. It has two middle units.
+// Starts a switch with four units of two ports each, so that ports 0 and 1 are on unit 0, 2 and 3
+// on unit 1, and so on. It has two middle units.
 fn with_switch(scenario: fn()) {
   scenarios.run(
     main,
     settings: [
-      "--listen", "127.0.0.1:8090", "--units", "3", "--ports-per-unit", "2", "--middles", "2",
+      "--listen", "127.0.0.1:8090", "--units", "4", "--ports-per-unit", "2", "--middles", "2",
     ],
     scenario,
   )
@@ -38,7 +38,7 @@ fn expect_last(connection: Str, text: Str, last: Str) {
 
 test "a port has one owner, until it leaves" with scenarios {
   with_switch(() => {
-    expect send("a", "register 6\nregister 5\n") == "error no_such_port\nok port 5\n"
+    expect send("a", "register 8\nregister 5\n") == "error no_such_port\nok port 5\n"
     expect send("a", "register 0\n") == "error already_registered\n"
     expect send("b", "register 5\r\n") == "error port_taken\n"
     close("a")
@@ -88,9 +88,10 @@ test "a shutdown doesn't wait for an idle caller" with scenarios {
 test "either end can hang up, and the other is told" with scenarios {
   with_switch(() => {
     register([0, 2])
-    expect send("p0", "dial 2\n") == "ok call 1 middle 0\n"
+    expect send("p0", "dial 2\n") == "ok call 1 middle 0 moved 0\n"
     expect send("p2", "hangup 1\n") == "incoming 1 from 0\nok hangup 1\n"
-    expect send("p0", "dial 2\nhangup 2\n") == "ended 1 hangup\nok call 2 middle 0\nok hangup 2\n"
+    expect send("p0", "dial 2\nhangup 2\n")
+      == "ended 1 hangup\nok call 2 middle 0 moved 0\nok hangup 2\n"
     expect receive("p2") == "incoming 2 from 0\nended 2 hangup\n"
   })
 }
@@ -98,11 +99,11 @@ test "either end can hang up, and the other is told" with scenarios {
 test "a caller that disconnects ends its call" with scenarios {
   with_switch(() => {
     register([0, 2, 4])
-    expect send("p0", "dial 2\n") == "ok call 1 middle 0\n"
+    expect send("p0", "dial 2\n") == "ok call 1 middle 0 moved 0\n"
     close("p0")
     wait(1s)
     expect receive("p2") == "incoming 1 from 0\nended 1 disconnected\n"
-    expect send("p4", "dial 0\ndial 2\n") == "error nobody_there\nok call 2 middle 0\n"
+    expect send("p4", "dial 0\ndial 2\n") == "error nobody_there\nok call 2 middle 0 moved 0\n"
   })
 }
 
@@ -110,8 +111,8 @@ test "a refused dial or hangup says why" with scenarios {
   with_switch(() => {
     expect send("guest", "dial 0\nhangup 1\n") == "error not_registered\n".repeat(2)
     register([0, 2, 4])
-    expect send("p0", "dial 6\ndial 1\n") == "error no_such_port\nerror nobody_there\n"
-    expect send("p0", "dial 0\ndial 2\n") == "error own_port\nok call 1 middle 0\n"
+    expect send("p0", "dial 8\ndial 1\n") == "error no_such_port\nerror nobody_there\n"
+    expect send("p0", "dial 0\ndial 2\n") == "error own_port\nok call 1 middle 0 moved 0\n"
     expect send("p0", "dial 4\nhangup 2\n") == "error in_call\nerror no_such_call\n"
     expect send("p4", "dial 0\ndial 2\nhangup 1\n")
       == "error busy\nerror busy\nerror no_such_call\n"
@@ -122,7 +123,7 @@ test "of callers that dial one port at once, one gets through" with scenarios {
   with_switch(() => {
     register([0, 1, 2, 5])
     replies = simulate(only: [], () => tasks.map_index(3, i => send("p{i}", "dial 5\n")))
-    expect replies.sorted() == ["error busy\n", "error busy\n", "ok call 1 middle 0\n"]
+    expect replies.sorted() == ["error busy\n", "error busy\n", "ok call 1 middle 0 moved 0\n"]
   })
 }
 
@@ -130,14 +131,14 @@ test "data goes both ways, and only along its own call" with scenarios {
   with_switch(() => {
     register([0, 2, 4])
     expect send("p0", "send 1 early\n") == "error no_such_call\n"
-    expect send("p0", "dial 2\nsend 1 hi there\n") == "ok call 1 middle 0\nok sent 1\n"
+    expect send("p0", "dial 2\nsend 1 hi there\n") == "ok call 1 middle 0 moved 0\nok sent 1\n"
     expect send("p4", "send 1 intruder\n") == "error no_such_call\n"
     expect send("p2", "send 1 \n") == "incoming 1 from 0\ndata 1 hi there\nok sent 1\n"
     expect receive("p0") == "data 1 \n"
 
     // Port 0 sends on, unaware that it has been hung up on and dialed by someone else.
     expect send("p2", "hangup 1\n") == "ok hangup 1\n"
-    expect send("p4", "dial 0\n") == "ok call 2 middle 0\n"
+    expect send("p4", "dial 0\n") == "ok call 2 middle 0 moved 0\n"
     expect send("p0", "send 1 secret\n")
       == "ended 1 hangup\nincoming 2 from 4\nerror no_such_call\n"
     expect receive("p4") == ""
@@ -147,7 +148,7 @@ test "data goes both ways, and only along its own call" with scenarios {
 test "a payload needn't be text" with scenarios {
   with_switch(() => {
     register([0, 2])
-    expect send("p0", "dial 2\n") == "ok call 1 middle 0\n"
+    expect send("p0", "dial 2\n") == "ok call 1 middle 0 moved 0\n"
     expect receive("p2") == "incoming 1 from 0\n"
     payload: List<u8> = [0, 255, 27, ' ', 128]
     _ = write_bytes("p0", concat(["send 1 ", payload, "\n"]), 1s)
@@ -161,7 +162,7 @@ fn numbered_line(verb: Str, number: Int) -> Text { "{verb} 1 {number} {"x".repea
 // it sent, counting the one that's held.
 fn send_until_held() -> Int {
   register([0, 2])
-  expect send("p0", "dial 2\n") == "ok call 1 middle 0\n"
+  expect send("p0", "dial 2\n") == "ok call 1 middle 0 moved 0\n"
   expect receive("p2") == "incoming 1 from 0\n"
   for number in 0..100 {
     reply = send("p0", numbered_line("send", number))
@@ -193,7 +194,7 @@ test "a receiver that never reads is disconnected, which frees its sender" with 
 // Leaves port 2 idle, with a full outbox.
 fn leave_backlog() {
   register([0, 2])
-  expect send("p0", "dial 2\n") == "ok call 1 middle 0\n"
+  expect send("p0", "dial 2\n") == "ok call 1 middle 0 moved 0\n"
   for id in 1..100 {
     expect send("p0", "send {id} {"x".repeat(8000)}\n") == "ok sent {id}\n"
     if send("p0", "hangup {id}\ndial 2\n") == "ok hangup {id}\n" { return }
@@ -217,5 +218,33 @@ test "a shutdown doesn't wait forever for a sender that's held up" with scenario
     send_sigterm()
     expect since.exit_codes() == [0]
     expect receive("p0") == "bye shutting_down\n"
+  })
+}
+
+// Leaves call 1 from port 0 to 4 on middle unit 0, and call 3 from 6 to 2 on middle unit 1. Ports 1
+// and 3 are idle, but there's no free path from 1 to 3.
+fn block_1_to_3() {
+  register([0, 1, 2, 3, 4, 6, 7])
+  expect send("p0", "dial 4\n") == "ok call 1 middle 0 moved 0\n"
+  expect send("p7", "dial 1\n") == "ok call 2 middle 0 moved 0\n"
+  expect send("p6", "dial 2\n") == "ok call 3 middle 1 moved 0\n"
+  expect send("p7", "hangup 2\n") == "ok hangup 2\n"
+  for port in [1, 2, 4] { _ = receive("p{port}") }
+}
+
+test "data stays whole and in order while its call is moved" with scenarios {
+  with_switch(() => {
+    block_1_to_3()
+    lines = List.filled_by(4, i => "3 line {i}\n")
+    (_, dialed) = simulate(
+      only: [],
+      () => tasks.all(
+        () => send("p6", lines.map(line => "send {line}").join("")),
+        () => send("p1", "dial 3\n"),
+      ),
+    )
+    expect dialed == "ok call 4 middle 1 moved 1\n"
+    expect send("p6", "send 3 last\n") == "ok sent 3\n"
+    expect receive("p2") == lines.map(line => "data {line}").join("") + "data 3 last\n"
   })
 }

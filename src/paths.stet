@@ -11,6 +11,13 @@ pub data Ends { entry: Size, exit: Size }
 
 pub data Call { id: Int, from: Size, to: Size, ends: Ends, middle: Size }
 
+pub fn Side.other(self) -> Side {
+  match self {
+    :entry => :exit
+    :exit => :entry
+  }
+}
+
 pub fn Ends.unit(self, side: Side) -> Size {
   match side {
     :entry => @entry
@@ -47,7 +54,7 @@ pub spec fn is_open(calls: [Call], ends: Ends, middle: Int) -> Bool {
 }
 
 // Returns those of `middles` to which an entry or exit unit has a free link.
-fn free_middles(calls: [Call], middles: [Size], side: Side, unit: Size) -> List<Size> {
+pub fn free_middles(calls: [Call], middles: [Size], side: Side, unit: Size) -> List<Size> {
   claim every middle in result { middles.has(middle) and is_free(calls, side, unit, middle) }
   claim every middle in middles {
     if is_free(calls, side, unit, middle) { result.has(middle) }

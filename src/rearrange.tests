@@ -1,0 +1,46 @@
+// Builds calls from (entry unit, middle unit, exit unit). Their ports don't matter here.
+fn calls_on(routes: [(Size, Size, Size)]) -> List<Call> {
+  List.filled_by(routes.size, id => {
+    (entry, middle, exit) = routes[id]
+    Call { id, from: 0, to: 0, ends: Ends { entry, exit }, middle }
+  })
+}
+
+const wanted = Ends { entry: 0, exit: 0 }
+
+// From exit unit 0, the chain is calls 0, 1 and 2. From entry unit 0, it's calls 3, 4, 5 and 6.
+const two_chains: List<(Size, Size, Size)> = [
+  (1, 0, 0),
+  (1, 1, 1),
+  (2, 0, 1),
+  (0, 1, 3),
+  (3, 0, 3),
+  (3, 1, 4),
+  (4, 0, 4),
+]
+
+test "each call in a chain displaces the next" {
+  var calls = calls_on(two_chains)
+  room = make_room(edit calls, [0, 1], wanted, true) else panic("no room")
+  expect room.middle == 0
+  expect room.moves.map(move => (move.call, move.from, move.to))
+    == [(0, 0, 1), (1, 1, 0), (2, 0, 1)]
+  expect calls.map(call => call.middle) == [1, 0, 1, 1, 0, 1, 0]
+}
+
+test "the shorter chain is the one that moves" {
+  var calls = calls_on(two_chains[..5])
+  room = make_room(edit calls, [0, 1], wanted, true) else panic("no room")
+  expect room.middle == 1
+  expect room.moves.map(move => move.call) == [3, 4]
+}
+
+test "nothing moves if there's a free path" {
+  var calls = calls_on(two_chains)
+  expect make_room(edit calls, [0, 1, 2], wanted, true) == Room { middle: 2, moves: [] }
+}
+
+test "no chain helps a unit whose links are all busy" {
+  var calls = calls_on([(0, 0, 1), (0, 1, 2)])
+  expect make_room(edit calls, [0, 1], wanted, true) is none
+}
