@@ -1,6 +1,8 @@
 // The switch itself: the calls that it carries, and the paths that they take.
-import ./paths { Call, Ends, is_open, no_link_is_shared }
-import ./rearrange { Move }
+part proofs/fabric
+
+import ./paths { Call, Ends, Side, is_open, no_link_is_shared }
+import ./rearrange { Move, has_free_link, only_moved }
 import ./shape { Shape }
 
 pub type Fabric {
@@ -48,12 +50,38 @@ pub fn Fabric.connect(edit self, from: Size, to: Size) -> Connected fails Refusa
   require @shape.has_port(from) and @shape.has_port(to)
   claim if fails { identical(self, old self) }
 
+  // The new call is the one that was asked for, and the others change nothing but their middle
+  // units.
+  claim if succeeds {
+    @calls.last() == result.call
+      and result.call.from == from
+      and result.call.to == to
+      and only_moved(old @calls, @calls[..@calls.size - 1], @middles())
+  }
+
+  spec are_idle = from != to and (old self).is_idle(from) and (old self).is_idle(to)
+  spec has_free_path = any middle in (old self).middles() {
+    is_open(old @calls, ends_of(old @shape, from, to), middle)
+  }
+
+  // Two idle ports always connect, given rearrangement and enough middle units.
+  claim if are_idle and @rearranges and @middles().size >= @shape.ports_per_unit { succeeds }
+
+  // Calls are moved only if rearrangement is on, and there's no other way.
+  claim if are_idle and has_free_path { succeeds and @calls[..@calls.size - 1] == old @calls }
+  claim if not has_free_path and not @rearranges { fails }
+
   if from == to { fail Refusal.own_port }
   if not @is_idle(from) { fail Refusal.in_call }
   if not @is_idle(to) { fail Refusal.busy }
 
   ends = ends_of(@shape, from, to)
   middles = @middles()
+  proof if middles.size >= @shape.ports_per_unit {
+    unit_has_a_spare_link(self, middles, :entry, from)
+    unit_has_a_spare_link(self, middles, :exit, to)
+  }
+
   room = rearrange.make_room(edit @calls, middles, ends, @rearranges) else fail Refusal.blocked
   call = Call { id: @next_id, from, to, ends, middle: room.middle }
   @next_id += 1

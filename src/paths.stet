@@ -25,6 +25,11 @@ pub fn Ends.unit(self, side: Side) -> Size {
   }
 }
 
+// Whether the call is on the link between this entry or exit unit and this middle unit.
+pub fn Call.is_on(self, side: Side, unit: Size, middle: Size) -> Bool {
+  @middle == middle and @ends.unit(side) == unit
+}
+
 pub fn Call.has_port(self, port: Int) -> Bool { @from == port or @to == port }
 
 pub fn Call.far_port(self, port: Int) -> Size {

@@ -68,23 +68,124 @@ fn Chain.opposite(self, middle: Size) -> Size {
   if middle == @wanted { @spare } else { @wanted }
 }
 
+// Whether `b` is on the link that `a` would need on this side, if it swapped middle units.
+spec fn Chain.displaces(self, a: Call, b: Call, side: Side) -> Bool {
+  b.middle == @opposite(a.middle) and a.ends.unit(side) == b.ends.unit(side)
+}
+
+spec fn Chain.is_on_its_middles(self, calls: [Call]) -> Bool {
+  every i in @members {
+    i < calls.size and (calls[i].middle == @wanted or calls[i].middle == @spare)
+  }
+}
+
+// Whether the chain takes in every call that one of its own would displace.
+spec fn Chain.is_complete(self, calls: [Call]) -> Bool {
+  every i, a in calls {
+    every j, b in calls {
+      if @members.has(i) and (@displaces(a, b, :entry) or @displaces(a, b, :exit)) {
+        @members.has(j)
+      }
+    }
+  }
+}
+
+// Whether swapping the chain takes every call at these ends off `wanted`, and puts none on it.
+spec fn Chain.clears(self, calls: [Call], ends: Ends) -> Bool {
+  every i, call in calls {
+    if call.ends.entry == ends.entry or call.ends.exit == ends.exit {
+      if @members.has(i) { call.middle == @wanted } else { call.middle != @wanted }
+    }
+  }
+}
+
 // Follows the calls that would be displaced if the end on side `start` took its link to `wanted`.
 fn find_chain(calls: [Call], ends: Ends, start: Side, wanted: Size, spare: Size) -> Chain {
+  proved require no_link_is_shared(calls) and wanted != spare
+  proved require is_free(calls, start, ends.unit(start), spare)
+  proved require is_free(calls, start.other(), ends.unit(start.other()), wanted)
+  claim terminates
+  claim result.wanted == wanted and result.spare == spare and result.is_on_its_middles(calls)
+  claim result.is_complete(calls) and result.clears(calls, ends)
+
+  // The next call in the chain is the one on the link between `unit` and `middle`.
   var chain = Chain { wanted, spare, members: [] }
   var side = start, unit = ends.unit(start), middle = wanted
-  while calls.find_where(call => call.middle == middle and call.ends.unit(side) == unit)
-      is some(i) {
-    chain.members.push(i)
+  loop {
+    invariant chain.wanted == wanted and chain.spare == spare and chain.is_on_its_middles(calls)
+    invariant middle == if side == start { wanted } else { spare }
+
+    // The next call is a new one, and the one that displaces it is in the chain already.
+    invariant every i, call in calls {
+      if call.ends.unit(side) == unit {
+        (call.middle != middle or not chain.members.has(i))
+          and (call.middle != chain.opposite(middle) or chain.members.has(i))
+      }
+    }
+
+    // Only the next call is displaced by the chain and still missing from it.
+    invariant every i, a in calls {
+      every j, b in calls {
+        if chain.members.has(i)
+            and (chain.displaces(a, b, :entry) or chain.displaces(a, b, :exit)) {
+          chain.members.has(j)
+            or (b.is_on(side, unit, middle)
+              and a.ends.unit(side) == unit
+              and a.ends.unit(side.other()) != b.ends.unit(side.other()))
+        }
+      }
+    }
+
+    // The chain begins at the near end, and never reaches the far one.
+    invariant every i, call in calls {
+      if call.is_on(start, ends.unit(start), wanted) {
+        chain.members.has(i) or call.is_on(side, unit, middle)
+      }
+    }
+
+    invariant side == start or unit != ends.unit(side)
+    invariant every i in chain.members {
+      calls[i].ends.unit(start.other()) != ends.unit(start.other())
+    }
+
+    invariant chain.members.all_distinct(i => i)
+    decreases calls.size - chain.members.size
+
+    next = calls.find_where(call => call.is_on(side, unit, middle)) else return chain
+    chain.members.push(next)
+    proof pigeonhole_in_range(chain.members, i => i, 0, calls.size)
     side = side.other()
-    unit = calls[i].ends.unit(side)
+    unit = calls[next].ends.unit(side)
     middle = chain.opposite(middle)
   }
-
-  chain
 }
 
 fn swapped(calls: [Call], chain: Chain) -> List<Call> {
+  proved require chain.is_on_its_middles(calls)
+  claim result.size == calls.size
+  claim every i, call in calls {
+    result[i]
+      == if chain.members.has(i) {
+        Call { ..call, middle: chain.opposite(call.middle) }
+      } else {
+        call
+      }
+  }
+
   var after = copy calls
-  for i in chain.members { after[i].middle = chain.opposite(calls[i].middle) }
+  for done, member in chain.members {
+    invariant after.size == calls.size
+    invariant every i, call in calls {
+      after[i]
+        == if chain.members[..done].has(i) {
+          Call { ..call, middle: chain.opposite(call.middle) }
+        } else {
+          call
+        }
+    }
+
+    after[member].middle = chain.opposite(calls[member].middle)
+  }
+
   after
 }

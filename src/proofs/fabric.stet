@@ -1,0 +1,37 @@
+// Why a switch with enough middle units never runs out of links.
+part of fabric
+
+spec fn port_on(call: Call, side: Side) -> Int {
+  if side == :entry { call.from } else { call.to }
+}
+
+// The port whose call is on this link, or -1 if the link is free.
+spec fn port_using(calls: [Call], side: Side, unit: Size, middle: Size) -> Int {
+  if calls.first_where(call => call.is_on(side, unit, middle)) is some(call) {
+    port_on(call, side)
+  } else {
+    -1
+  }
+}
+
+// Each busy link of a unit is used by a different one of its ports. So if one port uses none of its
+// links to `middles`, and there are as many of those as it has ports, one of them is free.
+proof fn unit_has_a_spare_link(fabric: Fabric, middles: [Size], side: Side, port: Size) {
+  require middles.all_distinct(middle => middle), middles.size >= fabric.shape.ports_per_unit
+  require every call in fabric.calls { port_on(call, side) != port or not middles.has(call.middle) }
+  claim has_free_link(fabric.calls, middles, side, fabric.shape.unit_of(port))
+
+  calls = fabric.calls
+  unit = fabric.shape.unit_of(port)
+  first = unit * fabric.shape.ports_per_unit
+  end = first + fabric.shape.ports_per_unit
+  if not has_free_link(calls, middles, side, unit) {
+    prove every middle in middles {
+      first <= port_using(calls, side, unit, middle) < end
+        and port_using(calls, side, unit, middle) != port
+    }
+
+    pigeonhole_in_range(middles, middle => port_using(calls, side, unit, middle), first, end)
+    prove first <= port < end
+  }
+}
