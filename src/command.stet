@@ -1,11 +1,17 @@
 // The lines that a client can send, and the reasons why one can be refused.
 
+// A connection's own task deals with a request, unless it's a Command, which is for the exchange.
+pub type Request = command(Command) | sign_in(token: Text) | quit
+
 pub type Command =
   | register(port: Int)
   | dial(port: Int)
   | send(call: Int, payload: List<u8>)
   | hang_up(call: Int)
-  | quit
+  | instruct(Instruction)
+
+// What only an instructor may ask for.
+pub type Instruction = rearrange(Bool) | stats | reset_stats
 
 pub type Refusal =
   | bad_command
@@ -15,15 +21,30 @@ pub type Refusal =
   | not_registered
   | nobody_there
   | no_such_call
+  | wrong_token
+  | try_later
+  | not_instructor
 
-pub fn parse(line: [u8]) -> Command? {
-  if line.strip_prefix("send ") is some(rest) { return parse_send(rest) }
+pub fn parse(line: [u8]) -> Request? {
+  if line.strip_prefix("send ") is some(rest) { return :command(try parse_send(rest)) }
 
-  match (try line.utf8()).words().list() {
-    ["register", port] => :register(try parse_number(port))
-    ["dial", port] => :dial(try parse_number(port))
-    ["hangup", call] => :hang_up(try parse_number(call))
+  words = (try line.utf8()).words().list()
+  match words {
+    ["instructor", token] => :sign_in(token)
     ["quit"] => :quit
+    ["register", port] => :command(:register(try parse_number(port)))
+    ["dial", port] => :command(:dial(try parse_number(port)))
+    ["hangup", call] => :command(:hang_up(try parse_number(call)))
+    else => :command(:instruct(try parse_instruction(words)))
+  }
+}
+
+fn parse_instruction(words: [Str]) -> Instruction? {
+  match words {
+    ["rearrange", "on"] => :rearrange(true)
+    ["rearrange", "off"] => :rearrange(false)
+    ["stats"] => :stats
+    ["stats", "reset"] => :reset_stats
     else => none
   }
 }
@@ -39,9 +60,9 @@ fn parse_send(rest: [u8]) -> Command? {
 
 fn parse_number(word: [u8]) -> Int? { Int.of(try word.to_u64()) }
 
-expect parse("register 12") == :register(12)
+expect parse("register 12") == :command(:register(12))
 expect parse(each("", "register", "register -1", "register 1 2", "register x", "quit 1")) is none
-expect parse("send 3  a b ") == :send(3, " a b ".bytes)
+expect parse("send 3  a b ") == :command(:send(3, " a b ".bytes))
 expect parse(each("send 3", "send x y", "send 3 a\rended 3 hangup")) is none
 expect parse("register 9223372036854775808") is none
 

@@ -3,12 +3,15 @@
 //
 // Replies and notices all go through a client's outbox, in the same change as the thing that they
 // report. So every client hears of things in the order in which they happened.
+part instructing
+
 import shared_state { SharedState, Table, Tx, Visitor }
 import tasks
-import ./command { Command, Refusal }
+import ./command { Command, Instruction, Refusal }
 import ./fabric { Connected, Fabric }
 import ./paths { Call }
 import ./shape { Shape }
+import ./tally { Comparison }
 
 // Once a client has this many bytes waiting, whoever would add data or a call to them has to wait.
 const full_outbox_size = 64 << 10
@@ -22,6 +25,7 @@ pub type ClientId = Int
 
 data Client {
   port: Size? = none,
+  is_instructor: Bool = false,
   outbox: List<u8> = [],
   held_by: ClientId? = none,  // whose full outbox is holding up this client's command
 }
@@ -34,6 +38,7 @@ pub type Exchange {
   fabric: Frozen<Fabric>,  // frozen so that only the changes that edit it have to copy it
   clients: Table<ClientId, Client> = Table(),
   owners: Table<Int, ClientId> = Table(),  // by port
+  tallies: Comparison = Comparison {},
   next_client: ClientId = 0,
 }
 
@@ -67,7 +72,9 @@ pub fn Exchange.leave(edit self, edit tx: Tx, client: ClientId) {
 }
 
 // A guest has yet to say who it is.
-pub fn Exchange.is_guest(self, client: ClientId) -> Bool { @clients.at(client).port is none }
+pub fn Exchange.is_guest(self, client: ClientId) -> Bool {
+  @clients.at(client).port is none and not @clients.at(client).is_instructor
+}
 
 pub fn Exchange.has_output(self, client: ClientId) -> Bool {
   not @clients.at(client).outbox.is_empty()
@@ -123,7 +130,7 @@ fn Exchange.carry_out(edit self, edit tx: Tx, client: ClientId, request: Command
     :dial(port) => @dial(edit tx, client, port)
     :send(call, payload) => @send(edit tx, client, call, payload)
     :hang_up(call) => @hang_up(edit tx, client, call)
-    :quit => "ok quit"
+    :instruct(instruction) => @instruct(client, instruction)
   }
 }
 
@@ -157,10 +164,13 @@ fn Exchange.dial(edit self, edit tx: Tx, client: ClientId, to: Int) -> Text {
 
   if @fabric.is_idle(from) and @fabric.is_idle(to) { @require_room(to) }
 
+  edit counts = if @fabric.rearranges { @tallies.on } else { @tallies.off }
   Connected { call, moves } = @fabric.edit_value(switch => switch.connect(from, to)) catch refusal {
+    if refusal is :blocked { counts.add_blocked() }
     return "error {refusal.name}"
   }
 
+  counts.add_connected(moves.size)
   @tell_port(edit tx, to, "incoming {call.id} from {from}")
   "ok call {call.id} middle {call.middle} moved {moves.size}"
 }

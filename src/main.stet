@@ -3,7 +3,9 @@
 
 import cli
 import net
+import settings
 import tasks
+import server/config
 import server/listener
 import ./exchange { Shared }
 import ./shape { PortCount, Shape, UnitCount, MiddleCount }
@@ -20,13 +22,19 @@ data Options is cli.Cli {
 // The exit code is 2 for a bad option, and 1 for any other failure.
 fn main() {
   Options { listen: address, units, ports_per_unit, middles } = cli.read<Options>("switch")
+  instructors = if settings.has("INSTRUCTORS") {
+    config.tokens_from_env("INSTRUCTORS")
+  } else {
+    config.empty_tokens()
+  }
+
   with Shared = exchange.new(Shape { units, ports_per_unit, middles }) {
     has_listened = listener.serve(
       address.host,
       address.port,
       talk.options,
       port => Console.line("listening on {address.line_with_port(port)}"),
-      connection => talk.handle_connection(edit connection),
+      connection => talk.handle_connection(edit connection, instructors),
       talk.send_goodbye,
     )
     if not has_listened { tasks.quit(1) }

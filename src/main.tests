@@ -3,13 +3,23 @@
 import tasks
 import server/scenarios { checkpoint, close, send_sigterm, wait, write_bytes }
 
+const token = "a-token-for-these-tests"
+
 // Starts a switch with four units of two ports each, so that ports 0 and 1 are on unit 0, 2 and 3
 // on unit 1, and so on. It has two middle units.
 fn with_switch(scenario: fn()) {
   scenarios.run(
     main,
     settings: [
-      "--listen", "127.0.0.1:8090", "--units", "4", "--ports-per-unit", "2", "--middles", "2",
+      "INSTRUCTORS=ann:{token}",
+      "--listen",
+      "127.0.0.1:8090",
+      "--units",
+      "4",
+      "--ports-per-unit",
+      "2",
+      "--middles",
+      "2",
     ],
     scenario,
   )
@@ -27,6 +37,10 @@ fn register(ports: [Int]) {
   for port in ports {
     expect send("p{port}", "register {port}\n") == "ok port {port}\n"
   }
+}
+
+fn sign_in() {
+  expect send("ann", "instructor {token}\n") == "ok instructor\n"
 }
 
 // Expects this reply to be the last thing on the connection.
@@ -246,5 +260,41 @@ test "data stays whole and in order while its call is moved" with scenarios {
     expect dialed == "ok call 4 middle 1 moved 1\n"
     expect send("p6", "send 3 last\n") == "ok sent 3\n"
     expect receive("p2") == lines.map(line => "data {line}").join("") + "data 3 last\n"
+  })
+}
+
+test "only an instructor can give instructions" with scenarios {
+  with_switch(() => {
+    sign_in()
+    register([0])
+    for instruction in ["rearrange off", "stats", "stats reset"] {
+      expect send("p0", "{instruction}\n") == "error not_instructor\n"
+      expect send("guest", "{instruction}\n") == "error not_instructor\n"
+    }
+
+    expect_last("p0", "instructor guess\nrearrange off\n", "error wrong_token\n")
+  })
+}
+
+test "with no tokens set, nobody is an instructor" with scenarios {
+  scenarios.run(main, settings: ["--listen", "127.0.0.1:8090"], () => {
+    expect_last("ann", "instructor {token}\n", "error wrong_token\n")
+  })
+}
+
+test "blocking is counted separately with rearrangement off and on" with scenarios {
+  with_switch(() => {
+    sign_in()
+    block_1_to_3()
+    expect send("ann", "stats reset\nrearrange off\n") == "ok stats reset\nok rearrange off\n"
+    expect send("p1", "dial 3\ndial 2\n") == "error blocked\nerror busy\n"
+    expect receive("p3") == ""
+    expect send("ann", "rearrange on\n") == "ok rearrange on\n"
+    expect send("p1", "dial 3\n") == "ok call 4 middle 1 moved 1\n"
+    expect send("ann", "stats\n").lines() == [
+      "tally off dials 1 blocked 1 (100.00%) rearranged 0 moves 0 longest_chain 0",
+      "tally on dials 1 blocked 0 (0.00%) rearranged 1 moves 1 longest_chain 1",
+      "ok stats",
+    ]
   })
 }

@@ -2,6 +2,8 @@
 import net
 import shared_state
 import tasks
+import server/auth_throttle
+import server/config
 import server/listener { Connection }
 import ./command { Command, Refusal }
 import ./exchange { ClientId, Shared }
@@ -23,27 +25,57 @@ fn leave(client: ClientId) {
   shared_state.change(Shared, (state, tx) => state.leave(edit tx, client))
 }
 
-pub fn handle_connection(edit connection: Connection) {
+pub fn handle_connection(edit connection: Connection, instructors: config.Tokens) {
   session = Session { client: shared_state.change(Shared, (state, _) => state.join()) }
+  client = session.client
   loop {
-    client = session.client
     line = next_line(edit connection, client)
     if line.trim().is_empty() { continue }
 
-    request = command.parse(line) else {
-      refuse(client, :bad_command)
-
-      // A guest may be speaking some other protocol, but a caller's typo shouldn't end its call.
-      if is_guest(client) { break }
-      continue
+    next = answer(edit connection, client, line, instructors) catch Refusal(refusal) {
+      tell(client, "error {refusal.name}")
+      after_refusal(refusal, is_guest(client))
     }
 
-    run(edit connection, client, request) catch Refusal(refusal) { refuse(client, refusal) }
-    if request is :quit { break }
+    if next is :close { return send_output(edit connection, session.client) }
     if not is_guest(client) { connection.idle_timeout = forever }
   }
+}
 
-  send_output(edit connection, session.client)
+type Next = read_on | close
+
+// A guest's bad line may be some other protocol, but a caller's typo shouldn't end its call.
+table after_refusal(refusal: Refusal, from_guest: Bool) -> Next {
+  :wrong_token | _    => :close
+  :bad_command | true => :close
+  _            | _    => :read_on
+}
+
+fn answer(
+  edit connection: Connection,
+  client: ClientId,
+  line: [u8],
+  instructors: config.Tokens,
+) -> Next {
+  request = command.parse(line) else fail Refusal.bad_command
+  match request {
+    :command(order) => run(edit connection, client, order)
+    :sign_in(token) => sign_in(connection.socket, client, token, instructors)
+    :quit => {
+      tell(client, "ok quit")
+      return :close
+    }
+  }
+
+  :read_on
+}
+
+fn sign_in(socket: net.Conn, client: ClientId, token: Str, instructors: config.Tokens) {
+  match auth_throttle.verify_token_text(socket, token, instructors) {
+    :valid(_) => shared_state.change(Shared, (state, tx) => state.make_instructor(edit tx, client))
+    :invalid => fail Refusal.wrong_token
+    :try_later => fail Refusal.try_later
+  }
 }
 
 // Waits for the client's next line, and meanwhile sends whatever arrives in its outbox.
@@ -84,8 +116,8 @@ fn run(edit connection: Connection, client: ClientId, request: Command) {
   }
 }
 
-fn refuse(client: ClientId, refusal: Refusal) {
-  shared_state.change(Shared, (state, tx) => state.tell(edit tx, client, "error {refusal.name}"))
+fn tell(client: ClientId, line: Str) {
+  shared_state.change(Shared, (state, tx) => state.tell(edit tx, client, line))
 }
 
 fn is_guest(client: ClientId) -> Bool { shared_state.read(Shared, state => state.is_guest(client)) }
