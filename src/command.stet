@@ -1,4 +1,6 @@
 // The lines that a client can send, and the reasons why one can be refused.
+import ./fabric { Condition }
+import ./shape { Stage, Unit }
 
 // A connection's own task deals with a request, unless it's a Command, which is for the exchange.
 pub type Request = command(Command) | sign_in(token: Text) | quit
@@ -11,11 +13,12 @@ pub type Command =
   | instruct(Instruction)
 
 // What only an instructor may ask for.
-pub type Instruction = rearrange(Bool) | stats | reset_stats
+pub type Instruction = rearrange(Bool) | set_condition(Unit, Condition) | stats | reset_stats
 
 pub type Refusal =
   | bad_command
   | no_such_port
+  | no_such_unit
   | port_taken
   | already_registered
   | not_registered
@@ -43,6 +46,8 @@ fn parse_instruction(words: [Str]) -> Instruction? {
   match words {
     ["rearrange", "on"] => :rearrange(true)
     ["rearrange", "off"] => :rearrange(false)
+    ["retire", stage, number] => :set_condition(try parse_unit(stage, number), :retiring)
+    ["restore", stage, number] => :set_condition(try parse_unit(stage, number), :working)
     ["stats"] => :stats
     ["stats", "reset"] => :reset_stats
     else => none
@@ -56,6 +61,10 @@ fn parse_send(rest: [u8]) -> Command? {
   payload = try after_call
   if payload.has('\r') { return none }
   :send(try parse_number(call), payload)
+}
+
+fn parse_unit(stage: Str, number: Str) -> Unit? {
+  Unit { stage: try Stage.from_name(stage), number: try parse_number(number) }
 }
 
 fn parse_number(word: [u8]) -> Int? { Int.of(try word.to_u64()) }

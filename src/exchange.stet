@@ -8,9 +8,10 @@ part instructing
 import shared_state { SharedState, Table, Tx, Visitor }
 import tasks
 import ./command { Command, Instruction, Refusal }
-import ./fabric { Connected, Fabric }
+import ./fabric { Condition, Connected, Fabric }
 import ./paths { Call }
-import ./shape { Shape }
+import ./report
+import ./shape { Shape, Unit }
 import ./tally { Comparison }
 
 // Once a client has this many bytes waiting, whoever would add data or a call to them has to wait.
@@ -193,6 +194,6 @@ fn Exchange.hang_up(edit self, edit tx: Tx, client: ClientId, id: Int) -> Text {
 
 // Ends a call from one of its ports, and tells the other why.
 fn Exchange.end_call(edit self, edit tx: Tx, call: Call, port: Size, reason: Str) {
-  @fabric.edit_value(switch => switch.release(call.id))
+  _ = @fabric.edit_value(switch => switch.release(call.id))
   @tell_port(edit tx, call.far_port(port), "ended {call.id} {reason}")
 }

@@ -3,12 +3,16 @@ part proofs/fabric
 
 import ./paths { Call, Ends, Side, is_open, no_link_is_shared }
 import ./rearrange { Move, has_free_link, only_moved }
-import ./shape { Shape }
+import ./shape { Shape, Stage, Unit }
+
+// A retiring unit takes no new calls, and keeps its old ones until they end or can be moved.
+pub type Condition = working | retiring
 
 pub type Fabric {
   pub readonly shape: Shape,
   pub readonly calls: List<Call> = [],  // oldest first
-  pub rearranges: Bool = true,
+  pub readonly rearranges: Bool = true,
+  conditions: Map<Unit, Condition> = Map(),  // A unit that isn't here is working.
   next_id: Int = 1,
 }
   // No internal link carries two calls.
@@ -24,7 +28,7 @@ pub type Fabric {
     call.from != call.to and call.ends == ends_of(@shape, call.from, call.to) and call.id < @next_id
   }
 
-pub type Refusal = own_port | in_call | busy | blocked
+pub type Refusal = own_port | in_call | busy | out_of_service | blocked
 
 // A new call, and the calls that were moved to fit it.
 pub data Connected { call: Call, moves: List<Move> }
@@ -43,7 +47,32 @@ pub fn Fabric.is_idle(self, port: Int) -> Bool {
   not @calls.any(call => call.has_port(port))
 }
 
-fn Fabric.middles(self) -> List<Size> { List.filled_by(@shape.middles, middle => middle) }
+pub fn Fabric.condition(self, unit: Unit) -> Condition { @conditions.get(unit) else :working }
+
+fn Fabric.is_working(self, stage: Stage, number: Int) -> Bool {
+  @condition(Unit { stage, number }) is :working
+}
+
+// Whether the entry and exit units that a call between these ports would need are working.
+pub fn Fabric.is_in_service(self, from: Size, to: Size) -> Bool {
+  @is_working(:entry, @shape.unit_of(from)) and @is_working(:exit, @shape.unit_of(to))
+}
+
+pub fn Fabric.working_middles(self) -> List<Size> {
+  claim result.all_distinct(middle => middle)
+  claim every middle in result { middle < @shape.middles and @is_working(:middle, middle) }
+  claim every middle in 0..@shape.middles {
+    if @is_working(:middle, middle) { result.has(middle) }
+  }
+
+  all: List<Size> = List.filled_by(@shape.middles, middle => middle)
+  all.filter(middle => @is_working(:middle, middle))
+}
+
+// Whether the switch meets Slepian and Duguid's condition for never blocking.
+pub fn Fabric.is_nonblocking(self) -> Bool {
+  @rearranges and @working_middles().size >= @shape.ports_per_unit
+}
 
 // Sets up a call between two ports.
 pub fn Fabric.connect(edit self, from: Size, to: Size) -> Connected fails Refusal {
@@ -56,16 +85,24 @@ pub fn Fabric.connect(edit self, from: Size, to: Size) -> Connected fails Refusa
     @calls.last() == result.call
       and result.call.from == from
       and result.call.to == to
-      and only_moved(old @calls, @calls[..@calls.size - 1], @middles())
+      and only_moved(old @calls, @calls[..@calls.size - 1], @working_middles())
   }
 
-  spec are_idle = from != to and (old self).is_idle(from) and (old self).is_idle(to)
-  spec has_free_path = any middle in (old self).middles() {
+  // It crosses only working units.
+  claim if succeeds {
+    @is_in_service(from, to) and @is_working(:middle, result.call.middle)
+  }
+
+  spec are_idle = from != to
+    and (old self).is_idle(from)
+    and (old self).is_idle(to)
+    and (old self).is_in_service(from, to)
+  spec has_free_path = any middle in (old self).working_middles() {
     is_open(old @calls, ends_of(old @shape, from, to), middle)
   }
 
-  // Two idle ports always connect, given rearrangement and enough middle units.
-  claim if are_idle and @rearranges and @middles().size >= @shape.ports_per_unit { succeeds }
+  // Two idle ports always connect, given rearrangement and enough working middle units.
+  claim if are_idle and @is_nonblocking() { succeeds }
 
   // Calls are moved only if rearrangement is on, and there's no other way.
   claim if are_idle and has_free_path { succeeds and @calls[..@calls.size - 1] == old @calls }
@@ -74,9 +111,10 @@ pub fn Fabric.connect(edit self, from: Size, to: Size) -> Connected fails Refusa
   if from == to { fail Refusal.own_port }
   if not @is_idle(from) { fail Refusal.in_call }
   if not @is_idle(to) { fail Refusal.busy }
+  if not @is_in_service(from, to) { fail Refusal.out_of_service }
 
   ends = ends_of(@shape, from, to)
-  middles = @middles()
+  middles = @working_middles()
   proof if middles.size >= @shape.ports_per_unit {
     unit_has_a_spare_link(self, middles, :entry, from)
     unit_has_a_spare_link(self, middles, :exit, to)
@@ -89,9 +127,58 @@ pub fn Fabric.connect(edit self, from: Size, to: Size) -> Connected fails Refusa
   Connected { call, moves: room.moves }
 }
 
-// Ends the call with this id, if there is one.
-pub fn Fabric.release(edit self, id: Int) {
-  claim @calls == (old @calls).filter(call => call.id != id)
+// Ends the call with this id, if there is one. Calls on retiring units may then move to its links.
+pub fn Fabric.release(edit self, id: Int) -> List<Move> {
+  claim only_moved((old @calls).filter(call => call.id != id), @calls, @working_middles())
 
   @calls.retain(call => call.id != id)
+  @evacuate()
+}
+
+pub fn Fabric.set_rearranging(edit self, is_on: Bool) -> List<Move> {
+  claim @rearranges == is_on and only_moved(old @calls, @calls, @working_middles())
+
+  @rearranges = is_on
+  @evacuate()
+}
+
+// Retires a unit or restores it, neither of which drops a call.
+pub fn Fabric.set_condition(edit self, unit: Unit, condition: Condition) -> List<Move> {
+  claim @condition(unit) == condition and only_moved(old @calls, @calls, @working_middles())
+
+  @conditions[unit] = condition
+  @evacuate()
+}
+
+// Moves as many calls as will fit off the middle units that aren't working, oldest first. One pass
+// is enough, since each call that moves leaves less room for the rest.
+fn Fabric.evacuate(edit self) -> List<Move> {
+  claim identical(self, Fabric { ..old self, calls: @calls })
+  claim only_moved(old @calls, @calls, @working_middles())
+  claim if @is_nonblocking() {
+    every call in @calls { @working_middles().has(call.middle) }
+  }
+
+  middles = @working_middles()
+  var moves = List<Move>()
+  for i in 0..@calls.size {
+    invariant only_moved(old @calls, @calls, middles) and no_link_is_shared(@calls)
+    invariant if @rearranges and middles.size >= @shape.ports_per_unit {
+      every j in 0..i { middles.has(@calls[j].middle) }
+    }
+
+    call = @calls[i]
+    if middles.has(call.middle) { continue }
+    proof if middles.size >= @shape.ports_per_unit {
+      unit_has_a_spare_link(self, middles, :entry, call.from)
+      unit_has_a_spare_link(self, middles, :exit, call.to)
+    }
+
+    room = rearrange.make_room(edit @calls, middles, call.ends, @rearranges) else continue
+    @calls[i].middle = room.middle
+    moves.extend(room.moves)
+    moves.push(Move { call: call.id, from: call.middle, to: room.middle })
+  }
+
+  moves
 }

@@ -15,7 +15,7 @@ test "a port is in one call at a time" {
   expect fabric.connect(4, 4) fails :own_port
   expect fabric.connect(each(0, 2), 4) fails :in_call
   expect fabric.connect(4, each(0, 2)) fails :busy
-  fabric.release(call.id)
+  _ = fabric.release(call.id)
   expect fabric.connect(2, 0).call.id != call.id
 }
 
@@ -33,17 +33,62 @@ fn blocked_from_1_to_3() -> Fabric {
   _ = fabric.connect(0, 4)
   holder = fabric.connect(7, 1).call
   _ = fabric.connect(6, 2)
-  fabric.release(holder.id)
+  _ = fabric.release(holder.id)
   fabric
 }
 
 test "a blocked call gets through by moving another, if rearrangement is on" {
   var fabric = blocked_from_1_to_3()
-  fabric.rearranges = false
+  _ = fabric.set_rearranging(false)
   expect fabric.connect(1, 3) fails :blocked
 
-  fabric.rearranges = true
+  _ = fabric.set_rearranging(true)
   connected = fabric.connect(1, 3)
   expect connected.moves == [Move { call: 3, from: 1, to: 0 }]
   expect connected.call.middle == 1
+}
+
+fn middle(number: Int) -> Unit { Unit { stage: :middle, number } }
+
+test "a retiring unit keeps a call until there's room for it elsewhere" {
+  var fabric = Fabric(small)
+  _ = fabric.connect(0, 2)
+  _ = fabric.connect(1, 4)
+  _ = fabric.connect(6, 7)
+  expect fabric.set_condition(middle(0), :retiring) == [Move { call: 3, from: 0, to: 1 }]
+  expect fabric.calls.map(call => call.middle) == [0, 1, 1]
+  expect fabric.release(2) == [Move { call: 1, from: 0, to: 1 }]
+  expect fabric.connect(1, 4) fails :blocked
+  expect fabric.set_condition(middle(0), :working) == []
+  expect fabric.connect(1, 4).call.middle == 0
+}
+
+// Adds a third middle unit, and has call 4 on it need a chain to leave it.
+fn needs_a_chain_to_leave_middle_2() -> Fabric {
+  var fabric = Fabric(Shape { ..small, middles: 3 })
+  _ = fabric.connect(0, 4)
+  _ = fabric.connect(7, 1)
+  _ = fabric.connect(6, 2)
+  _ = fabric.release(2)
+  expect fabric.connect(1, 3).call.middle == 2
+  fabric
+}
+
+test "a retirement moves other calls only once rearrangement is on" {
+  var fabric = needs_a_chain_to_leave_middle_2()
+  _ = fabric.set_rearranging(false)
+  expect fabric.set_condition(middle(2), :retiring) == []
+  expect fabric.set_rearranging(true)
+    == [Move { call: 3, from: 1, to: 0 }, Move { call: 4, from: 2, to: 1 }]
+}
+
+test "a retiring entry or exit unit takes no new calls, in its own direction" {
+  var fabric = Fabric(small)
+  _ = fabric.connect(0, 4)
+  _ = fabric.set_condition(Unit { stage: :entry, number: 0 }, :retiring)
+  _ = fabric.set_condition(Unit { stage: :exit, number: 1 }, :retiring)
+  expect fabric.connect(1, 6) fails :out_of_service
+  expect fabric.connect(6, 2) fails :out_of_service
+  _ = fabric.connect(2, 1)
+  expect fabric.calls.size == 2
 }

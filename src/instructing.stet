@@ -18,13 +18,20 @@ fn Exchange.instruct(edit self, client: ClientId, instruction: Instruction) -> T
   @require_instructor(client)
   match instruction {
     :rearrange(is_on) => {
-      @fabric.edit_value(switch => { switch.rearranges = is_on })
+      _ = @fabric.edit_value(switch => switch.set_rearranging(is_on))
       "ok rearrange {on_or_off(is_on)}"
     }
+    :set_condition(unit, condition) => @set_condition(unit, condition)
     :stats => "{@tallies.lines()}ok stats"
     :reset_stats => {
       @tallies = Comparison {}
       "ok stats reset"
     }
   }
+}
+
+fn Exchange.set_condition(edit self, unit: Unit, condition: Condition) -> Text {
+  if not @fabric.shape.has_unit(unit) { fail Refusal.no_such_unit }
+  moves = @fabric.edit_value(switch => switch.set_condition(unit, condition))
+  "ok {report.unit_line(@fabric.value, unit)} moved {moves.size}"
 }

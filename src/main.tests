@@ -267,7 +267,9 @@ test "only an instructor can give instructions" with scenarios {
   with_switch(() => {
     sign_in()
     register([0])
-    for instruction in ["rearrange off", "stats", "stats reset"] {
+    for instruction in [
+      "rearrange off", "retire middle 0", "restore exit 0", "stats", "stats reset",
+    ] {
       expect send("p0", "{instruction}\n") == "error not_instructor\n"
       expect send("guest", "{instruction}\n") == "error not_instructor\n"
     }
@@ -296,5 +298,23 @@ test "blocking is counted separately with rearrangement off and on" with scenari
       "tally on dials 1 blocked 0 (0.00%) rearranged 1 moves 1 longest_chain 1",
       "ok stats",
     ]
+  })
+}
+
+test "a call carries on while its unit retires" with scenarios {
+  with_switch(() => {
+    sign_in()
+    register([0, 1, 2, 4])
+    expect send("p0", "dial 2\n") == "ok call 1 middle 0 moved 0\n"
+    expect send("p1", "dial 4\n") == "ok call 2 middle 1 moved 0\n"
+    expect send("ann", "retire middle 2\nretire entry 4\n") == "error no_such_unit\n".repeat(2)
+    expect send("ann", "retire middle 0\n") == "ok middle 0 retiring calls 1 moved 0\n"
+    expect send("p0", "send 1 before\n") == "ok sent 1\n"
+    expect send("p1", "hangup 2\ndial 4\n") == "ok hangup 2\nerror blocked\n"
+    expect send("ann", "retire middle 0\n") == "ok middle 0 retired calls 0 moved 0\n"
+    expect send("p0", "send 1 after\n") == "ok sent 1\n"
+    expect receive("p2") == "incoming 1 from 0\ndata 1 before\ndata 1 after\n"
+    expect send("ann", "restore middle 0\n") == "ok middle 0 working calls 0 moved 0\n"
+    expect send("p1", "dial 4\n") == "ok call 3 middle 0 moved 0\n"
   })
 }

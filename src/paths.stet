@@ -4,6 +4,8 @@
 // from its entry unit to its middle unit, and one from there to its exit unit. The list of calls is
 // the only record of which links are busy, so there's no second table to keep in step with it.
 
+import ./shape { Unit }
+
 pub type Side = entry | exit
 
 // An entry unit and an exit unit that a call has to join.
@@ -28,6 +30,14 @@ pub fn Ends.unit(self, side: Side) -> Size {
 // Whether the call is on the link between this entry or exit unit and this middle unit.
 pub fn Call.is_on(self, side: Side, unit: Size, middle: Size) -> Bool {
   @middle == middle and @ends.unit(side) == unit
+}
+
+pub fn Call.crosses(self, unit: Unit) -> Bool {
+  unit.number == match unit.stage {
+    :entry => @ends.entry
+    :middle => @middle
+    :exit => @ends.exit
+  }
 }
 
 pub fn Call.has_port(self, port: Int) -> Bool { @from == port or @to == port }

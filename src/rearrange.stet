@@ -17,12 +17,11 @@ pub data Room { middle: Size, moves: List<Move> }
 // Calls, by index, that are in turn on `wanted` and on `spare`. Swapping them frees `wanted`.
 data Chain { wanted: Size, spare: Size, members: List<Size> }
 
-// Whether `after` has the same calls as `before`, and any that moved went between two of `middles`.
+// Whether `after` has the same calls as `before`, and any that moved ended up on one of `middles`.
 pub spec fn only_moved(before: [Call], after: [Call], middles: [Size]) -> Bool {
   after.size == before.size and every i, call in before {
     after[i] == Call { ..call, middle: after[i].middle }
-      and (after[i].middle == call.middle
-        or (middles.has(call.middle) and middles.has(after[i].middle)))
+      and (after[i].middle == call.middle or middles.has(after[i].middle))
   }
 }
 

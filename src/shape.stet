@@ -1,4 +1,4 @@
-// The size of a switch, and how its ports are numbered.
+// The size of a switch, and how its units and ports are numbered.
 
 pub type UnitCount = Int where 1 <= it <= 64
 pub type PortCount = Int where 1 <= it <= 64
@@ -6,6 +6,16 @@ pub type MiddleCount = Int where 1 <= it <= 128
 
 // There are `units` entry units, and as many exit units. Everything is numbered from 0.
 pub data Shape { units: UnitCount, ports_per_unit: PortCount, middles: MiddleCount }
+
+pub type Stage = entry | middle | exit
+
+pub data Unit { stage: Stage, number: Int }
+
+pub fn Shape.units_in(self, stage: Stage) -> Size {
+  if stage is :middle { @middles } else { @units }
+}
+
+pub fn Shape.has_unit(self, unit: Unit) -> Bool { 0 <= unit.number < @units_in(unit.stage) }
 
 pub fn Shape.port_count(self) -> Size { @units * @ports_per_unit }
 
