@@ -46,6 +46,7 @@ fn parse_instruction(words: [Str]) -> Instruction? {
   match words {
     ["rearrange", "on"] => :rearrange(true)
     ["rearrange", "off"] => :rearrange(false)
+    ["fail", stage, number] => :set_condition(try parse_unit(stage, number), :failed)
     ["retire", stage, number] => :set_condition(try parse_unit(stage, number), :retiring)
     ["restore", stage, number] => :set_condition(try parse_unit(stage, number), :working)
     ["stats"] => :stats

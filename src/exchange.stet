@@ -8,7 +8,7 @@ part instructing
 import shared_state { SharedState, Table, Tx, Visitor }
 import tasks
 import ./command { Command, Instruction, Refusal }
-import ./fabric { Condition, Connected, Fabric }
+import ./fabric { Condition, Connected, Fabric, Fallout }
 import ./paths { Call }
 import ./report
 import ./shape { Shape, Unit }
@@ -131,7 +131,7 @@ fn Exchange.carry_out(edit self, edit tx: Tx, client: ClientId, request: Command
     :dial(port) => @dial(edit tx, client, port)
     :send(call, payload) => @send(edit tx, client, call, payload)
     :hang_up(call) => @hang_up(edit tx, client, call)
-    :instruct(instruction) => @instruct(client, instruction)
+    :instruct(instruction) => @instruct(edit tx, client, instruction)
   }
 }
 

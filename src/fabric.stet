@@ -6,7 +6,7 @@ import ./rearrange { Move, has_free_link, only_moved }
 import ./shape { Shape, Stage, Unit }
 
 // A retiring unit takes no new calls, and keeps its old ones until they end or can be moved.
-pub type Condition = working | retiring
+pub type Condition = working | retiring | failed
 
 pub type Fabric {
   pub readonly shape: Shape,
@@ -27,11 +27,24 @@ pub type Fabric {
   claim every call in @calls {
     call.from != call.to and call.ends == ends_of(@shape, call.from, call.to) and call.id < @next_id
   }
+  // No call crosses a failed unit.
+  claim every call in @calls {
+    call.middle < @shape.middles and not crosses_a_failure(@conditions, call)
+  }
+
+spec fn crosses_a_failure(conditions: Map<Unit, Condition>, call: Call) -> Bool {
+  conditions.get(Unit { stage: :entry, number: call.ends.entry }) == :failed
+    or conditions.get(Unit { stage: :middle, number: call.middle }) == :failed
+    or conditions.get(Unit { stage: :exit, number: call.ends.exit }) == :failed
+}
 
 pub type Refusal = own_port | in_call | busy | out_of_service | blocked
 
 // A new call, and the calls that were moved to fit it.
 pub data Connected { call: Call, moves: List<Move> }
+
+// What a change in a unit's condition did to the calls.
+pub data Fallout { moves: List<Move>, dropped: List<Call> = [] }
 
 pub fn Fabric.new(shape: Shape) -> Fabric { Fabric { shape } }
 
@@ -59,6 +72,7 @@ pub fn Fabric.is_in_service(self, from: Size, to: Size) -> Bool {
 }
 
 pub fn Fabric.working_middles(self) -> List<Size> {
+  claim result == range_list(0, @shape.middles).filter(middle => @is_working(:middle, middle))
   claim result.all_distinct(middle => middle)
   claim every middle in result { middle < @shape.middles and @is_working(:middle, middle) }
   claim every middle in 0..@shape.middles {
@@ -142,12 +156,38 @@ pub fn Fabric.set_rearranging(edit self, is_on: Bool) -> List<Move> {
   @evacuate()
 }
 
-// Retires a unit or restores it, neither of which drops a call.
-pub fn Fabric.set_condition(edit self, unit: Unit, condition: Condition) -> List<Move> {
-  claim @condition(unit) == condition and only_moved(old @calls, @calls, @working_middles())
+// Fails a unit, retires it or restores it. A failure drops the calls that can't be moved off it.
+pub fn Fabric.set_condition(edit self, unit: Unit, condition: Condition) -> Fallout {
+  claim @condition(unit) == condition
+  claim every call in result.dropped { call.crosses(unit) }
+  claim every call in old @calls { has_call(@calls, call) or has_call(result.dropped, call) }
 
-  @conditions[unit] = condition
-  @evacuate()
+  // Only a failure drops calls, and not that of a middle unit if enough others are left.
+  claim if condition is not :failed or (unit.stage is :middle and @is_nonblocking()) {
+    result.dropped.is_empty() and only_moved(old @calls, @calls, @working_middles())
+  }
+
+  // A failing unit retires first, so that the calls that can leave it do.
+  @conditions[unit] = if condition is :failed { :retiring } else { condition }
+  var moves = @evacuate()
+  if condition is not :failed { return Fallout { moves } }
+
+  spec retired = self
+  dropped = @calls.filter(call => call.crosses(unit))
+  @calls.retain(call => not call.crosses(unit))
+  @conditions[unit] = :failed
+  prove @working_middles() == retired.working_middles()
+  prove if unit.stage is :middle and retired.is_nonblocking() {
+    dropped.is_empty() and @calls == retired.calls
+  }
+
+  moves.extend(@evacuate())
+  Fallout { moves, dropped }
+}
+
+// Whether this call is among `calls`, on any middle unit.
+spec fn has_call(calls: [Call], call: Call) -> Bool {
+  any other in calls { other == Call { ..call, middle: other.middle } }
 }
 
 // Moves as many calls as will fit off the middle units that aren't working, oldest first. One pass

@@ -55,11 +55,11 @@ test "a retiring unit keeps a call until there's room for it elsewhere" {
   _ = fabric.connect(0, 2)
   _ = fabric.connect(1, 4)
   _ = fabric.connect(6, 7)
-  expect fabric.set_condition(middle(0), :retiring) == [Move { call: 3, from: 0, to: 1 }]
+  expect fabric.set_condition(middle(0), :retiring).moves == [Move { call: 3, from: 0, to: 1 }]
   expect fabric.calls.map(call => call.middle) == [0, 1, 1]
   expect fabric.release(2) == [Move { call: 1, from: 0, to: 1 }]
   expect fabric.connect(1, 4) fails :blocked
-  expect fabric.set_condition(middle(0), :working) == []
+  expect fabric.set_condition(middle(0), :working).moves == []
   expect fabric.connect(1, 4).call.middle == 0
 }
 
@@ -77,7 +77,7 @@ fn needs_a_chain_to_leave_middle_2() -> Fabric {
 test "a retirement moves other calls only once rearrangement is on" {
   var fabric = needs_a_chain_to_leave_middle_2()
   _ = fabric.set_rearranging(false)
-  expect fabric.set_condition(middle(2), :retiring) == []
+  expect fabric.set_condition(middle(2), :retiring).moves == []
   expect fabric.set_rearranging(true)
     == [Move { call: 3, from: 1, to: 0 }, Move { call: 4, from: 2, to: 1 }]
 }
@@ -91,4 +91,23 @@ test "a retiring entry or exit unit takes no new calls, in its own direction" {
   expect fabric.connect(6, 2) fails :out_of_service
   _ = fabric.connect(2, 1)
   expect fabric.calls.size == 2
+}
+
+test "a failure drops a call only if it can't be moved" {
+  var fabric = needs_a_chain_to_leave_middle_2()
+  is_on = each(false, true)
+  _ = fabric.set_rearranging(is_on)
+  fallout = fabric.set_condition(middle(2), :failed)
+  expect fallout.dropped.map(call => call.id) == if is_on { [] } else { [4] }
+  expect fabric.calls.map(call => call.middle) == if is_on { [0, 0, 1] } else { [0, 1] }
+}
+
+test "a failed exit unit drops its calls, whose links then go to a retiring unit's calls" {
+  var fabric = Fabric(small)
+  _ = fabric.connect(0, 2)
+  _ = fabric.connect(1, 4)
+  _ = fabric.set_condition(middle(1), :retiring)
+  fallout = fabric.set_condition(Unit { stage: :exit, number: 1 }, :failed)
+  expect fallout.dropped.map(call => call.id) == [1]
+  expect fallout.moves == [Move { call: 2, from: 1, to: 0 }]
 }

@@ -268,7 +268,7 @@ test "only an instructor can give instructions" with scenarios {
     sign_in()
     register([0])
     for instruction in [
-      "rearrange off", "retire middle 0", "restore exit 0", "stats", "stats reset",
+      "rearrange off", "fail entry 0", "retire middle 0", "restore exit 0", "stats", "stats reset",
     ] {
       expect send("p0", "{instruction}\n") == "error not_instructor\n"
       expect send("guest", "{instruction}\n") == "error not_instructor\n"
@@ -308,13 +308,33 @@ test "a call carries on while its unit retires" with scenarios {
     expect send("p0", "dial 2\n") == "ok call 1 middle 0 moved 0\n"
     expect send("p1", "dial 4\n") == "ok call 2 middle 1 moved 0\n"
     expect send("ann", "retire middle 2\nretire entry 4\n") == "error no_such_unit\n".repeat(2)
-    expect send("ann", "retire middle 0\n") == "ok middle 0 retiring calls 1 moved 0\n"
+    expect send("ann", "retire middle 0\n") == "ok middle 0 retiring calls 1 moved 0 dropped 0\n"
     expect send("p0", "send 1 before\n") == "ok sent 1\n"
     expect send("p1", "hangup 2\ndial 4\n") == "ok hangup 2\nerror blocked\n"
-    expect send("ann", "retire middle 0\n") == "ok middle 0 retired calls 0 moved 0\n"
+    expect send("ann", "retire middle 0\n") == "ok middle 0 retired calls 0 moved 0 dropped 0\n"
     expect send("p0", "send 1 after\n") == "ok sent 1\n"
     expect receive("p2") == "incoming 1 from 0\ndata 1 before\ndata 1 after\n"
-    expect send("ann", "restore middle 0\n") == "ok middle 0 working calls 0 moved 0\n"
+    expect send("ann", "restore middle 0\n") == "ok middle 0 working calls 0 moved 0 dropped 0\n"
     expect send("p1", "dial 4\n") == "ok call 3 middle 0 moved 0\n"
+  })
+}
+
+test "a failure moves the calls that it can, and tells both ends of the others" with scenarios {
+  with_switch(() => {
+    sign_in()
+    register([0, 1, 2, 4, 6, 7])
+    expect send("p0", "dial 2\n") == "ok call 1 middle 0 moved 0\n"
+    expect send("p1", "dial 4\n") == "ok call 2 middle 1 moved 0\n"
+    expect send("p6", "dial 7\nsend 3 a\n") == "ok call 3 middle 0 moved 0\nok sent 3\n"
+    expect send("p0", "send 1 last\n") == "ok sent 1\n"
+    expect send("ann", "fail middle 0\n") == "ok middle 0 failed calls 0 moved 1 dropped 1\n"
+    expect send("p0", "send 1 lost\n") == "ended 1 unit_failed\nerror no_such_call\n"
+    expect receive("p2") == "incoming 1 from 0\ndata 1 last\nended 1 unit_failed\n"
+    expect send("p6", "send 3 b\n") == "ok sent 3\n"
+    expect receive("p7") == "incoming 3 from 6\ndata 3 a\ndata 3 b\n"
+
+    expect send("ann", "fail entry 0\n") == "ok entry 0 failed calls 0 moved 0 dropped 1\n"
+    expect send("p0", "dial 2\n") == "error out_of_service\n"
+    expect send("p2", "dial 0\n") == "ok call 4 middle 1 moved 0\n"
   })
 }
