@@ -1,0 +1,163 @@
+// Runs the fabric for a long time beside a plain model of what an onlooker is told. The model is
+// built only from the calls, moves and drops that the fabric reports, and checks each against the
+// rules.
+import random
+import ./fabric { Condition, Fabric }
+import ./rearrange { Move }
+import ./shape { Shape, Stage, Unit }
+
+data Route { from: Int, to: Int, middle: Int }
+
+type Model {
+  shape: Shape,
+  routes: Map<Int, Route> = Map(),  // by call id
+  conditions: Map<Unit, Condition> = Map(),
+  rearranges: Bool = true,
+  longest_chain: Int = 0,
+}
+
+fn Model.units_of(self, route: Route) -> List<Unit> {
+  [
+    Unit { stage: :entry, number: route.from / @shape.ports_per_unit },
+    Unit { stage: :middle, number: route.middle },
+    Unit { stage: :exit, number: route.to / @shape.ports_per_unit },
+  ]
+}
+
+fn Model.works(self, unit: Unit) -> Bool { (@conditions.get(unit) else :working) is :working }
+
+// Returns the working middle units to which an entry or exit unit has a free link.
+fn Model.free_links(self, unit: Unit) -> List<Int> {
+  all: List<Int> = List.filled_by(@shape.middles, number => number)
+  all.filter(
+    number => @works(Unit { stage: :middle, number })
+      and not @routes.any((_, route) => route.middle == number and @units_of(route).has(unit))
+  )
+}
+
+type Fit = direct | by_moving | blocked
+
+// By Kőnig's theorem, some arrangement fits a call exactly when both its ends have a free link.
+fn Model.fit(self, route: Route) -> Fit {
+  at_entry = @free_links(@units_of(route)[0])
+  at_exit = @free_links(@units_of(route)[2])
+  if at_entry.any(middle => at_exit.has(middle)) { return :direct }
+  if @rearranges and at_entry.size > 0 and at_exit.size > 0 { :by_moving } else { :blocked }
+}
+
+fn Model.apply(edit self, moves: [Move]) {
+  for move in moves {
+    edit route = @routes.get(move.call) else panic("an unknown call moved")
+    expect route.middle == move.from and move.from != move.to
+    route.middle = move.to
+    expect @works(Unit { stage: :middle, number: move.to })
+  }
+}
+
+fn Model.dial(edit self, edit switch: Fabric, from: Size, to: Size) {
+  if from == to
+      or @routes.any((_, route) => [route.from, route.to].any(port => port == from or port == to)) {
+    expect switch.connect(from, to) fails :own_port | :in_call | :busy
+    return
+  }
+
+  wanted = Route { from, to, middle: 0 }
+  if not @works(@units_of(wanted)[0]) or not @works(@units_of(wanted)[2]) {
+    expect switch.connect(from, to) fails :out_of_service
+    return
+  }
+
+  fit = @fit(wanted)
+  if fit is :blocked {
+    expect switch.connect(from, to) fails :blocked
+    return
+  }
+
+  connected = switch.connect(from, to)
+  expect connected.moves.is_empty() == (fit is :direct)
+  @longest_chain = max(@longest_chain, connected.moves.size)
+  @apply(connected.moves)
+  @routes[connected.call.id] = Route { from, to, middle: connected.call.middle }
+}
+
+fn Model.hang_up(edit self, edit switch: Fabric, id: Int) {
+  @routes.retain((other, _) => other != id)
+  @apply(switch.release(id))
+}
+
+fn Model.set_condition(edit self, edit switch: Fabric, unit: Unit, condition: Condition) {
+  @conditions[unit] = condition
+  fallout = switch.set_condition(unit, condition)
+  if unit.stage is :middle { @apply(fallout.moves) }
+  for call in fallout.dropped {
+    route = @routes.get(call.id) else panic("an unknown call was dropped")
+    expect condition is :failed and @units_of(route).has(unit)
+    if unit.stage is :middle { expect @fit(route) is :blocked }
+  }
+
+  @routes.retain((id, _) => not fallout.dropped.any(call => call.id == id))
+  if unit.stage is not :middle { @apply(fallout.moves) }
+}
+
+fn Model.check(self, switch: Fabric) {
+  expect @routes == Map.of(
+    switch.calls,
+    call => (call.id, Route { from: call.from, to: call.to, middle: call.middle }),
+  )
+
+  var links = Set<(Unit, Int)>()
+  for _, route in @routes {
+    units = @units_of(route)
+    expect links.add((units[0], route.middle)) and links.add((units[2], route.middle))
+    expect units.all(unit => @conditions.get(unit) != :failed)
+
+    // A call stays on a retiring unit only while there's no room for it anywhere else.
+    if not @works(units[1]) { expect @fit(route) is :blocked }
+  }
+}
+
+// Takes random steps, of which about `percent_instructed` are an instructor's.
+fn walk(shape: Shape, seed: Int, steps: Int, percent_instructed: Int) -> Model {
+  var switch = Fabric(shape), model = Model { shape }, rng = random.new(seed)
+  for _ in 0..steps {
+    if rng.below(100) < percent_instructed {
+      instruct(edit model, edit switch, edit rng)
+    } else if rng.below(12) == 0 and rng.choice(model.routes.keys()) is some(id) {
+      model.hang_up(edit switch, id)
+    } else {
+      model.dial(edit switch, rng.below(shape.port_count()), rng.below(shape.port_count()))
+    }
+
+    model.check(switch)
+  }
+
+  model
+}
+
+fn instruct(edit model: Model, edit switch: Fabric, edit rng: random.Rng) {
+  if rng.below(4) == 0 {
+    model.rearranges = not model.rearranges
+    return model.apply(switch.set_rearranging(model.rearranges))
+  }
+
+  stages: List<Stage> = [:entry, :middle, :middle, :middle, :exit]
+  conditions: List<Condition> = [:working, :working, :working, :retiring, :failed]
+  stage = stages[rng.below(stages.size)]
+  unit = Unit { stage, number: rng.below(model.shape.units_in(stage)) }
+  model.set_condition(edit switch, unit, conditions[rng.below(conditions.size)])
+}
+
+test "the fabric follows the rules, whatever an instructor does" {
+  shape = Shape { units: each(1, 3, 6), ports_per_unit: each(1, 2, 4), middles: each(1, 2, 3, 5) }
+  _ = walk(shape, seed: shape.port_count() + shape.middles, steps: 1500, percent_instructed: 8)
+}
+
+test "a crowded switch needs long chains, and reports them rightly" {
+  model = walk(
+    Shape { units: 12, ports_per_unit: 6, middles: 3 },
+    seed: 1,
+    steps: 6000,
+    percent_instructed: 0,
+  )
+  expect model.longest_chain >= 4
+}
