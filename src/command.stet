@@ -10,10 +10,16 @@ pub type Command =
   | dial(port: Int)
   | send(call: Int, payload: List<u8>)
   | hang_up(call: Int)
+  | show
   | instruct(Instruction)
 
 // What only an instructor may ask for.
-pub type Instruction = rearrange(Bool) | set_condition(Unit, Condition) | stats | reset_stats
+pub type Instruction =
+  | rearrange(Bool)
+  | set_condition(Unit, Condition)
+  | watch(Bool)
+  | stats
+  | reset_stats
 
 pub type Refusal =
   | bad_command
@@ -38,6 +44,7 @@ pub fn parse(line: [u8]) -> Request? {
     ["register", port] => :command(:register(try parse_number(port)))
     ["dial", port] => :command(:dial(try parse_number(port)))
     ["hangup", call] => :command(:hang_up(try parse_number(call)))
+    ["show"] => :command(:show)
     else => :command(:instruct(try parse_instruction(words)))
   }
 }
@@ -49,6 +56,8 @@ fn parse_instruction(words: [Str]) -> Instruction? {
     ["fail", stage, number] => :set_condition(try parse_unit(stage, number), :failed)
     ["retire", stage, number] => :set_condition(try parse_unit(stage, number), :retiring)
     ["restore", stage, number] => :set_condition(try parse_unit(stage, number), :working)
+    ["watch", "on"] => :watch(true)
+    ["watch", "off"] => :watch(false)
     ["stats"] => :stats
     ["stats", "reset"] => :reset_stats
     else => none

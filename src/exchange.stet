@@ -3,13 +3,14 @@
 //
 // Replies and notices all go through a client's outbox, in the same change as the thing that they
 // report. So every client hears of things in the order in which they happened.
-part instructing
+part instructing, watching
 
 import shared_state { SharedState, Table, Tx, Visitor }
 import tasks
 import ./command { Command, Instruction, Refusal }
 import ./fabric { Condition, Connected, Fabric, Fallout }
 import ./paths { Call }
+import ./rearrange { Move }
 import ./report
 import ./shape { Shape, Unit }
 import ./tally { Comparison }
@@ -29,6 +30,7 @@ data Client {
   is_instructor: Bool = false,
   outbox: List<u8> = [],
   held_by: ClientId? = none,  // whose full outbox is holding up this client's command
+  missed_events: Int = 0,
 }
 
 data OutboxFull { client: ClientId }
@@ -39,6 +41,7 @@ pub type Exchange {
   fabric: Frozen<Fabric>,  // frozen so that only the changes that edit it have to copy it
   clients: Table<ClientId, Client> = Table(),
   owners: Table<Int, ClientId> = Table(),  // by port
+  watchers: List<ClientId> = [],
   tallies: Comparison = Comparison {},
   next_client: ClientId = 0,
 }
@@ -68,6 +71,7 @@ pub fn Exchange.leave(edit self, edit tx: Tx, client: ClientId) {
     @owners.remove(port)
   }
 
+  @set_watching(client, false)
   @release_held(edit tx, client)
   @clients.remove(client)
 }
@@ -85,7 +89,10 @@ pub fn Exchange.is_held(self, client: ClientId) -> Bool { @clients.at(client).he
 
 pub fn Exchange.take_output(edit self, edit tx: Tx, client: ClientId) -> List<u8> {
   @release_held(edit tx, client)
-  replace(edit @clients.at_to_edit(client).outbox, [])
+  edit row = @clients.at_to_edit(client)
+  if row.missed_events > 0 { row.outbox.extend("event missed {row.missed_events}\n") }
+  row.missed_events = 0
+  replace(edit row.outbox, [])
 }
 
 // Lets the clients that were waiting for room in this one's outbox try again.
@@ -131,6 +138,7 @@ fn Exchange.carry_out(edit self, edit tx: Tx, client: ClientId, request: Command
     :dial(port) => @dial(edit tx, client, port)
     :send(call, payload) => @send(edit tx, client, call, payload)
     :hang_up(call) => @hang_up(edit tx, client, call)
+    :show => "{report.overview(@fabric.value, @owners.keys())}ok show"
     :instruct(instruction) => @instruct(edit tx, client, instruction)
   }
 }
@@ -167,11 +175,17 @@ fn Exchange.dial(edit self, edit tx: Tx, client: ClientId, to: Int) -> Text {
 
   edit counts = if @fabric.rearranges { @tallies.on } else { @tallies.off }
   Connected { call, moves } = @fabric.edit_value(switch => switch.connect(from, to)) catch refusal {
-    if refusal is :blocked { counts.add_blocked() }
+    if refusal is :blocked {
+      counts.add_blocked()
+      @announce(edit tx, "blocked from {from} to {to}")
+    }
+
     return "error {refusal.name}"
   }
 
   counts.add_connected(moves.size)
+  @announce_moves(edit tx, moves)
+  @announce(edit tx, report.call_line(call))
   @tell_port(edit tx, to, "incoming {call.id} from {from}")
   "ok call {call.id} middle {call.middle} moved {moves.size}"
 }
@@ -194,6 +208,10 @@ fn Exchange.hang_up(edit self, edit tx: Tx, client: ClientId, id: Int) -> Text {
 
 // Ends a call from one of its ports, and tells the other why.
 fn Exchange.end_call(edit self, edit tx: Tx, call: Call, port: Size, reason: Str) {
-  _ = @fabric.edit_value(switch => switch.release(call.id))
+  before = @fabric
+  moves = @fabric.edit_value(switch => switch.release(call.id))
   @tell_port(edit tx, call.far_port(port), "ended {call.id} {reason}")
+  @announce(edit tx, "ended {call.id} {reason}")
+  @announce_moves(edit tx, moves)
+  @announce_units(edit tx, before.value)
 }

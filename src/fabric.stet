@@ -54,6 +54,8 @@ fn ends_of(shape: Shape, from: Size, to: Size) -> Ends {
 
 pub fn Fabric.call_at(self, port: Int) -> Call? { @calls.first_where(call => call.has_port(port)) }
 
+pub fn Fabric.calls_through(self, unit: Unit) -> Int { @calls.count(call => call.crosses(unit)) }
+
 pub fn Fabric.is_idle(self, port: Int) -> Bool {
   claim result == every call in @calls { call.from != port and call.to != port }
 

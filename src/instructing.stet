@@ -10,18 +10,15 @@ fn Exchange.require_instructor(self, client: ClientId) {
   if not @clients.at(client).is_instructor { fail Refusal.not_instructor }
 }
 
-fn on_or_off(is_on: Bool) -> Str {
-  if is_on { "on" } else { "off" }
-}
-
 fn Exchange.instruct(edit self, edit tx: Tx, client: ClientId, instruction: Instruction) -> Text {
   @require_instructor(client)
   match instruction {
-    :rearrange(is_on) => {
-      _ = @fabric.edit_value(switch => switch.set_rearranging(is_on))
-      "ok rearrange {on_or_off(is_on)}"
-    }
+    :rearrange(is_on) => @set_rearranging(edit tx, is_on)
     :set_condition(unit, condition) => @set_condition(edit tx, unit, condition)
+    :watch(is_on) => {
+      @set_watching(client, is_on)
+      "ok watch {report.on_or_off(is_on)}"
+    }
     :stats => "{@tallies.lines()}ok stats"
     :reset_stats => {
       @tallies = Comparison {}
@@ -30,12 +27,27 @@ fn Exchange.instruct(edit self, edit tx: Tx, client: ClientId, instruction: Inst
   }
 }
 
+fn Exchange.set_rearranging(edit self, edit tx: Tx, is_on: Bool) -> Text {
+  before = @fabric
+  moves = @fabric.edit_value(switch => switch.set_rearranging(is_on))
+  @announce(edit tx, "rearrange {report.on_or_off(is_on)}")
+  @announce_moves(edit tx, moves)
+  @announce_units(edit tx, before.value)
+  "ok rearrange {report.on_or_off(is_on)}"
+}
+
 fn Exchange.set_condition(edit self, edit tx: Tx, unit: Unit, condition: Condition) -> Text {
   if not @fabric.shape.has_unit(unit) { fail Refusal.no_such_unit }
+  before = @fabric
   Fallout { moves, dropped } = @fabric.edit_value(switch => switch.set_condition(unit, condition))
   for call in dropped {
-    for port in [call.from, call.to] { @tell_port(edit tx, port, "ended {call.id} unit_failed") }
+    notice = "ended {call.id} unit_failed"
+    @tell_port(edit tx, call.from, notice)
+    @tell_port(edit tx, call.to, notice)
+    @announce(edit tx, notice)
   }
 
+  @announce_moves(edit tx, moves)
+  @announce_units(edit tx, before.value)
   "ok {report.unit_line(@fabric.value, unit)} moved {moves.size} dropped {dropped.size}"
 }

@@ -268,7 +268,8 @@ test "only an instructor can give instructions" with scenarios {
     sign_in()
     register([0])
     for instruction in [
-      "rearrange off", "fail entry 0", "retire middle 0", "restore exit 0", "stats", "stats reset",
+      "rearrange off", "fail entry 0", "retire middle 0", "restore exit 0", "watch on", "stats",
+      "stats reset",
     ] {
       expect send("p0", "{instruction}\n") == "error not_instructor\n"
       expect send("guest", "{instruction}\n") == "error not_instructor\n"
@@ -336,5 +337,56 @@ test "a failure moves the calls that it can, and tells both ends of the others" 
     expect send("ann", "fail entry 0\n") == "ok entry 0 failed calls 0 moved 0 dropped 1\n"
     expect send("p0", "dial 2\n") == "error out_of_service\n"
     expect send("p2", "dial 0\n") == "ok call 4 middle 1 moved 0\n"
+  })
+}
+
+test "anyone can see the switch" with scenarios {
+  with_switch(() => {
+    sign_in()
+    block_1_to_3()
+    _ = send("ann", "fail exit 3\nretire entry 0\n")
+    expect send("guest", "show\n").lines() == [
+      "switch units 4 ports_per_unit 2 middles 2 rearrange on guarantee on",
+      "unit entry 0 retiring calls 1",
+      "unit middle 0 working calls 1",
+      "unit middle 1 working calls 1",
+      "unit exit 3 failed calls 0",
+      "ports 0 1 2 3 4 6 7",
+      "call 1 from 0 to 4 entry 0 middle 0 exit 2",
+      "call 3 from 6 to 2 entry 3 middle 1 exit 1",
+      "ok show",
+    ]
+    _ = send("ann", "retire middle 1\n")
+    expect send("guest", "show\n").contains("rearrange on guarantee off\n")
+  })
+}
+
+test "a watcher sees each move, and the end of a retirement" with scenarios {
+  with_switch(() => {
+    sign_in()
+    block_1_to_3()
+    expect send("ann", "watch on\nrearrange off\n")
+      == "ok watch on\nevent rearrange off\nok rearrange off\n"
+    _ = send("p1", "dial 3\n")
+    expect send("ann", "rearrange on\n")
+      == "event blocked from 1 to 3\nevent rearrange on\nok rearrange on\n"
+    _ = send("p1", "dial 3\n")
+    expect send("ann", "retire middle 1\n").lines() == [
+      "event moved 3 middle 1 to 0",
+      "event call 4 from 1 to 3 entry 0 middle 1 exit 1",
+      "event unit middle 1 retiring calls 1",
+      "ok middle 1 retiring calls 1 moved 0 dropped 0",
+    ]
+    _ = send("p0", "hangup 1\n")
+    _ = send("p6", "quit\n")
+    expect send("ann", "watch off\n").lines() == [
+      "event ended 1 hangup",
+      "event ended 3 disconnected",
+      "event moved 4 middle 1 to 0",
+      "event unit middle 1 retired calls 0",
+      "ok watch off",
+    ]
+    _ = send("p1", "hangup 4\n")
+    expect receive("ann") == ""
   })
 }

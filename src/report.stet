@@ -1,11 +1,47 @@
 // Describes the switch in the protocol's words.
 import ./fabric { Fabric }
+import ./paths { Call }
 import ./shape { Unit }
 
-// As in "middle 2 retiring calls 3". A retiring unit is called retired once it's empty.
-pub fn unit_line(switch: Fabric, unit: Unit) -> Text {
-  calls = switch.calls.count(call => call.crosses(unit))
+pub fn on_or_off(is_on: Bool) -> Str {
+  if is_on { "on" } else { "off" }
+}
+
+// A retiring unit is called retired once it's empty.
+pub fn state_of(switch: Fabric, unit: Unit) -> Text {
   condition = switch.condition(unit)
-  state = if condition is :retiring and calls == 0 { "retired" } else { condition.name }
-  "{unit.stage.name} {unit.number} {state} calls {calls}"
+  if condition is :retiring and switch.calls_through(unit) == 0 {
+    "retired"
+  } else {
+    condition.name
+  }
+}
+
+// As in "middle 2 retiring calls 3".
+pub fn unit_line(switch: Fabric, unit: Unit) -> Text {
+  "{unit.stage.name} {unit.number} {state_of(switch, unit)} calls {switch.calls_through(unit)}"
+}
+
+pub fn call_line(call: Call) -> Text {
+  "call {call.id} from {call.from} to {call.to}"
+    + " entry {call.ends.entry} middle {call.middle} exit {call.ends.exit}"
+}
+
+// Lists the settings, the registered ports, the calls, every middle unit, and any other unit that
+// isn't working.
+pub fn overview(switch: Fabric, ports: [Int]) -> Text {
+  shape = switch.shape
+  var text =
+    "switch units {shape.units} ports_per_unit {shape.ports_per_unit} middles {shape.middles}"
+  text.add(" rearrange {on_or_off(switch.rearranges)}")
+  text.add(" guarantee {on_or_off(switch.is_nonblocking())}\n")
+  for unit in shape.all_units() {
+    if unit.stage is :middle or switch.condition(unit) is not :working {
+      text.add("unit {unit_line(switch, unit)}\n")
+    }
+  }
+
+  text.add("ports{ports.sorted().map(port => " {port}").join("")}\n")
+  for call in switch.calls { text.add("{call_line(call)}\n") }
+  text
 }

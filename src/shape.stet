@@ -17,6 +17,10 @@ pub fn Shape.units_in(self, stage: Stage) -> Size {
 
 pub fn Shape.has_unit(self, unit: Unit) -> Bool { 0 <= unit.number < @units_in(unit.stage) }
 
+pub fn Shape.all_units(self) -> List<Unit> {
+  Stage.all.flat_map(stage => List.filled_by(@units_in(stage), number => Unit { stage, number }))
+}
+
 pub fn Shape.port_count(self) -> Size { @units * @ports_per_unit }
 
 pub fn Shape.has_port(self, port: Int) -> Bool { 0 <= port < @port_count() }

@@ -1,0 +1,34 @@
+// Tells the instructors who are watching what the switch does.
+part of exchange
+
+fn Exchange.set_watching(edit self, client: ClientId, is_on: Bool) {
+  @watchers.retain(watcher => watcher != client)
+  if is_on { @watchers.push(client) }
+}
+
+// A watcher that falls behind misses events, so that it never holds up a call.
+fn Exchange.announce(edit self, edit tx: Tx, event: Str) {
+  for watcher in copy @watchers {
+    if @clients.at(watcher).is_full() {
+      @clients.at_to_edit(watcher).missed_events += 1
+    } else {
+      @tell(edit tx, watcher, "event {event}")
+    }
+  }
+}
+
+fn Exchange.announce_moves(edit self, edit tx: Tx, moves: [Move]) {
+  for move in moves {
+    @announce(edit tx, "moved {move.call} middle {move.from} to {move.to}")
+  }
+}
+
+// Announces each unit whose state has changed, which includes one that has finished retiring.
+fn Exchange.announce_units(edit self, edit tx: Tx, before: Fabric) {
+  if @watchers.is_empty() { return }
+  for unit in before.shape.all_units() {
+    if report.state_of(before, unit) != report.state_of(@fabric.value, unit) {
+      @announce(edit tx, "unit {report.unit_line(@fabric.value, unit)}")
+    }
+  }
+}
