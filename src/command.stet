@@ -1,9 +1,10 @@
 // The lines that a client can send, and the reasons why one can be refused.
 import ./fabric { Condition }
 import ./shape { Stage, Unit }
+import ./traffic { DialCount, Percent, Trial }
 
 // A connection's own task deals with a request, unless it's a Command, which is for the exchange.
-pub type Request = command(Command) | sign_in(token: Text) | quit
+pub type Request = command(Command) | sign_in(token: Text) | compare(Trial) | quit
 
 pub type Command =
   | register(port: Int)
@@ -33,6 +34,7 @@ pub type Refusal =
   | wrong_token
   | try_later
   | not_instructor
+  | too_few_ports
 
 pub fn parse(line: [u8]) -> Request? {
   if line.strip_prefix("send ") is some(rest) { return :command(try parse_send(rest)) }
@@ -40,6 +42,7 @@ pub fn parse(line: [u8]) -> Request? {
   words = (try line.utf8()).words().list()
   match words {
     ["instructor", token] => :sign_in(token)
+    ["compare", dials, load, seed] => :compare(try parse_trial(dials, load, seed))
     ["quit"] => :quit
     ["register", port] => :command(:register(try parse_number(port)))
     ["dial", port] => :command(:dial(try parse_number(port)))
@@ -73,6 +76,14 @@ fn parse_send(rest: [u8]) -> Command? {
   :send(try parse_number(call), payload)
 }
 
+fn parse_trial(dials: Str, load: Str, seed: Str) -> Trial? {
+  Trial {
+    dials: try DialCount.of(try parse_number(dials)),
+    load: try Percent.of(try parse_number(load)),
+    seed: try parse_number(seed),
+  }
+}
+
 fn parse_unit(stage: Str, number: Str) -> Unit? {
   Unit { stage: try Stage.from_name(stage), number: try parse_number(number) }
 }
@@ -83,6 +94,10 @@ expect parse("register 12") == :command(:register(12))
 expect parse(each("", "register", "register -1", "register 1 2", "register x", "quit 1")) is none
 expect parse("send 3  a b ") == :command(:send(3, " a b ".bytes))
 expect parse(each("send 3", "send x y", "send 3 a\rended 3 hangup")) is none
+
+expect parse(each("compare 0 1 1", "compare 100001 1 1", "compare 1 0 1", "compare 1 101 1"))
+  is none
+
 expect parse("register 9223372036854775808") is none
 
 test "no line makes the parser panic" (line: List<u8>) { _ = parse(line) }

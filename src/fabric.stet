@@ -48,6 +48,11 @@ pub data Fallout { moves: List<Move>, dropped: List<Call> = [] }
 
 pub fn Fabric.new(shape: Shape) -> Fabric { Fabric { shape } }
 
+// Returns a switch with the same units in the same conditions, and no calls.
+pub fn Fabric.empty_copy(self, rearranges: Bool) -> Fabric {
+  Fabric { shape: @shape, conditions: @conditions, rearranges }
+}
+
 fn ends_of(shape: Shape, from: Size, to: Size) -> Ends {
   Ends { entry: shape.unit_of(from), exit: shape.unit_of(to) }
 }

@@ -10,6 +10,12 @@ fn Exchange.require_instructor(self, client: ClientId) {
   if not @clients.at(client).is_instructor { fail Refusal.not_instructor }
 }
 
+// Returns the switch as it is now, for a trial that runs while the exchange carries on.
+pub fn Exchange.switch_for_trial(self, client: ClientId) -> Frozen<Fabric> {
+  @require_instructor(client)
+  @fabric
+}
+
 fn Exchange.instruct(edit self, edit tx: Tx, client: ClientId, instruction: Instruction) -> Text {
   @require_instructor(client)
   match instruction {

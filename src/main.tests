@@ -268,8 +268,8 @@ test "only an instructor can give instructions" with scenarios {
     sign_in()
     register([0])
     for instruction in [
-      "rearrange off", "fail entry 0", "retire middle 0", "restore exit 0", "watch on", "stats",
-      "stats reset",
+      "rearrange off", "fail entry 0", "retire middle 0", "restore exit 0", "watch on",
+      "compare 10 50 1", "stats", "stats reset",
     ] {
       expect send("p0", "{instruction}\n") == "error not_instructor\n"
       expect send("guest", "{instruction}\n") == "error not_instructor\n"
@@ -388,5 +388,20 @@ test "a watcher sees each move, and the end of a retirement" with scenarios {
     ]
     _ = send("p1", "hangup 4\n")
     expect receive("ann") == ""
+  })
+}
+
+test "a comparison repeats for a seed, and leaves the live switch alone" with scenarios {
+  with_switch(() => {
+    sign_in()
+    block_1_to_3()
+    before = send("ann", "show\nstats\n")
+    reply = send("ann", "compare 500 100 1\n")
+    [off, on, "ok compare"] = reply.lines() else panic("not a comparison")
+    expect off.starts_with("tally off dials 500 blocked ") and not off.contains("blocked 0 ")
+    expect on.starts_with("tally on dials 500 blocked 0 ")
+    expect send("ann", "compare 500 100 1\n") == reply
+    expect send("ann", "compare 500 100 2\n") != reply
+    expect send("ann", "show\nstats\n") == before
   })
 }

@@ -1,4 +1,5 @@
 // Handles one connection: it runs each line as a command, and writes out the client's outbox.
+import cores
 import net
 import shared_state
 import tasks
@@ -7,6 +8,7 @@ import server/config
 import server/listener { Connection }
 import ./command { Command, Refusal }
 import ./exchange { ClientId, Shared }
+import ./traffic { Trial }
 
 const max_line_size = 8192
 
@@ -15,7 +17,9 @@ pub const options: listener.Options = listener.Options {
   shutdown_timeout: 4s,
   files_per_connection: 0,
   memory_per_connection: 256 << 10,  // a full outbox, and another that's being written
-  limits: tasks.Limits { cpu: :per_slice(10s), memory: 8 << 20 },
+
+  // The longest `compare`, on the largest switch, takes about 10 s.
+  limits: tasks.Limits { cpu: :per_slice(2m), memory: 8 << 20 },
 }
 
 // However a connection ends, its Session is dropped, and that ends its call and frees its port.
@@ -61,6 +65,7 @@ fn answer(
   match request {
     :command(order) => run(edit connection, client, order)
     :sign_in(token) => sign_in(connection.socket, client, token, instructors)
+    :compare(trial) => compare(edit connection, client, trial)
     :quit => {
       tell(client, "ok quit")
       return :close
@@ -76,6 +81,14 @@ fn sign_in(socket: net.Conn, client: ClientId, token: Str, instructors: config.T
     :invalid => fail Refusal.wrong_token
     :try_later => fail Refusal.try_later
   }
+}
+
+fn compare(edit connection: Connection, client: ClientId, trial: Trial) {
+  switch = shared_state.read(Shared, state => state.switch_for_trial(client))
+  connection.flush()
+  computed = cores.compute(() => traffic.compare(switch.value, trial)) else fail Refusal.try_later
+  comparison = computed else fail Refusal.too_few_ports
+  tell(client, "{comparison.lines()}ok compare")
 }
 
 // Waits for the client's next line, and meanwhile sends whatever arrives in its outbox.

@@ -8,7 +8,9 @@ pub type Tally {
   pub readonly longest_chain: Int = 0,
 }
 
-pub data Comparison { off: Tally = Tally {}, on: Tally = Tally {} }
+pub data Comparison { off: Tally = Tally(), on: Tally = Tally() }
+
+pub fn Tally.new() -> Tally { Tally {} }
 
 pub fn Tally.add_connected(edit self, moves: Size) {
   if moves == 0 { @direct += 1 } else { @rearranged += 1 }
@@ -29,7 +31,7 @@ fn Tally.line(self) -> Text {
 pub fn Comparison.lines(self) -> Text { "tally off {@off.line()}\ntally on {@on.line()}\n" }
 
 test "a tally adds up its dials" {
-  var tally = Tally {}
+  var tally = Tally()
   expect tally.line() == "dials 0 blocked 0 (0.00%) rearranged 0 moves 0 longest_chain 0"
   for moves in [0, 0, 3, 1, 0] { tally.add_connected(moves) }
   tally.add_blocked()
