@@ -152,8 +152,9 @@ pub fn Fabric.connect(edit self, from: Size, to: Size) -> Connected fails Refusa
 pub fn Fabric.release(edit self, id: Int) -> List<Move> {
   claim only_moved((old @calls).filter(call => call.id != id), @calls, @working_middles())
 
+  ended = @calls.first_where(call => call.id == id) else return []
   @calls.retain(call => call.id != id)
-  @evacuate()
+  @evacuate(freed: ended.ends)
 }
 
 pub fn Fabric.set_rearranging(edit self, is_on: Bool) -> List<Move> {
@@ -199,10 +200,13 @@ spec fn has_call(calls: [Call], call: Call) -> Bool {
 
 // Moves as many calls as will fit off the middle units that aren't working, oldest first. One pass
 // is enough, since each call that moves leaves less room for the rest.
-fn Fabric.evacuate(edit self) -> List<Move> {
+//
+// If all that has changed is that the units in `freed` gained a link, only their calls are tried.
+// Otherwise each hangup would search for a path for every call that's waiting for one.
+fn Fabric.evacuate(edit self, freed: Ends? = none) -> List<Move> {
   claim identical(self, Fabric { ..old self, calls: @calls })
   claim only_moved(old @calls, @calls, @working_middles())
-  claim if @is_nonblocking() {
+  claim if freed is none and @is_nonblocking() {
     every call in @calls { @working_middles().has(call.middle) }
   }
 
@@ -210,11 +214,12 @@ fn Fabric.evacuate(edit self) -> List<Move> {
   var moves = List<Move>()
   for i in 0..@calls.size {
     invariant only_moved(old @calls, @calls, middles) and no_link_is_shared(@calls)
-    invariant if @rearranges and middles.size >= @shape.ports_per_unit {
+    invariant if freed is none and @rearranges and middles.size >= @shape.ports_per_unit {
       every j in 0..i { middles.has(@calls[j].middle) }
     }
 
     call = @calls[i]
+    if freed is some(ends) and not call.ends.meets(ends) { continue }
     if middles.has(call.middle) { continue }
     proof if middles.size >= @shape.ports_per_unit {
       unit_has_a_spare_link(self, middles, :entry, call.from)

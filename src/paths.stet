@@ -27,6 +27,8 @@ pub fn Ends.unit(self, side: Side) -> Size {
   }
 }
 
+pub fn Ends.meets(self, other: Ends) -> Bool { @entry == other.entry or @exit == other.exit }
+
 // Whether the call is on the link between this entry or exit unit and this middle unit.
 pub fn Call.is_on(self, side: Side, unit: Size, middle: Size) -> Bool {
   @middle == middle and @ends.unit(side) == unit
