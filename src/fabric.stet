@@ -87,6 +87,9 @@ pub fn Fabric.working_middles(self) -> List<Size> {
   }
 
   all: List<Size> = List.filled_by(@shape.middles, middle => middle)
+
+  // The prover takes seconds to find this step by itself.
+  prove all == range_list(0, @shape.middles)
   all.filter(middle => @is_working(:middle, middle))
 }
 
@@ -98,7 +101,10 @@ pub fn Fabric.is_nonblocking(self) -> Bool {
 // Sets up a call between two ports.
 pub fn Fabric.connect(edit self, from: Size, to: Size) -> Connected fails Refusal {
   require @shape.has_port(from) and @shape.has_port(to)
+  claim terminates
+  claim never panics except [out_of_call_ids]
   claim if fails { identical(self, old self) }
+  claim identical(self, Fabric { ..old self, calls: @calls, next_id: @next_id })
 
   // The new call is the one that was asked for, and the others change nothing but their middle
   // units.
@@ -143,10 +149,12 @@ pub fn Fabric.connect(edit self, from: Size, to: Size) -> Connected fails Refusa
 
   room = rearrange.make_room(edit @calls, middles, ends, @rearranges) else fail Refusal.blocked
   call = Call { id: @next_id, from, to, ends, middle: room.middle }
-  @next_id += 1
+  @next_id = @next_id.checked_add(1) else out_of_call_ids()
   @calls.push(call)
   Connected { call, moves: room.moves }
 }
+
+fn out_of_call_ids() -> never { panic("2^63 calls have been made") }
 
 // Ends the call with this id, if there is one. Calls on retiring units may then move to its links.
 pub fn Fabric.release(edit self, id: Int) -> List<Move> {
@@ -166,7 +174,11 @@ pub fn Fabric.set_rearranging(edit self, is_on: Bool) -> List<Move> {
 
 // Fails a unit, retires it or restores it. A failure drops the calls that can't be moved off it.
 pub fn Fabric.set_condition(edit self, unit: Unit, condition: Condition) -> Fallout {
-  claim @condition(unit) == condition
+  claim @condition(unit) == condition and @shape == old @shape and @rearranges == old @rearranges
+  claim every other: Unit {
+    other == unit or @condition(other) == (old self).condition(other)
+  }
+
   claim every call in result.dropped { call.crosses(unit) }
   claim every call in old @calls { has_call(@calls, call) or has_call(result.dropped, call) }
 
@@ -184,7 +196,7 @@ pub fn Fabric.set_condition(edit self, unit: Unit, condition: Condition) -> Fall
   dropped = @calls.filter(call => call.crosses(unit))
   @calls.retain(call => not call.crosses(unit))
   @conditions[unit] = :failed
-  prove @working_middles() == retired.working_middles()
+  prove @working_middles() == retired.working_middles() by { same_working_middles(self, retired) }
   prove if unit.stage is :middle and retired.is_nonblocking() {
     dropped.is_empty() and @calls == retired.calls
   }

@@ -35,3 +35,19 @@ proof fn unit_has_a_spare_link(fabric: Fabric, middles: [Size], side: Side, port
     prove first <= port < end
   }
 }
+
+proof fn same_working_middles(a: Fabric, b: Fabric) {
+  require a.shape == b.shape
+  require every middle in 0..a.shape.middles {
+    a.is_working(:middle, middle) == b.is_working(:middle, middle)
+  }
+
+  claim a.working_middles() == b.working_middles()
+
+  // The prover takes seconds to find this step by itself.
+  filter_same(
+    range_list(0, a.shape.middles),
+    middle => a.is_working(:middle, middle),
+    middle => b.is_working(:middle, middle),
+  )
+}
