@@ -4,7 +4,7 @@ import ./shape { Stage, Unit }
 import ./traffic { DialCount, Percent, Trial }
 
 // A connection's own task deals with a request, unless it's a Command, which is for the exchange.
-pub type Request = command(Command) | sign_in(token: Text) | compare(Trial) | quit
+pub type Request = command(Command) | sign_in(token: Text) | compare(Trial) | help | quit
 
 pub type Command =
   | register(port: Int)
@@ -36,6 +36,12 @@ pub type Refusal =
   | not_instructor
   | too_few_ports
 
+pub const help = """
+  help for callers: register PORT, dial PORT, send CALL DATA, hangup CALL, show, quit
+  help for instructors: instructor TOKEN, rearrange on|off, watch on|off, stats [reset]
+  help for instructors: fail|retire|restore entry|middle|exit NUMBER, compare DIALS LOAD SEED
+  """
+
 pub fn parse(line: [u8]) -> Request? {
   if line.strip_prefix("send ") is some(rest) { return :command(try parse_send(rest)) }
 
@@ -43,6 +49,7 @@ pub fn parse(line: [u8]) -> Request? {
   match words {
     ["instructor", token] => :sign_in(token)
     ["compare", dials, load, seed] => :compare(try parse_trial(dials, load, seed))
+    ["help"] => :help
     ["quit"] => :quit
     ["register", port] => :command(:register(try parse_number(port)))
     ["dial", port] => :command(:dial(try parse_number(port)))

@@ -405,3 +405,11 @@ test "a comparison repeats for a seed, and leaves the live switch alone" with sc
     expect send("ann", "show\nstats\n") == before
   })
 }
+
+test "a newcomer can ask for help" with scenarios {
+  with_switch(() => {
+    reply = send("guest", "help\nregister 0\n")
+    expect reply.starts_with("help for callers: register PORT, ")
+    expect reply.ends_with("\nok help\nok port 0\n")
+  })
+}

@@ -66,6 +66,7 @@ fn answer(
     :command(order) => run(edit connection, client, order)
     :sign_in(token) => sign_in(connection.socket, client, token, instructors)
     :compare(trial) => compare(edit connection, client, trial)
+    :help => tell(client, "{command.help}\nok help")
     :quit => {
       tell(client, "ok quit")
       return :close
