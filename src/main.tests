@@ -413,3 +413,24 @@ test "a newcomer can ask for help" with scenarios {
     expect reply.ends_with("\nok help\nok port 0\n")
   })
 }
+
+test "a backlog of data survives the failure of the unit that it crossed" with scenarios {
+  with_switch(() => {
+    sign_in()
+    count = send_until_held()
+    expect send("ann", "fail middle 0\n") == "ok middle 0 failed calls 0 moved 1 dropped 0\n"
+    expect receive("p2") == List.filled_by(count, number => numbered_line("data", number)).join("")
+    expect receive("p0") == "ok sent 1\n"
+  })
+}
+
+test "a sender that's held up hears at once that its call was dropped" with scenarios {
+  with_switch(() => {
+    sign_in()
+    count = send_until_held()
+    _ = send("ann", "fail exit 1\n")
+    expect receive("p0") == "ended 1 unit_failed\nerror no_such_call\n"
+    accepted = List.filled_by(count - 1, number => numbered_line("data", number)).join("")
+    expect receive("p2") == accepted + "ended 1 unit_failed\n"
+  })
+}
