@@ -12,3 +12,19 @@
 4. A dial moves other calls only if rearrangement is on and that's the only way to fit it. It never drops one.
 5. No call crosses a failed unit. A retiring unit takes no new call, and drops none.
 6. Only an instructor can change the switch.
+
+## Other rules
+- A call takes the lowest-numbered middle unit that's free at both ends. If there's none, the relay takes each end's lowest free middle unit, and moves the shorter of the two chains between those.
+- Data goes both ways along a call's one path, and takes no time to cross. So a move always falls between two lines, and the callers aren't told of it.
+- `ok sent` means that the data is in line for the other end, which gets it before that call's `ended`. It's lost only if that end disconnects or the relay stops.
+- Call numbers start at 1, and aren't used again.
+- Once a client has 64 KB waiting, a `send` or a `dial` to it waits until it reads, and so do the sender's later commands. A client that reads nothing for a minute while output waits is disconnected.
+- A watcher with 64 KB waiting misses events, and is then told how many.
+- With rearrangement off, a call still leaves a retiring or failing middle unit if it has a free path, but no other call moves for it. The oldest calls leave first.
+- A call can't leave its entry or exit unit. It stays on a retiring one until it ends.
+- A retiring unit is shown as `retired` once it's empty. Restoring a unit doesn't move its old calls back.
+- `stats` counts only dials that connected or were blocked, and only the moves that were made for them.
+- `compare` uses the units' present conditions, and only the ports whose entry and exit units both work. The same seed gives the same traffic.
+- A client that has neither registered nor signed in is disconnected after a bad command, or five silent minutes. Any client is disconnected after a wrong token or a line that's too long. Blank lines are ignored.
+- Closing the sending side of a connection ends it, once its commands have been answered.
+- Anyone who can connect may register any free port, and keep it.

@@ -1,3 +1,113 @@
 # Three Stage Telephone Switch
 
-A TCP relay that carries each call through a modeled three-stage (Clos) switch.
+A TCP relay that carries each call through a modeled three-stage (Clos) switch. A call crosses an entry unit, one middle unit and an exit unit, and each link between two units carries one call. When no path is free, the relay moves a chain of calls between two middle units to make one. An instructor can fail and retire units, watch calls move, and compare blocking with rearrangement on and off.
+
+## Running it
+
+    stet build
+    INSTRUCTORS=ann:change-this-token-before-class tmp/main --listen 127.0.0.1:9000 --ports-per-unit 2 --middles 2
+
+| Option | Default | Most | |
+|-|-|-|-|
+| `--units` | 4 | 64 | entry units, and as many exit units |
+| `--ports-per-unit` | 4 | 64 | ports on each of those |
+| `--middles` | 4 | 128 | middle units |
+
+Everything is numbered from 0. Port P dials out through entry unit P / ports-per-unit, rounded down, and is dialed through the exit unit with that number. Rearrangement starts on.
+
+`INSTRUCTORS` holds comma-separated `name:token` pairs. Without it, nobody is an instructor. Connections aren't encrypted, so keep the relay on a network that you trust. Nothing is saved across a restart.
+
+## A first lesson
+
+Start the relay as above. Open a connection for each of the ports 0, 1, 2, 3, 4, 6 and 7, as with `nc 127.0.0.1 9000`, and type `register 0` and so on. Open one more for Ann. This shows who types what, the reply, and Ann's events:
+
+    ann> instructor change-this-token-before-class
+         ok instructor
+    0>   dial 4
+         ok call 1 middle 0 moved 0
+    7>   dial 1
+         ok call 2 middle 0 moved 0
+    6>   dial 2
+         ok call 3 middle 1 moved 0
+    7>   hangup 2
+         ok hangup 2
+
+Port 1's entry unit can now reach only middle unit 1, and port 3's exit unit only middle unit 0.
+
+    ann> rearrange off
+         ok rearrange off
+    1>   dial 3
+         error blocked
+    ann> rearrange on
+         ok rearrange on
+    ann> watch on
+         ok watch on
+    1>   dial 3
+         ok call 4 middle 1 moved 1
+    ann  event moved 3 middle 1 to 0
+    ann  event call 4 from 1 to 3 entry 0 middle 1 exit 1
+    6>   send 3 still here
+         ok sent 3
+    ann> compare 10000 100 1
+         tally off dials 10000 blocked 308 (3.08%) rearranged 0 moves 0 longest_chain 0
+         tally on dials 10000 blocked 0 (0.00%) rearranged 235 moves 235 longest_chain 1
+         ok compare
+
+## The protocol
+
+A command is a line of up to 8,192 bytes, ending in LF or CR LF. Each gets one reply, in order, whose last line begins with `ok` or `error`.
+
+| Anyone may send | Which | Errors |
+|-|-|-|
+| `register PORT` | takes a port until the connection ends | `no_such_port` `port_taken` `already_registered` |
+| `dial PORT` | connects at once, and gives the call's number | `not_registered` `no_such_port` `nobody_there` `own_port` `in_call` `busy` `out_of_service` `blocked` |
+| `send CALL DATA` | sends any bytes but CR and LF to the other end | `not_registered` `no_such_call` |
+| `hangup CALL` | ends the call, from either end | `not_registered` `no_such_call` |
+| `show` | lists the units, ports and calls. `guarantee on` means that no dial can be blocked | |
+| `instructor TOKEN` | signs in | `wrong_token` `try_later` |
+| `help`, `quit` | | |
+
+| An instructor may send | Which | Errors, besides `not_instructor` |
+|-|-|-|
+| `rearrange on`, `rearrange off` | allows chains of moves, or forbids them | |
+| `retire STAGE N` | gives the unit no new calls, and moves its calls off as room appears. STAGE is `entry`, `middle` or `exit` | `no_such_unit` |
+| `fail STAGE N` | moves the calls that can be moved now, and drops the rest | `no_such_unit` |
+| `restore STAGE N` | puts the unit back to work | `no_such_unit` |
+| `watch on`, `watch off` | starts or stops `event` lines | |
+| `stats`, `stats reset` | shows or clears the counts of real dials, with rearrangement off and on | |
+| `compare DIALS LOAD SEED` | offers the same random dials (up to 100,000) to two empty copies of the switch, one of which rearranges. At the peak, LOAD percent of the ports are in calls | `too_few_ports` `try_later` |
+
+Any other line gets `error bad_command`. These lines can arrive between replies:
+
+- `incoming CALL from PORT`
+- `data CALL DATA`
+- `ended CALL REASON`, where the reason is `hangup`, `disconnected` or `unit_failed`
+- `event` and then `call`, `blocked`, `moved`, `ended`, `unit`, `rearrange` or `missed`, for a watcher
+- `bye REASON` before the relay closes the connection, where the reason is `shutting_down`, `idle`, `line_too_long` or `full`
+
+A client has to keep reading while it sends. NOTES.md has the finer rules.
+
+## What's proved, and what's tested
+
+Proved of the switch (src/fabric.stet), for every size and every order of events:
+
+- No internal link carries two calls, no port is in two calls, and no call crosses a failed unit.
+- With rearrangement on and at least as many working middle units as ports per unit, two idle ports connect, provided that the caller's entry unit and the other's exit unit work. The search always ends, and can't crash before call numbers run out at 2^63.
+- A dial moves nothing if there's a free path, or if rearrangement is off. A refused dial changes nothing, and a new call crosses only working units.
+- A move changes nothing about a call but its middle unit, and always takes it to a working one.
+- A dial, a retirement or a restoration drops no call, and a hangup ends only its own. A middle unit's failure drops none if rearrangement is on and enough others work.
+
+Only tested:
+
+- That data reaches the right caller, once and in order, while calls move. src/main.tests does this on a simulated network, and test/load.py with 4,096 real connections.
+- That a call leaves a retiring unit as soon as it can, that a failure drops only the calls that can't move, and that the reported moves are the real ones. src/model.tests checks long random runs against a plain model.
+- The protocol around the switch, including who may instruct it, and the counts in `stats` and `compare`.
+
+## The files
+
+| In src/ | |
+|-|-|
+| shape, paths, rearrange, fabric | the switch: its size, its links, the chains of moves, and its calls and units |
+| tally, traffic | counting dials, and `compare` |
+| exchange, with instructing and watching | the state that connections share, and what each command does to it |
+| command, report, talk, main | reading commands, wording replies, running a connection, and starting up |
