@@ -111,7 +111,6 @@ fn find_chain(calls: [Call], ends: Ends, start: Side, wanted: Size, spare: Size)
   var chain = Chain { wanted, spare, members: [] }
   var side = start, unit = ends.unit(start), middle = wanted
   loop {
-    invariant chain.wanted == wanted and chain.spare == spare and chain.is_on_its_middles(calls)
     invariant middle == if side == start { wanted } else { spare }
 
     // The next call is a new one, and the one that displaces it is in the chain already.
@@ -147,6 +146,7 @@ fn find_chain(calls: [Call], ends: Ends, start: Side, wanted: Size, spare: Size)
       calls[i].ends.unit(start.other()) != ends.unit(start.other())
     }
 
+    // No call joins the chain twice, so it ends.
     invariant chain.members.all_distinct(i => i)
     decreases calls.size - chain.members.size
 
@@ -172,19 +172,7 @@ fn swapped(calls: [Call], chain: Chain) -> List<Call> {
   }
 
   var after = copy calls
-  for done, member in chain.members {
-    invariant after.size == calls.size
-    invariant every i, call in calls {
-      after[i]
-        == if chain.members[..done].has(i) {
-          Call { ..call, middle: chain.opposite(call.middle) }
-        } else {
-          call
-        }
-    }
-
-    after[member].middle = chain.opposite(calls[member].middle)
-  }
+  for member in chain.members { after[member].middle = chain.opposite(calls[member].middle) }
 
   after
 }

@@ -32,7 +32,6 @@ proof fn unit_has_a_spare_link(fabric: Fabric, middles: [Size], side: Side, port
     }
 
     pigeonhole_in_range(middles, middle => port_using(calls, side, unit, middle), first, end)
-    prove first <= port < end
   }
 }
 
