@@ -181,6 +181,9 @@ pub fn Fabric.set_condition(edit self, unit: Unit, condition: Condition) -> Fall
 
   claim every call in result.dropped { call.crosses(unit) }
   claim every call in old @calls { has_call(@calls, call) or has_call(result.dropped, call) }
+  claim every call in @calls {
+    has_call(old @calls, call) and ((old @calls).has(call) or @is_working(:middle, call.middle))
+  }
 
   // Only a failure drops calls, and not that of a middle unit if enough others are left.
   claim if condition is not :failed or (unit.stage is :middle and @is_nonblocking()) {
