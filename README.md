@@ -15,7 +15,7 @@ A TCP relay that carries each call through a modeled three-stage (Clos) switch. 
 
 Everything is numbered from 0. Port P dials out through entry unit P / ports-per-unit, rounded down, and is dialed through the exit unit with that number. Rearrangement starts on.
 
-`INSTRUCTORS` holds comma-separated `name:token` pairs. Without it, nobody is an instructor. Connections aren't encrypted, so keep the relay on a network that you trust. Nothing is saved across a restart.
+`INSTRUCTORS` holds comma-separated `name:token` pairs. Without it, nobody is an instructor. Connections aren't encrypted, so keep the relay on a network that you trust. Nothing is saved across a restart. Each client takes one file descriptor, so a large switch needs a limit on open files to match.
 
 ## A first lesson
 
