@@ -8,7 +8,7 @@ part instructing, watching
 import shared_state { SharedState, Table, Tx, Visitor }
 import tasks
 import ./command { Command, Instruction, Refusal }
-import ./fabric { Condition, Connected, Fabric, Fallout }
+import ./fabric { Condition, Connected, Fabric, Fallout, has_call }
 import ./paths { Call }
 import ./rearrange { Move }
 import ./report
@@ -45,6 +45,25 @@ pub type Exchange {
   tallies: Comparison = Comparison {},
   next_client: ClientId = 0,
 }
+  // A port's owner is the one client that has registered it.
+  claim every port: Int {
+    if @owners.get(port) is some(owner) {
+      @fabric.shape.has_port(port) and @clients.get(owner) is some(row) and row.port == port
+    }
+  }
+  claim every client: ClientId {
+    if @clients.get(client)?.port is some(port) { @owners.get(port) == client }
+  }
+  // A newcomer never gets the id of a client that's here.
+  claim every client: ClientId { client < @next_client or not @clients.has(client) }
+  // Both ends of a call have somebody to hear it.
+  claim every call in @fabric.calls { @owners.has(call.from) and @owners.has(call.to) }
+  // Only instructors watch.
+  claim every watcher in @watchers { @clients.get(watcher)?.is_instructor == true }
+
+spec fn Exchange.is_instructor(self, client: ClientId) -> Bool {
+  @clients.get(client)?.is_instructor == true
+}
 
 fn Exchange.visit_tables(edit self, edit visitor: Visitor) {
   @clients.visit(edit visitor)
@@ -66,13 +85,14 @@ pub fn Exchange.join(edit self) -> ClientId {
 }
 
 pub fn Exchange.leave(edit self, edit tx: Tx, client: ClientId) {
-  if @clients.at(client).port is some(port) {
-    if @fabric.call_at(port) is some(call) { @end_call(edit tx, call, port, "disconnected") }
-    @owners.remove(port)
+  owned = @clients.at(client).port
+  if owned is some(port) and @fabric.call_at(port) is some(call) {
+    @end_call(edit tx, call, port, "disconnected")
   }
 
   @set_watching(client, false)
   @release_held(edit tx, client)
+  if owned is some(port) { @owners.remove(port) }
   @clients.remove(client)
 }
 
@@ -105,6 +125,8 @@ fn Exchange.release_held(edit self, edit tx: Tx, client: ClientId) {
 }
 
 fn Exchange.require_room(self, port: Size) {
+  proved require @owners.has(port)
+
   client = @owners.at(port)
   if @clients.at(client).is_full() { fail OutboxFull { client } }
 }
@@ -117,6 +139,8 @@ pub fn Exchange.tell(edit self, edit tx: Tx, client: ClientId, line: [u8]) {
 }
 
 fn Exchange.tell_port(edit self, edit tx: Tx, port: Int, line: [u8]) {
+  proved require @owners.has(port)
+
   @tell(edit tx, @owners.at(port), line)
 }
 
@@ -208,6 +232,9 @@ fn Exchange.hang_up(edit self, edit tx: Tx, client: ClientId, id: Int) -> Text {
 
 // Ends a call from one of its ports, and tells the other why.
 fn Exchange.end_call(edit self, edit tx: Tx, call: Call, port: Size, reason: Str) {
+  proved require @fabric.calls.has(call)
+  claim every other in @fabric.calls { other.id != call.id and has_call(old @fabric.calls, other) }
+
   before = @fabric
   moves = @fabric.edit_value(switch => switch.release(call.id))
   @tell_port(edit tx, call.far_port(port), "ended {call.id} {reason}")

@@ -209,7 +209,7 @@ pub fn Fabric.set_condition(edit self, unit: Unit, condition: Condition) -> Fall
 }
 
 // Whether this call is among `calls`, on any middle unit.
-spec fn has_call(calls: [Call], call: Call) -> Bool {
+pub spec fn has_call(calls: [Call], call: Call) -> Bool {
   any other in calls { other == Call { ..call, middle: other.middle } }
 }
 

@@ -2,6 +2,8 @@
 part of exchange
 
 fn Exchange.set_watching(edit self, client: ClientId, is_on: Bool) {
+  proved require not is_on or @is_instructor(client)
+
   @watchers.retain(watcher => watcher != client)
   if is_on { @watchers.push(client) }
 }
