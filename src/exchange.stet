@@ -3,20 +3,18 @@
 //
 // Replies and notices all go through a client's outbox, in the same change as the thing that they
 // report. So every client hears of things in the order in which they happened.
-part instructing, watching
+part instructing, promises, watching
 
 import shared_state { SharedState, Table, Tx, Visitor }
 import tasks
 import ./command { Command, Instruction, Refusal }
 import ./fabric { Condition, Connected, Fabric, Fallout, has_call }
+import ./outbox { Outbox }
 import ./paths { Call }
 import ./rearrange { Move }
 import ./report
 import ./shape { Shape, Unit }
 import ./tally { Comparison }
-
-// Once a client has this many bytes waiting, whoever would add data or a call to them has to wait.
-const full_outbox_size = 64 << 10
 
 const client_changed = tasks.Notify.new()
 
@@ -28,14 +26,12 @@ pub type ClientId = Int
 data Client {
   port: Size? = none,
   is_instructor: Bool = false,
-  outbox: List<u8> = [],
+  outbox: Outbox = Outbox(),
   held_by: ClientId? = none,  // whose full outbox is holding up this client's command
   missed_events: Int = 0,
 }
 
 data OutboxFull { client: ClientId }
-
-fn Client.is_full(self) -> Bool { @outbox.size >= full_outbox_size }
 
 pub type Exchange {
   fabric: Frozen<Fabric>,  // frozen so that only the changes that edit it have to copy it
@@ -60,10 +56,14 @@ pub type Exchange {
   claim every call in @fabric.calls { @owners.has(call.from) and @owners.has(call.to) }
   // Only instructors watch.
   claim every watcher in @watchers { @clients.get(watcher)?.is_instructor == true }
-
-spec fn Exchange.is_instructor(self, client: ClientId) -> Bool {
-  @clients.get(client)?.is_instructor == true
-}
+  // Nothing that's waiting for a client is lost or reordered, whatever happens to the switch.
+  claim every method except [leave, take_output] {
+    every anyone: ClientId { keeps_output(old self, self, anyone) }
+  }
+  // A command that's refused changes nothing.
+  claim every method {
+    if fails { identical(self, old self) }
+  }
 
 fn Exchange.visit_tables(edit self, edit visitor: Visitor) {
   @clients.visit(edit visitor)
@@ -78,6 +78,8 @@ pub fn new(shape: Shape) -> SharedState<Exchange> {
 pub fn wake_key(client: ClientId) -> tasks.Notify { client_changed.derive(client) }
 
 pub fn Exchange.join(edit self) -> ClientId {
+  claim not (old @clients).has(result) and @output(result).is_empty()
+
   client = @next_client
   @next_client += 1
   @clients.put(client, Client {})
@@ -85,6 +87,8 @@ pub fn Exchange.join(edit self) -> ClientId {
 }
 
 pub fn Exchange.leave(edit self, edit tx: Tx, client: ClientId) {
+  claim every other: ClientId { other == client or keeps_output(old self, self, other) }
+
   owned = @clients.at(client).port
   if owned is some(port) and @fabric.call_at(port) is some(call) {
     @end_call(edit tx, call, port, "disconnected")
@@ -108,16 +112,29 @@ pub fn Exchange.has_output(self, client: ClientId) -> Bool {
 pub fn Exchange.is_held(self, client: ClientId) -> Bool { @clients.at(client).held_by is not none }
 
 pub fn Exchange.take_output(edit self, edit tx: Tx, client: ClientId) -> List<u8> {
+  // The client gets all of its own output, once, and nobody else's is touched.
+  spec missed = (old @clients).get(client)?.missed_events else 0
+  claim result
+    == (old self).output(client) + if missed > 0 { "event missed {missed}\n" } else { "" }
+  claim every anyone: ClientId {
+    @output(anyone) == if anyone == client { [] } else { (old self).output(anyone) }
+  }
+
   @release_held(edit tx, client)
   edit row = @clients.at_to_edit(client)
-  if row.missed_events > 0 { row.outbox.extend("event missed {row.missed_events}\n") }
+  if row.missed_events > 0 { row.outbox.add_line("event missed {row.missed_events}") }
   row.missed_events = 0
-  replace(edit row.outbox, [])
+  row.outbox.take_all()
 }
 
 // Lets the clients that were waiting for room in this one's outbox try again.
 fn Exchange.release_held(edit self, edit tx: Tx, client: ClientId) {
-  if not @clients.at(client).is_full() { return }
+  claim every anyone: ClientId {
+    @output(anyone) == (old self).output(anyone)
+      and @clients.get(anyone)?.missed_events == (old @clients).get(anyone)?.missed_events
+  }
+
+  if not @clients.at(client).outbox.is_full() { return }
   for held in @clients.keys_where((_, other) => other.held_by == client) {
     @clients.at_to_edit(held).held_by = none
     tx.wake_all(wake_key(held))
@@ -128,13 +145,11 @@ fn Exchange.require_room(self, port: Size) {
   proved require @owners.has(port)
 
   client = @owners.at(port)
-  if @clients.at(client).is_full() { fail OutboxFull { client } }
+  if @clients.at(client).outbox.is_full() { fail OutboxFull { client } }
 }
 
 pub fn Exchange.tell(edit self, edit tx: Tx, client: ClientId, line: [u8]) {
-  edit outbox = @clients.at_to_edit(client).outbox
-  outbox.extend(line)
-  outbox.push('\n')
+  @clients.at_to_edit(client).outbox.add_line(line)
   tx.wake_all(wake_key(client))
 }
 
@@ -147,6 +162,36 @@ fn Exchange.tell_port(edit self, edit tx: Tx, port: Int, line: [u8]) {
 // Carries out a command, and puts its reply in the client's outbox. Returns false if the command is
 // held up by another client's full outbox. It then did nothing, and has to be run again.
 pub fn Exchange.run(edit self, edit tx: Tx, client: ClientId, request: Command) -> Bool {
+  // Data goes to the other end of the sender's own call, once and whole, and to nobody else.
+  claim if request is :send(id, payload) and succeeds and result {
+    (any other: ClientId { (old self).joins(id, client, other) }) and every anyone: ClientId {
+      @output(anyone)
+        == (old self).output(anyone)
+          + if anyone == client {
+            "ok sent {id}\n".bytes
+          } else if (old self).joins(id, client, anyone) {
+            data_line(id, payload)
+          } else {
+            []
+          }
+    }
+  }
+
+  // It's never refused, and it waits only while the other end is behind.
+  claim if request is :send(id, _) {
+    every other: ClientId {
+      if (old self).joins(id, client, other) {
+        succeeds and result == not (old self).is_behind(other)
+      }
+    }
+  }
+
+  // A command that's held up tells nobody anything, and leaves the switch alone.
+  claim if succeeds and not result {
+    identical(@fabric, old @fabric)
+      and every anyone: ClientId { @output(anyone) == (old self).output(anyone) }
+  }
+
   reply = @carry_out(edit tx, client, request) catch OutboxFull(full) {
     @clients.at_to_edit(client).held_by = full.client
     return false
@@ -156,7 +201,7 @@ pub fn Exchange.run(edit self, edit tx: Tx, client: ClientId, request: Command) 
   true
 }
 
-fn Exchange.carry_out(edit self, edit tx: Tx, client: ClientId, request: Command) -> Text {
+inline fn Exchange.carry_out(edit self, edit tx: Tx, client: ClientId, request: Command) -> Text {
   match request {
     :register(port) => @register(client, port)
     :dial(port) => @dial(edit tx, client, port)
@@ -217,6 +262,22 @@ fn Exchange.dial(edit self, edit tx: Tx, client: ClientId, to: Int) -> Text {
 // A payload crosses the switch within one change, and a call is moved within another. So nothing is
 // ever partway along a path when that path changes.
 fn Exchange.send(edit self, edit tx: Tx, client: ClientId, id: Int, payload: [u8]) -> Text {
+  claim succeeds == any other: ClientId {
+    (old self).joins(id, client, other) and not (old self).is_behind(other)
+  }
+
+  claim if succeeds {
+    result == "ok sent {id}" and not (old self).joins(id, client, client)
+  }
+
+  claim every anyone: ClientId {
+    if succeeds and (old self).joins(id, client, anyone) {
+      @output(anyone) == (old self).output(anyone) + data_line(id, payload)
+    } else {
+      @output(anyone) == (old self).output(anyone)
+    }
+  }
+
   port = @port_of(client)
   to = @own_call(port, id).far_port(port)
   @require_room(to)

@@ -11,7 +11,7 @@ fn Exchange.set_watching(edit self, client: ClientId, is_on: Bool) {
 // A watcher that falls behind misses events, so that it never holds up a call.
 fn Exchange.announce(edit self, edit tx: Tx, event: Str) {
   for watcher in copy @watchers {
-    if @clients.at(watcher).is_full() {
+    if @clients.at(watcher).outbox.is_full() {
       @clients.at_to_edit(watcher).missed_events += 1
     } else {
       @tell(edit tx, watcher, "event {event}")
