@@ -60,6 +60,19 @@ pub type Exchange {
   claim every method except [leave, take_output] {
     every anyone: ClientId { keeps_output(old self, self, anyone) }
   }
+  // A client keeps its port until it leaves, so a call always joins the same two clients.
+  claim every method except [leave] {
+    every anyone: ClientId { keeps_port(old self, self, anyone) }
+  }
+  // The switch's units and settings change only by a command, and its calls by that or by leaving.
+  claim every pub method except [run] { @fabric.is_set_like((old @fabric).value) }
+  claim every pub method except [run, leave] { @fabric.calls == old @fabric.calls }
+  // There's one way to become an instructor.
+  claim every method except [make_instructor] {
+    every anyone: ClientId {
+      (old self).is_instructor(anyone) or not @is_instructor(anyone)
+    }
+  }
   // A command that's refused changes nothing.
   claim every method {
     if fails { identical(self, old self) }
@@ -87,7 +100,14 @@ pub fn Exchange.join(edit self) -> ClientId {
 }
 
 pub fn Exchange.leave(edit self, edit tx: Tx, client: ClientId) {
-  claim every other: ClientId { other == client or keeps_output(old self, self, other) }
+  claim every other: ClientId {
+    other == client or (keeps_output(old self, self, other) and keeps_port(old self, self, other))
+  }
+
+  // It ends no call but the client's own.
+  claim every call in old @fabric.calls {
+    has_call(@fabric.calls, call) or (old self).is_party(client, call)
+  }
 
   owned = @clients.at(client).port
   if owned is some(port) and @fabric.call_at(port) is some(call) {
@@ -186,6 +206,19 @@ pub fn Exchange.run(edit self, edit tx: Tx, client: ClientId, request: Command) 
     }
   }
 
+  // Only an instructor can change the units and settings.
+  claim (old self).is_instructor(client) or @fabric.is_set_like((old @fabric).value)
+  claim if request is :instruct(_) and not (old self).is_instructor(client) {
+    fails :not_instructor
+  }
+
+  // A call may move, but it lasts until one of its ends hangs up or one of its units is failed.
+  claim every call in old @fabric.calls {
+    has_call(@fabric.calls, call)
+      or (request == :hang_up(call.id) and (old self).is_party(client, call))
+      or (request is :instruct(:set_condition(unit, :failed)) and call.crosses(unit))
+  }
+
   // A command that's held up tells nobody anything, and leaves the switch alone.
   claim if succeeds and not result {
     identical(@fabric, old @fabric)
@@ -236,6 +269,9 @@ fn Exchange.own_call(self, port: Size, id: Int) -> Call {
 }
 
 fn Exchange.dial(edit self, edit tx: Tx, client: ClientId, to: Int) -> Text {
+  claim @fabric.is_set_like((old @fabric).value)
+  claim every call in old @fabric.calls { has_call(@fabric.calls, call) }
+
   from = @port_of(client)
   if not @fabric.shape.has_port(to) { fail Refusal.no_such_port }
   if not @owners.has(to) { fail Refusal.nobody_there }
@@ -286,6 +322,11 @@ fn Exchange.send(edit self, edit tx: Tx, client: ClientId, id: Int, payload: [u8
 }
 
 fn Exchange.hang_up(edit self, edit tx: Tx, client: ClientId, id: Int) -> Text {
+  claim @fabric.is_set_like((old @fabric).value)
+  claim every call in old @fabric.calls {
+    has_call(@fabric.calls, call) or (call.id == id and (old self).is_party(client, call))
+  }
+
   port = @port_of(client)
   @end_call(edit tx, @own_call(port, id), port, "hangup")
   "ok hangup {id}"
@@ -295,6 +336,8 @@ fn Exchange.hang_up(edit self, edit tx: Tx, client: ClientId, id: Int) -> Text {
 fn Exchange.end_call(edit self, edit tx: Tx, call: Call, port: Size, reason: Str) {
   proved require @fabric.calls.has(call)
   claim every other in @fabric.calls { other.id != call.id and has_call(old @fabric.calls, other) }
+  claim every other in old @fabric.calls { other == call or has_call(@fabric.calls, other) }
+  claim @fabric.is_set_like((old @fabric).value)
 
   before = @fabric
   moves = @fabric.edit_value(switch => switch.release(call.id))

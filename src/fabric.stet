@@ -53,6 +53,13 @@ pub fn Fabric.empty_copy(self, rearranges: Bool) -> Fabric {
   Fabric { shape: @shape, conditions: @conditions, rearranges }
 }
 
+// Whether two switches agree in all that an instructor controls.
+pub spec fn Fabric.is_set_like(self, other: Fabric) -> Bool {
+  @shape == other.shape
+    and @rearranges == other.rearranges
+    and identical(@conditions, other.conditions)
+}
+
 fn ends_of(shape: Shape, from: Size, to: Size) -> Ends {
   Ends { entry: shape.unit_of(from), exit: shape.unit_of(to) }
 }

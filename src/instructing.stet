@@ -2,6 +2,10 @@
 part of exchange
 
 pub fn Exchange.make_instructor(edit self, edit tx: Tx, client: ClientId) {
+  claim every anyone: ClientId {
+    @is_instructor(anyone) == (anyone == client or (old self).is_instructor(anyone))
+  }
+
   @clients.at_to_edit(client).is_instructor = true
   @tell(edit tx, client, "ok instructor")
 }
@@ -17,6 +21,12 @@ pub fn Exchange.switch_for_trial(self, client: ClientId) -> Frozen<Fabric> {
 }
 
 fn Exchange.instruct(edit self, edit tx: Tx, client: ClientId, instruction: Instruction) -> Text {
+  claim if not (old self).is_instructor(client) { fails :not_instructor }
+  claim every call in old @fabric.calls {
+    has_call(@fabric.calls, call)
+      or (instruction is :set_condition(unit, :failed) and call.crosses(unit))
+  }
+
   @require_instructor(client)
   match instruction {
     :rearrange(is_on) => @set_rearranging(edit tx, is_on)
@@ -34,6 +44,8 @@ fn Exchange.instruct(edit self, edit tx: Tx, client: ClientId, instruction: Inst
 }
 
 fn Exchange.set_rearranging(edit self, edit tx: Tx, is_on: Bool) -> Text {
+  claim every call in old @fabric.calls { has_call(@fabric.calls, call) }
+
   before = @fabric
   moves = @fabric.edit_value(switch => switch.set_rearranging(is_on))
   @announce(edit tx, "rearrange {report.on_or_off(is_on)}")
@@ -43,6 +55,10 @@ fn Exchange.set_rearranging(edit self, edit tx: Tx, is_on: Bool) -> Text {
 }
 
 fn Exchange.set_condition(edit self, edit tx: Tx, unit: Unit, condition: Condition) -> Text {
+  claim every call in old @fabric.calls {
+    has_call(@fabric.calls, call) or (condition is :failed and call.crosses(unit))
+  }
+
   if not @fabric.shape.has_unit(unit) { fail Refusal.no_such_unit }
   before = @fabric
   Fallout { moves, dropped } = @fabric.edit_value(switch => switch.set_condition(unit, condition))

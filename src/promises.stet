@@ -9,6 +9,10 @@ spec fn Exchange.is_on(self, client: ClientId, port: Int) -> Bool {
   @clients.get(client)?.port == port
 }
 
+spec fn Exchange.is_party(self, client: ClientId, call: Call) -> Bool {
+  @is_on(client, call.from) or @is_on(client, call.to)
+}
+
 // The bytes that are waiting to be written to a client.
 spec fn Exchange.output(self, client: ClientId) -> [u8] {
   if @clients.get(client) is some(row) { row.outbox.contents() } else { [] }
@@ -29,6 +33,10 @@ spec fn Exchange.joins(self, id: Int, a: ClientId, b: ClientId) -> Bool {
 // Whether all that was waiting for a client still is, in order, and ahead of anything new.
 spec fn keeps_output(before: Exchange, after: Exchange, client: ClientId) -> Bool {
   before.output(client).is_prefix_of(after.output(client))
+}
+
+spec fn keeps_port(before: Exchange, after: Exchange, client: ClientId) -> Bool {
+  if before.clients.get(client)?.port is some(port) { after.is_on(client, port) } else { true }
 }
 
 spec fn data_line(id: Int, payload: [u8]) -> [u8] { "data {id} ".bytes + payload + ['\n'] }
