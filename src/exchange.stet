@@ -13,7 +13,7 @@ import ./outbox { Outbox }
 import ./paths { Call }
 import ./rearrange { Move }
 import ./report
-import ./shape { Shape, Unit }
+import ./shape { Shape, Stage, Unit }
 import ./tally { Comparison }
 
 const client_changed = tasks.Notify.new()
@@ -169,6 +169,11 @@ fn Exchange.require_room(self, port: Size) {
 }
 
 pub fn Exchange.tell(edit self, edit tx: Tx, client: ClientId, line: [u8]) {
+  claim @output(client) == (old self).output(client) + line + ['\n']
+  claim every other: ClientId {
+    other == client or @output(other) == (old self).output(other)
+  }
+
   @clients.at_to_edit(client).outbox.add_line(line)
   tx.wake_all(wake_key(client))
 }
@@ -206,6 +211,15 @@ pub fn Exchange.run(edit self, edit tx: Tx, client: ClientId, request: Command) 
     }
   }
 
+  // Two idle ports always connect. The dial waits only while the other end is behind.
+  claim if request is :dial(to) and (old self).must_connect(client, to) {
+    succeeds and result == not (old self).is_behind((old @owners).at(to))
+  }
+
+  claim if request is :dial(to) and (old self).must_connect(client, to) and succeeds and result {
+    @has_rung(client, to)
+  }
+
   // Only an instructor can change the units and settings.
   claim (old self).is_instructor(client) or @fabric.is_set_like((old @fabric).value)
   claim if request is :instruct(_) and not (old self).is_instructor(client) {
@@ -228,6 +242,11 @@ pub fn Exchange.run(edit self, edit tx: Tx, client: ClientId, request: Command) 
   reply = @carry_out(edit tx, client, request) catch OutboxFull(full) {
     @clients.at_to_edit(client).held_by = full.client
     return false
+  }
+
+  // The prover takes much longer without this step.
+  prove if request is :send(id, payload) {
+    reply == "ok sent {id}" and has_relayed(old self, self, client, id, payload)
   }
 
   @tell(edit tx, client, reply)
@@ -269,6 +288,14 @@ fn Exchange.own_call(self, port: Size, id: Int) -> Call {
 }
 
 fn Exchange.dial(edit self, edit tx: Tx, client: ClientId, to: Int) -> Text {
+  claim if (old self).must_connect(client, to) {
+    if (old self).is_behind((old @owners).at(to)) {
+      fails OutboxFull
+    } else {
+      succeeds and @has_rung(client, to)
+    }
+  }
+
   claim @fabric.is_set_like((old @fabric).value)
   claim every call in old @fabric.calls { has_call(@fabric.calls, call) }
 
@@ -303,15 +330,7 @@ fn Exchange.send(edit self, edit tx: Tx, client: ClientId, id: Int, payload: [u8
   }
 
   claim if succeeds {
-    result == "ok sent {id}" and not (old self).joins(id, client, client)
-  }
-
-  claim every anyone: ClientId {
-    if succeeds and (old self).joins(id, client, anyone) {
-      @output(anyone) == (old self).output(anyone) + data_line(id, payload)
-    } else {
-      @output(anyone) == (old self).output(anyone)
-    }
+    result == "ok sent {id}" and has_relayed(old self, self, client, id, payload)
   }
 
   port = @port_of(client)

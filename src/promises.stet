@@ -30,6 +30,38 @@ spec fn Exchange.joins(self, id: Int, a: ClientId, b: ClientId) -> Bool {
   }
 }
 
+// Whether SPEC.md promises that this dial connects. It's written without the fabric's own tests, so
+// that a slip in one of those can't excuse itself.
+spec fn Exchange.must_connect(self, client: ClientId, to: Int) -> Bool {
+  from = @clients.get(client)?.port else return false
+  Shape { ports_per_unit, middles, .. } = @fabric.shape
+  from != to
+    and @owners.has(to)
+    and @is_idle(from)
+    and @is_idle(to)
+    and @fabric.rearranges
+    and @works(:entry, from / ports_per_unit)
+    and @works(:exit, to / ports_per_unit)
+    and range_list(0, middles).filter(middle => @works(:middle, middle)).size >= ports_per_unit
+}
+
+spec fn Exchange.is_idle(self, port: Int) -> Bool {
+  every call in @fabric.calls { call.from != port and call.to != port }
+}
+
+spec fn Exchange.works(self, stage: Stage, number: Int) -> Bool {
+  @fabric.condition(Unit { stage, number }) is :working
+}
+
+// Whether the newest call is from this client to this port, whose owner has just been told of it.
+spec fn Exchange.has_rung(self, client: ClientId, to: Int) -> Bool {
+  call = @fabric.calls.last() else return false
+  callee = @owners.get(to) else return false
+  @is_on(client, call.from)
+    and call.to == to
+    and @output(callee).ends_with("incoming {call.id} from {call.from}\n")
+}
+
 // Whether all that was waiting for a client still is, in order, and ahead of anything new.
 spec fn keeps_output(before: Exchange, after: Exchange, client: ClientId) -> Bool {
   before.output(client).is_prefix_of(after.output(client))
@@ -40,3 +72,20 @@ spec fn keeps_port(before: Exchange, after: Exchange, client: ClientId) -> Bool 
 }
 
 spec fn data_line(id: Int, payload: [u8]) -> [u8] { "data {id} ".bytes + payload + ['\n'] }
+
+// Whether the other end of the sender's call has been given this data, and nobody else anything.
+spec fn has_relayed(
+  before: Exchange,
+  after: Exchange,
+  sender: ClientId,
+  id: Int,
+  payload: [u8],
+) -> Bool {
+  not before.joins(id, sender, sender) and every anyone: ClientId {
+    if before.joins(id, sender, anyone) {
+      after.output(anyone) == before.output(anyone) + data_line(id, payload)
+    } else {
+      after.output(anyone) == before.output(anyone)
+    }
+  }
+}
