@@ -43,6 +43,15 @@ pub const help = """
   """
 
 pub fn parse(line: [u8]) -> Request? {
+  // A payload is all that follows the call's number, byte for byte.
+  claim if result is some(:command(:send(call, payload))) {
+    line.starts_with("send ")
+      and line[5..].cut(' ') is (number, some(rest))
+      and number.to_u64() == call
+      and payload == rest
+      and not payload.has('\r')
+  }
+
   if line.strip_prefix("send ") is some(rest) { return :command(try parse_send(rest)) }
 
   words = (try line.utf8()).words().list()

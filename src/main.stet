@@ -7,9 +7,16 @@ import settings
 import tasks
 import server/config
 import server/listener
-import ./exchange { Shared }
+import ./exchange { Exchange, Shared }
+import ./outbox { Outbox }
 import ./shape { PortCount, Shape, UnitCount, MiddleCount }
 import ./talk
+
+// These rule out other routes around the claims in talk.stet.
+claim never uses Exchange.make_instructor except [talk.sign_in]
+claim never uses Exchange.run except [talk.run]
+claim never uses Exchange.take_output except [talk.send_output]
+claim never uses Outbox.take_all except [Exchange.take_output]
 
 // Relays calls through a modeled three-stage telephone switch.
 data Options is cli.Cli {

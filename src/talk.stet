@@ -7,7 +7,7 @@ import server/auth_throttle
 import server/config
 import server/listener { Connection }
 import ./command { Command, Refusal }
-import ./exchange { ClientId, Shared }
+import ./exchange { ClientId, Exchange, Shared }
 import ./traffic { Trial }
 
 const max_line_size = 8192
@@ -25,12 +25,20 @@ pub const options: listener.Options = listener.Options {
 // However a connection ends, its Session is dropped, and that ends its call and frees its port.
 unique type Session { client: ClientId } cleanup leave(client)
 
+fn join() -> ClientId { shared_state.change(Shared, (state, _) => state.join()) }
+
 fn leave(client: ClientId) {
   shared_state.change(Shared, (state, tx) => state.leave(edit tx, client))
 }
 
 pub fn handle_connection(edit connection: Connection, instructors: config.Tokens) {
-  session = Session { client: shared_state.change(Shared, (state, _) => state.join()) }
+  // A connection acts only as the client that it joined as, and gets only that client's output.
+  claim join.calls.size <= 1
+  claim before run(_, sender, _) { join returned sender }
+  claim before sign_in(_, asker, _, _) { join returned asker }
+  claim before send_output(_, reader) { join returned reader }
+
+  session = Session { client: join() }
   client = session.client
   loop {
     line = next_line(edit connection, client)
@@ -61,6 +69,9 @@ fn answer(
   line: [u8],
   instructors: config.Tokens,
 ) -> Next {
+  claim run.calls.size <= 1
+  claim before run(_, _, order) { command.parse(line) == :command(order) }
+
   request = command.parse(line) else fail Refusal.bad_command
   match request {
     :command(order) => run(edit connection, client, order)
@@ -77,6 +88,11 @@ fn answer(
 }
 
 fn sign_in(socket: net.Conn, client: ClientId, token: Str, instructors: config.Tokens) {
+  claim before Exchange.make_instructor(_, _, promoted) {
+    promoted == client
+      and last auth_throttle.verify_token_text(token: token, tokens: instructors) returned :valid(_)
+  }
+
   match auth_throttle.verify_token_text(socket, token, instructors) {
     :valid(_) => shared_state.change(Shared, (state, tx) => state.make_instructor(edit tx, client))
     :invalid => fail Refusal.wrong_token
@@ -107,14 +123,36 @@ fn next_line(edit connection: Connection, client: ClientId) -> List<u8> {
 }
 
 fn send_output(edit connection: Connection, client: ClientId) {
-  connection.send(shared_state.change(Shared, (state, tx) => state.take_output(edit tx, client)))
+  // Whatever leaves the outbox is sent, once.
+  claim take_output.calls.size <= 1 and Connection.send.calls.size <= 1
+  claim before Connection.send(_, bytes) {
+    last take_output(client) returned taken and taken == bytes
+  }
+
+  claim if succeeds { Connection.send returned _ }
+
+  connection.send(take_output(client))
   connection.mark_idle()
+}
+
+fn take_output(client: ClientId) -> List<u8> {
+  claim before Exchange.take_output(_, _, owner) { owner == client }
+  claim last Exchange.take_output returned taken and taken == result
+
+  shared_state.change(Shared, (state, tx) => state.take_output(edit tx, client))
 }
 
 // While a command is held up, no more are read, which slows a sender to its receiver's pace. Its
 // own outbox is still written, or two callers that both send could each wait for the other.
 fn run(edit connection: Connection, client: ClientId, request: Command) {
-  while not shared_state.change(Shared, (state, tx) => state.run(edit tx, client, request)) {
+  // A command is tried until it has been carried out, and never after that.
+  claim before try_to_run(sender, tried) {
+    sender == client and tried == request and try_to_run never returned true
+  }
+
+  claim if succeeds { try_to_run returned true }
+
+  while not try_to_run(client, request) {
     send_output(edit connection, client)
     connection.flush()
 
@@ -128,6 +166,13 @@ fn run(edit connection: Connection, client: ClientId, request: Command) {
       ),
     )
   }
+}
+
+fn try_to_run(client: ClientId, request: Command) -> Bool {
+  claim before Exchange.run(_, _, sender, tried) { sender == client and tried == request }
+  claim if succeeds { last Exchange.run returned is_done and is_done == result }
+
+  shared_state.change(Shared, (state, tx) => state.run(edit tx, client, request))
 }
 
 fn tell(client: ClientId, line: Str) {
