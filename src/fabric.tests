@@ -63,6 +63,15 @@ test "a retiring unit keeps a call until there's room for it elsewhere" {
   expect fabric.connect(1, 4).call.middle == 0
 }
 
+test "when there's room for one of two waiting calls, the older one leaves" {
+  var fabric = Fabric(Shape { ..small, middles: 3 })
+  _ = fabric.set_rearranging(each(false, true))
+  _ = fabric.connect(0, 2)
+  _ = fabric.connect(1, 4)
+  for number in [2, 1, 0] { _ = fabric.set_condition(middle(number), :retiring) }
+  expect fabric.set_condition(middle(2), :working).moves == [Move { call: 1, from: 0, to: 2 }]
+}
+
 // Adds a third middle unit, and has call 4 on it need a chain to leave it.
 fn needs_a_chain_to_leave_middle_2() -> Fabric {
   var fabric = Fabric(Shape { ..small, middles: 3 })

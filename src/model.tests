@@ -1,6 +1,6 @@
 // Runs the fabric for a long time beside a plain model of what an onlooker is told. The model is
 // built only from the calls, moves and drops that the fabric reports, and checks each against the
-// rules.
+// rules. It also works out by itself which middle units NOTES.md says that they should choose.
 import random
 import ./fabric { Condition, Fabric }
 import ./rearrange { Move }
@@ -45,6 +45,59 @@ fn Model.fit(self, route: Route) -> Fit {
   if @rearranges and at_entry.size > 0 and at_exit.size > 0 { :by_moving } else { :blocked }
 }
 
+// Returns the calls on two middle units that are linked to `unit`, directly or through each other.
+fn Model.chain_from(self, unit: Unit, a: Int, b: Int) -> List<Int> {
+  var reached: List<Unit> = [unit], chain = List<Int>()
+  loop {
+    id = @routes.keys().first_where(id => {
+      route = @routes[id]
+      (route.middle == a or route.middle == b)
+        and not chain.has(id)
+        and @units_of(route).any(other => reached.has(other))
+    }) else return chain
+
+    chain.push(id)
+    reached.extend(@units_of(@routes[id]).filter(other => other.stage is not :middle))
+  }
+}
+
+// Puts a call that fits on the middle unit that it should get, and moves the calls that should
+// move.
+fn Model.place(edit self, id: Int, route: Route) {
+  (entry, exit) = (@units_of(route)[0], @units_of(route)[2])
+  (at_entry, at_exit) = (@free_links(entry), @free_links(exit))
+  if at_entry.filter(middle => at_exit.has(middle)).min() is some(middle) {
+    @routes[id] = Route { ..route, middle }
+    return
+  }
+
+  (some(a), some(b)) = (at_entry.min(), at_exit.min()) else panic("the call doesn't fit")
+  (from_entry, from_exit) = (@chain_from(entry, a, b), @chain_from(exit, a, b))
+  (chain, middle) = if from_entry.size < from_exit.size { (from_entry, b) } else { (from_exit, a) }
+  for member in chain { @routes[member].middle = a + b - @routes[member].middle }
+  @routes[id] = Route { ..route, middle }
+}
+
+// Returns where the calls should be once they've left the units that aren't working, oldest first.
+fn Model.evacuated(self) -> Model {
+  var after = copy self
+  for id in @routes.keys().sorted() {
+    route = after.routes[id]
+    if not @works(@units_of(route)[1]) and after.fit(route) is not :blocked {
+      after.place(id, route)
+    }
+  }
+
+  after
+}
+
+// Applies the moves that the fabric made to empty its units, which have to be the expected ones.
+fn Model.evacuate(edit self, moves: [Move]) {
+  expected = @evacuated()
+  @apply(moves)
+  expect @routes == expected.routes
+}
+
 fn Model.apply(edit self, moves: [Move]) {
   for move in moves {
     edit route = @routes.get(move.call) else panic("an unknown call moved")
@@ -76,19 +129,22 @@ fn Model.dial(edit self, edit switch: Fabric, from: Size, to: Size) {
   connected = switch.connect(from, to)
   expect connected.moves.is_empty() == (fit is :direct)
   @longest_chain = max(@longest_chain, connected.moves.size)
+  var expected = copy self
+  expected.place(connected.call.id, wanted)
   @apply(connected.moves)
   @routes[connected.call.id] = Route { from, to, middle: connected.call.middle }
+  expect @routes == expected.routes
 }
 
 fn Model.hang_up(edit self, edit switch: Fabric, id: Int) {
   @routes.retain((other, _) => other != id)
-  @apply(switch.release(id))
+  @evacuate(switch.release(id))
 }
 
 fn Model.set_condition(edit self, edit switch: Fabric, unit: Unit, condition: Condition) {
   @conditions[unit] = condition
   fallout = switch.set_condition(unit, condition)
-  if unit.stage is :middle { @apply(fallout.moves) }
+  if unit.stage is :middle { @evacuate(fallout.moves) }
   for call in fallout.dropped {
     route = @routes.get(call.id) else panic("an unknown call was dropped")
     expect condition is :failed and @units_of(route).has(unit)
@@ -96,7 +152,7 @@ fn Model.set_condition(edit self, edit switch: Fabric, unit: Unit, condition: Co
   }
 
   @routes.retain((id, _) => not fallout.dropped.any(call => call.id == id))
-  if unit.stage is not :middle { @apply(fallout.moves) }
+  if unit.stage is not :middle { @evacuate(fallout.moves) }
 }
 
 fn Model.check(self, switch: Fabric) {
@@ -137,7 +193,7 @@ fn walk(shape: Shape, seed: Int, steps: Int, percent_instructed: Int) -> Model {
 fn instruct(edit model: Model, edit switch: Fabric, edit rng: random.Rng) {
   if rng.below(4) == 0 {
     model.rearranges = not model.rearranges
-    return model.apply(switch.set_rearranging(model.rearranges))
+    return model.evacuate(switch.set_rearranging(model.rearranges))
   }
 
   stages: List<Stage> = [:entry, :middle, :middle, :middle, :exit]
@@ -152,6 +208,15 @@ test "the fabric follows the rules, whatever an instructor does" {
   _ = walk(shape, seed: shape.port_count() + shape.middles, steps: 1500, percent_instructed: 8)
 }
 
+test "the fabric follows the rules while units come and go quickly" (seed: Int) {
+  _ = walk(
+    Shape { units: 4, ports_per_unit: 4, middles: 4 },
+    seed,
+    steps: 400,
+    percent_instructed: 30,
+  )
+}
+
 test "a crowded switch needs long chains, and reports them rightly" {
   model = walk(
     Shape { units: 12, ports_per_unit: 6, middles: 3 },
@@ -160,4 +225,10 @@ test "a crowded switch needs long chains, and reports them rightly" {
     percent_instructed: 0,
   )
   expect model.longest_chain >= 4
+}
+
+test "a chain starts from the lowest of several free middle units" {
+  shape = Shape { units: 4, ports_per_unit: 12, middles: each(5, 6, 7) }
+  model = walk(shape, seed: 2, steps: 2000, percent_instructed: 0)
+  expect model.longest_chain > 0
 }

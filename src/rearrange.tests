@@ -44,3 +44,10 @@ test "no chain helps a unit whose links are all busy" {
   var calls = calls_on([(0, 0, 1), (0, 1, 2)])
   expect make_room(edit calls, [0, 1], wanted, true) is none
 }
+
+test "a chain runs between each end's lowest free middle unit" {
+  // Entry unit 0 has free links to middle units 0 and 1, and exit unit 0 to 2 and 3.
+  var calls = calls_on([(1, 0, 0), (2, 1, 0), (0, 2, 1), (0, 3, 2)])
+  expect make_room(edit calls, [0, 1, 2, 3], wanted, true)
+    == Room { middle: 0, moves: [Move { call: 0, from: 0, to: 2 }] }
+}
