@@ -24,7 +24,7 @@
 - A call can't leave its entry or exit unit. It stays on a retiring one until it ends.
 - A retiring unit is shown as `retired` once it's empty. Restoring a unit doesn't move its old calls back.
 - `stats` counts only dials that connected or were blocked, and only the moves that were made for them.
-- `compare` uses the units' present conditions, and only the ports whose entry and exit units both work. The same seed gives the same traffic.
+- `compare` uses the units' present conditions, and only the ports whose entry and exit units both work. LOAD is a share of those, rounded down to whole calls, but at least one. The same seed gives the same traffic.
 - A client that has neither registered nor signed in is disconnected after a bad command, or five silent minutes. Any client is disconnected after a wrong token or a line that's too long. Blank lines are ignored.
 - Closing the sending side of a connection ends it, once its commands have been answered.
 - Anyone who can connect may register any free port, and keep it.

@@ -114,6 +114,7 @@ expect parse(each("send 3", "send x y", "send 3 a\rended 3 hangup")) is none
 expect parse(each("compare 0 1 1", "compare 100001 1 1", "compare 1 0 1", "compare 1 101 1"))
   is none
 
+expect parse("compare 7 8 9") == :compare(Trial { dials: 7, load: 8, seed: 9 })
 expect parse("register 9223372036854775808") is none
 
 test "no line makes the parser panic" (line: List<u8>) { _ = parse(line) }

@@ -406,6 +406,19 @@ test "a comparison repeats for a seed, and leaves the live switch alone" with sc
   })
 }
 
+test "a comparison gives the figures in README.md's lesson" with scenarios {
+  with_switch(() => {
+    sign_in()
+    expect write_bytes("ann", "compare 10000 100 1\n", 1m).bytes().utf8_lossy().lines() == [
+      "tally off dials 10000 blocked 308 (3.08%) rearranged 0 moves 0 longest_chain 0",
+      "tally on dials 10000 blocked 0 (0.00%) rearranged 235 moves 235 longest_chain 1",
+      "ok compare",
+    ]
+    for number in 0..4 { _ = send("ann", "retire entry {number}\n") }
+    expect send("ann", "compare 10 100 1\n") == "error too_few_ports\n"
+  })
+}
+
 test "a newcomer can ask for help" with scenarios {
   with_switch(() => {
     reply = send("guest", "help\nregister 0\n")

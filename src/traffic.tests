@@ -38,3 +38,36 @@ test "every dial is counted, on a switch of any size" {
   expect result.map(both => (both.off.dials(), both.on.dials()))
     == if shape.port_count() < 2 { none } else { (50, 50) }
 }
+
+// With one entry unit, each call needs a middle unit of its own, so blocking shows the peak.
+test "at the peak, LOAD percent of the ports are in calls" {
+  (load, calls) = each((1, 1), (9, 1), (10, 2), (25, 5), (29, 5), (50, 10), (99, 19), (100, 20))
+  middles = max(1, calls - each(0, 1))
+  switch = Fabric(Shape { units: 1, ports_per_unit: 40, middles })
+  both = compare(switch, Trial { dials: 200, load, seed: 3 }) else panic("no ports")
+  expect (both.off.blocked > 0) == (middles < calls)
+}
+
+test "LOAD is a share of the ports that are in service" {
+  var switch = Fabric(Shape { units: 2, ports_per_unit: 20, middles: 5 })
+  _ = switch.set_condition(Unit { stage: each(:entry, :exit), number: 1 }, :failed)
+  load = each(50, 60)
+  both = compare(switch, Trial { dials: 200, load, seed: 3 }) else panic("no ports")
+  expect (both.off.blocked > 0) == (load == 60)
+}
+
+test "both switches get the same traffic, so they fare alike if no call can move" (seed: Int) {
+  both = compare(with_middles(1), Trial { dials: 100, load: 80, seed }) else panic("no ports")
+  expect both.off == both.on
+}
+
+test "each seed gives its own traffic" {
+  results = List.filled_by(8, seed => compare(with_middles(2), Trial { ..trial, seed }))
+  expect results.all(result => results.count(other => other == result) == 1)
+}
+
+test "a trial counts every call in a chain" {
+  on = compared(with_middles(3)).on
+  expect on.longest_chain > 1
+  expect on.rearranged < on.moves <= on.rearranged * on.longest_chain
+}
