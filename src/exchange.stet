@@ -83,8 +83,10 @@ fn Exchange.visit_tables(edit self, edit visitor: Visitor) {
   @owners.visit(edit visitor)
 }
 
+pub fn Exchange.new(shape: Shape) -> Exchange { Exchange { fabric: Frozen.of(Fabric(shape)) } }
+
 pub fn new(shape: Shape) -> SharedState<Exchange> {
-  shared_state.new(Exchange { fabric: Frozen.of(Fabric(shape)) }, Exchange.visit_tables)
+  shared_state.new(Exchange(shape), Exchange.visit_tables)
 }
 
 // Wakes a client's task when it has something to do.

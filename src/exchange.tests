@@ -1,8 +1,5 @@
 test "a watcher that falls behind holds nobody up, and is told how much it missed" {
-  var state = Exchange {
-    fabric: Frozen.of(Fabric(Shape { units: 2, ports_per_unit: 1, middles: 1 })),
-  }
-
+  var state = Exchange(Shape { units: 2, ports_per_unit: 1, middles: 1 })
   var tx = Tx.for_test()
   (watcher, caller, callee) = (state.join(), state.join(), state.join())
   state.make_instructor(edit tx, watcher)

@@ -6,8 +6,8 @@ import server/scenarios { checkpoint, close, send_sigterm, wait, write_bytes }
 const token = "a-token-for-these-tests"
 
 // Starts a switch with four units of two ports each, so that ports 0 and 1 are on unit 0, 2 and 3
-// on unit 1, and so on. It has two middle units.
-fn with_switch(scenario: fn()) {
+// on unit 1, and so on.
+fn with_switch(middles: Int = 2, scenario: fn()) {
   scenarios.run(
     main,
     settings: [
@@ -19,7 +19,7 @@ fn with_switch(scenario: fn()) {
       "--ports-per-unit",
       "2",
       "--middles",
-      "2",
+      "{middles}",
     ],
     scenario,
   )
@@ -388,6 +388,22 @@ test "a watcher sees each move, and the end of a retirement" with scenarios {
     ]
     _ = send("p1", "hangup 4\n")
     expect receive("ann") == ""
+  })
+}
+
+test "a watcher sees the calls that `rearrange on` takes off a retiring unit" with scenarios {
+  with_switch(middles: 3, () => {
+    sign_in()
+    block_1_to_3()
+    expect send("p1", "dial 3\n") == "ok call 4 middle 2 moved 0\n"
+    _ = send("ann", "rearrange off\nretire middle 2\nwatch on\n")
+    expect send("ann", "rearrange on\n").lines() == [
+      "event rearrange on",
+      "event moved 3 middle 1 to 0",
+      "event moved 4 middle 2 to 1",
+      "event unit middle 2 retired calls 0",
+      "ok rearrange on",
+    ]
   })
 }
 

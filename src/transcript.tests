@@ -1,0 +1,320 @@
+// Has several clients take random turns at the exchange, beside a plain model that works out every
+// byte that each should be sent. So it also notices anything that leaks to the wrong client.
+//
+// The model has a fabric of its own, which model.tests checks.
+import random
+import shared_state { Tx }
+import ./command { Command, Instruction }
+import ./exchange { ClientId, Exchange }
+import ./fabric { Condition, Fabric }
+import ./rearrange { Move }
+import ./shape { Shape, Stage, Unit }
+import ./tally { Comparison }
+
+data Person {
+  port: Size? = none,
+  is_instructor: Bool = false,
+  is_watching: Bool = false,
+  output: Text = "",
+  missed: Int = 0,
+  held_by: ClientId? = none,
+}
+
+data Held { by: ClientId }
+
+type Model {
+  switch: Fabric,
+  people: Map<ClientId, Person> = Map(),
+  tallies: Comparison = Comparison {},
+}
+
+fn Model.owner(self, port: Int) -> ClientId? {
+  @people.keys().first_where(client => @people[client].port == port)
+}
+
+fn Model.tell(edit self, port: Int, line: Str) {
+  owner = @owner(port) else panic("nobody is on that port")
+  @people[owner].output.add("{line}\n")
+}
+
+fn Model.wait_for_room(self, port: Int) {
+  owner = @owner(port) else panic("nobody is on that port")
+  if @people[owner].output.size >= 65_536 { fail Held { by: owner } }
+}
+
+fn Model.announce(edit self, event: Str) {
+  for client in @people.keys() {
+    edit person = @people[client]
+    if not person.is_watching { continue }
+    if person.output.size >= 65_536 {
+      person.missed += 1
+    } else {
+      person.output.add("event {event}\n")
+    }
+  }
+}
+
+fn load_of(switch: Fabric, unit: Unit) -> Int { switch.calls.count(call => call.crosses(unit)) }
+
+fn state_of(switch: Fabric, unit: Unit) -> Str {
+  match switch.condition(unit) {
+    :working => "working"
+    :retiring => if load_of(switch, unit) == 0 { "retired" } else { "retiring" }
+    :failed => "failed"
+  }
+}
+
+fn Model.describe(self, unit: Unit) -> Text {
+  "{unit.stage.name} {unit.number} {state_of(@switch, unit)} calls {load_of(@switch, unit)}"
+}
+
+fn Model.announce_changes(edit self, before: Fabric, moves: [Move]) {
+  for move in moves {
+    @announce("moved {move.call} middle {move.from} to {move.to}")
+  }
+
+  for unit in before.shape.all_units() {
+    if state_of(before, unit) != state_of(@switch, unit) { @announce("unit {@describe(unit)}") }
+  }
+}
+
+fn Model.end_call(edit self, port: Size, reason: Str) {
+  call = @switch.call_at(port) else return
+  before = copy @switch
+  moves = @switch.release(call.id)
+  @tell(call.from + call.to - port, "ended {call.id} {reason}")
+  @announce("ended {call.id} {reason}")
+  @announce_changes(before, moves)
+}
+
+fn Model.dial(edit self, from: Size, to: Int) -> Text {
+  if not (0 <= to < @switch.shape.port_count()) { return "error no_such_port" }
+  if @owner(to) is none { return "error nobody_there" }
+  if @switch.call_at(from) is none and @switch.call_at(to) is none { @wait_for_room(to) }
+
+  before = copy @switch
+  edit counts = if before.rearranges { @tallies.on } else { @tallies.off }
+  connected = @switch.connect(from, to) catch refusal {
+    if refusal is :blocked {
+      counts.add_blocked()
+      @announce("blocked from {from} to {to}")
+    }
+
+    return "error {refusal.name}"
+  }
+
+  (call, per_unit) = (connected.call, before.shape.ports_per_unit)
+  counts.add_connected(connected.moves.size)
+  @announce_changes(before, connected.moves)
+  path = "entry {from / per_unit} middle {call.middle} exit {to / per_unit}"
+  @announce("call {call.id} from {from} to {to} {path}")
+  @tell(to, "incoming {call.id} from {from}")
+  "ok call {call.id} middle {call.middle} moved {connected.moves.size}"
+}
+
+fn Model.instruct(edit self, client: ClientId, instruction: Instruction) -> Text {
+  if not @people[client].is_instructor { return "error not_instructor" }
+  before = copy @switch
+  match instruction {
+    :rearrange(is_on) => {
+      setting = if is_on { "rearrange on" } else { "rearrange off" }
+      moves = @switch.set_rearranging(is_on)
+      @announce(setting)
+      @announce_changes(before, moves)
+      "ok {setting}"
+    }
+    :set_condition(unit, condition) => {
+      if not before.shape.all_units().has(unit) { return "error no_such_unit" }
+      fallout = @switch.set_condition(unit, condition)
+      for call in fallout.dropped {
+        for port in [call.from, call.to] { @tell(port, "ended {call.id} unit_failed") }
+        @announce("ended {call.id} unit_failed")
+      }
+
+      @announce_changes(before, fallout.moves)
+      "ok {@describe(unit)} moved {fallout.moves.size} dropped {fallout.dropped.size}"
+    }
+    :watch(is_on) => {
+      @people[client].is_watching = is_on
+      if is_on { "ok watch on" } else { "ok watch off" }
+    }
+    :stats => "{@tallies.lines()}ok stats"
+    :reset_stats => {
+      @tallies = Comparison {}
+      "ok stats reset"
+    }
+  }
+}
+
+fn Model.answer(edit self, client: ClientId, request: Command) -> Text {
+  match (request, @people[client].port) {
+    (:instruct(instruction), _) => @instruct(client, instruction)
+    (:show, _) => panic("main.tests covers show")
+    (:register(_), some(_)) => "error already_registered"
+    (:register(port), none) => {
+      if not (0 <= port < @switch.shape.port_count()) { return "error no_such_port" }
+      if @owner(port) is not none { return "error port_taken" }
+      @people[client].port = port
+      "ok port {port}"
+    }
+    (_, none) => "error not_registered"
+    (:dial(to), some(from)) => @dial(from, to)
+    (:send(id, payload), some(port)) => {
+      call = @switch.call_at(port) else return "error no_such_call"
+      if call.id != id { return "error no_such_call" }
+      @wait_for_room(call.from + call.to - port)
+      @tell(call.from + call.to - port, "data {id} {payload.utf8_lossy()}")
+      "ok sent {id}"
+    }
+    (:hang_up(id), some(port)) => {
+      if @switch.call_at(port)?.id != id { return "error no_such_call" }
+      @end_call(port, "hangup")
+      "ok hangup {id}"
+    }
+  }
+}
+
+fn Model.release_held(edit self, holder: ClientId) {
+  for client in @people.keys() {
+    if @people[client].held_by == holder { @people[client].held_by = none }
+  }
+}
+
+// The exchange and its model, which take each turn together.
+type Both { real: Exchange, model: Model, holds: Int = 0, transcript: List<Text> = [] }
+
+fn Both.join(edit self, is_instructor: Bool) -> ClientId {
+  client = @real.join()
+  expect not @model.people.has(client)
+  @model.people[client] = Person { is_instructor }
+  if is_instructor {
+    var tx = Tx.for_test()
+    @real.make_instructor(edit tx, client)
+    @model.people[client].output.add("ok instructor\n")
+  }
+
+  client
+}
+
+fn Both.run(edit self, client: ClientId, request: Command) {
+  var tx = Tx.for_test()
+  outcome = (if @real.run(edit tx, client, request) { "done" } else { "held" }) catch refusal {
+    // The connection's task words a refusal.
+    expect "error {refusal.name}" == @model.answer(client, request)
+    return
+  }
+
+  reply = @model.answer(client, request) catch Held(held) {
+    expect outcome == "held"
+    @model.people[client].held_by = held.by
+    @holds += 1
+    return
+  }
+
+  expect outcome == "done"
+  @model.people[client].output.add("{reply}\n")
+}
+
+fn Both.read(edit self, client: ClientId) {
+  var tx = Tx.for_test()
+  edit person = @model.people[client]
+  if person.missed > 0 { person.output.add("event missed {person.missed}\n") }
+  expect @real.take_output(edit tx, client).utf8_lossy() == person.output
+  @transcript.extend(person.output.lines().map(line => "{line.first_bytes(100)}"))
+  (person.output, person.missed) = ("", 0)
+  @model.release_held(client)
+}
+
+fn Both.leave(edit self, client: ClientId) {
+  var tx = Tx.for_test()
+  @real.leave(edit tx, client)
+  if @model.people[client].port is some(port) { @model.end_call(port, "disconnected") }
+  @model.people.retain((other, _) => other != client)
+  @model.release_held(client)
+}
+
+// Most commands suit the client's state, so that the switch stays busy.
+fn random_command(edit rng: random.Rng, switch: Fabric, person: Person) -> Command {
+  port = rng.below(switch.shape.port_count() + 1)
+  own_id = switch.call_at(person.port else -1)?.id else 0
+  id = if rng.below(8) == 0 { rng.choice(switch.calls)?.id else 1 } else { own_id }
+  padding = " ".repeat(if rng.below(3) == 0 { 30_000 } else { rng.below(3) })
+  if rng.below(if person.is_instructor { 2 } else { 20 }) == 0 {
+    return :instruct(random_instruction(edit rng, switch.shape))
+  }
+
+  is_sensible = rng.below(8) != 0
+  if is_sensible and person.port is none { return :register(port) }
+  if is_sensible and own_id == 0 { return :dial(port) }
+  match rng.below(6) {
+    0 => :register(port)
+    1 => :dial(port)
+    2..=4 => :send(id, " {rng.below(1000)}{padding}".bytes)
+    else => :hang_up(id)
+  }
+}
+
+fn random_instruction(edit rng: random.Rng, shape: Shape) -> Instruction {
+  stage: Stage = match rng.below(8) {
+    0 => :entry
+    1 => :exit
+    else => :middle
+  }
+
+  unit = Unit { stage, number: rng.below(shape.units_in(stage) + 1) }
+  match rng.below(40) {
+    0..=3 => :rearrange(rng.below(4) != 0)
+    4..=6 => :watch(rng.below(4) != 0)
+    7..=8 => :stats
+    9 => :reset_stats
+    10 => :set_condition(unit, :failed)
+    11..=12 => :set_condition(unit, :retiring)
+    else => :set_condition(unit, :working)
+  }
+}
+
+fn walk(shape: Shape, seed: Int, steps: Int) -> Both {
+  var both = Both { real: Exchange(shape), model: Model { switch: Fabric(shape) } }
+  var rng = random.new(seed)
+  for i in 0..shape.port_count() + 3 {
+    client = both.join(is_instructor: i % 4 == 0)
+    both.run(client, :register(i))
+  }
+
+  for _ in 0..steps {
+    client = rng.choice(both.model.people.keys()) else panic("everybody left")
+    match rng.below(100) {
+      0 => {
+        both.leave(client)
+        _ = both.join(is_instructor: rng.below(3) == 0)
+      }
+      1..=10 => both.read(client)
+      else =>
+        both.run(client, random_command(edit rng, both.model.switch, both.model.people[client]))
+    }
+
+    for other, person in both.model.people {
+      expect both.real.has_output(other) == not person.output.is_empty()
+      expect both.real.is_held(other) == (person.held_by is not none)
+      expect both.real.is_guest(other) == (person.port is none and not person.is_instructor)
+    }
+  }
+
+  for client in both.model.people.keys() { both.read(client) }
+  both
+}
+
+test "every client is sent just what it should be" (seed: Int) {
+  _ = walk(Shape { units: 3, ports_per_unit: 2, middles: 2 }, seed, steps: 400)
+}
+
+test "every client is sent just what it should be, in a long run with every kind of notice" {
+  both = walk(Shape { units: 12, ports_per_unit: 4, middles: 3 }, seed: 1, steps: 40_000)
+  expect both.holds > 0
+  for part in [
+    "data ", "incoming ", " hangup", " disconnected", " unit_failed", "event moved ",
+    "event blocked ", "event missed ", " retired ", "ok stats reset", "longest_chain 2",
+  ] {
+    expect both.transcript.any(line => line.contains(part))
+  }
+}
