@@ -1,5 +1,6 @@
 // These tests run the real main on a simulated network and clock, so a wait takes no time and a
 // race can be repeated.
+import net
 import tasks
 import server/scenarios { checkpoint, close, send_sigterm, wait, write_bytes }
 
@@ -75,6 +76,34 @@ test "a bad line closes a guest's connection, but not a caller's" with scenarios
     expect_last("guest", "hello\nregister 0\n", "error bad_command\n")
     expect send("a", "\nregister 0\nhello\n") == "ok port 0\nerror bad_command\n"
     expect_last("a", "x".repeat(8193) + "\n", "bye line_too_long\n")
+  })
+}
+
+test "a line may have 8,192 bytes, and what came before a longer one is answered" with scenarios {
+  with_switch(() => {
+    register([0, 2])
+    expect send("p0", "dial 2\n") == "ok call 1 middle 0 moved 0\n"
+    payload = "x".repeat(8192 - "send 1 ".size)
+    end = each("\n", "\r\n")
+    expect_last(
+      "p0",
+      "send 1 {payload}{end}send 1 {payload}y{end}",
+      "ok sent 1\nbye line_too_long\n",
+    )
+    expect receive("p2") == "incoming 1 from 0\ndata 1 {payload}\nended 1 disconnected\n"
+  })
+}
+
+test "a guest has five silent minutes, and an instructor any number" with scenarios {
+  with_switch(() => {
+    sign_in()
+    expect send("guest", "dial 0\n") == "error not_registered\n"
+    wait(295s)
+    expect receive("guest") == ""
+    wait(10s)
+    expect_last("guest", "", "bye idle\n")
+    wait(1h)
+    expect send("ann", "hello\nwatch on\n") == "error bad_command\nok watch on\n"
   })
 }
 
@@ -205,6 +234,40 @@ test "a receiver that never reads is disconnected, which frees its sender" with 
   })
 }
 
+test "a receiver has a minute to read" with scenarios {
+  with_switch(() => {
+    _ = send_until_held()
+    wait(50s)
+    expect receive("p0") == ""
+    wait(15s)
+    expect receive("p0") == "ended 1 disconnected\nerror no_such_call\n"
+  })
+}
+
+// Returns all that arrives until the relay closes the connection.
+fn read_to_end(socket: net.Conn) -> Text {
+  var bytes = List<u8>()
+  while socket.next() is some(piece) { bytes.extend(piece) }
+  bytes.utf8_lossy()
+}
+
+test "a sender that closes its sending side while it's held up loses nothing" with scenarios {
+  with_switch(() => {
+    register([2])
+    socket = net.connect("127.0.0.1", 8090)
+    socket.add("register 0\ndial 2\n")
+    for number in 0..22 { socket.add(numbered_line("send", number)) }
+    Net.shutdown(socket)
+    wait(10s)
+    expect send("guest", "show\n").contains("\ncall 1 from 0 to 2 ")  // It's still held up.
+
+    data = List.filled_by(22, number => numbered_line("data", number)).join("")
+    expect receive("p2") == "incoming 1 from 0\n{data}ended 1 disconnected\n"
+    expect read_to_end(socket)
+      == "ok port 0\nok call 1 middle 0 moved 0\n" + "ok sent 1\n".repeat(22)
+  })
+}
+
 // Leaves port 2 idle, with a full outbox.
 fn leave_backlog() {
   register([0, 2])
@@ -222,6 +285,52 @@ test "a dial waits for an idle port to catch up on its reading" with scenarios {
     leave_backlog()
     expect receive("p2").ends_with(" from 0\n")
     expect receive("p0").starts_with("ok call ")
+  })
+}
+
+test "of callers that wait for one port, one gets through and the others hear so" with scenarios {
+  with_switch(() => {
+    leave_backlog()
+    register([4, 6])
+    for caller in ["p4", "p6"] { expect send(caller, "dial 2\n") == "" }
+    _ = receive("p2")
+    replies = ["p0", "p4", "p6"].map(caller => receive(caller)).sorted()
+    expect replies[..2] == ["error busy\n", "error busy\n"] and replies[2].starts_with("ok call ")
+  })
+}
+
+test "a dial that waits for a port is answered when that port's client leaves" with scenarios {
+  with_switch(() => {
+    leave_backlog()
+    close("p2")
+    wait(1s)
+    expect receive("p0") == "error nobody_there\n"
+  })
+}
+
+test "a sender that's held up still gets its own output" with scenarios {
+  with_switch(() => {
+    sign_in()
+    _ = send("p0", "instructor {token}\nwatch on\n")
+    register([0, 2])
+    _ = send("p0", "dial 2\n")
+    for number in 0..100 {
+      if send("p0", numbered_line("send", number)) == "" { break }
+    }
+
+    _ = send("ann", "rearrange off\n")
+    expect receive("p0") == "event rearrange off\n"
+    _ = receive("p2")
+    expect receive("p0") == "ok sent 1\n"
+  })
+}
+
+test "a caller whose dial is held up can be dialed" with scenarios {
+  with_switch(() => {
+    leave_backlog()
+    register([4])
+    id = send("p4", "dial 0\n").words().get(2)?.to_int() else panic("no call")
+    expect receive("p0") == "incoming {id} from 4\nerror in_call\n"
   })
 }
 
@@ -260,6 +369,30 @@ test "data stays whole and in order while its call is moved" with scenarios {
     expect dialed == "ok call 4 middle 1 moved 1\n"
     expect send("p6", "send 3 last\n") == "ok sent 3\n"
     expect receive("p2") == lines.map(line => "data {line}").join("") + "data 3 last\n"
+  })
+}
+
+test "both ends' data stays in order while an instructor keeps moving their call" with scenarios {
+  with_switch(() => {
+    sign_in()
+    register([0, 2])
+    expect send("p0", "dial 2\n") == "ok call 1 middle 0 moved 0\n"
+    expect receive("p2") == "incoming 1 from 0\n"
+    lines = List.filled_by(4, i => "1 line {i}\n")
+    stream = lines.map(line => "send {line}").join("")
+    (at_0, at_2, instructed) = simulate(
+      only: [],
+      () => tasks.all(
+        () => send("p0", stream),
+        () => send("p2", stream),
+        () => send("ann", "fail middle 0\nrestore middle 0\nretire middle 1\n"),
+      ),
+    )
+    expect instructed.count(" moved 1 dropped 0\n") == 2
+    for received in [at_0 + receive("p0"), at_2 + receive("p2")] {
+      expect received.count("ok sent 1\n") == 4
+      expect received.replace("ok sent 1\n", "") == lines.map(line => "data {line}").join("")
+    }
   })
 }
 
@@ -358,6 +491,19 @@ test "anyone can see the switch" with scenarios {
     ]
     _ = send("ann", "retire middle 1\n")
     expect send("guest", "show\n").contains("rearrange on guarantee off\n")
+  })
+}
+
+test "each option sets its own part of the switch, and ports are shown in order" with scenarios {
+  (options, shape) = each(
+    ("", "units 4 ports_per_unit 4 middles 4"),
+    ("--units 3 --ports-per-unit 5 --middles 9", "units 3 ports_per_unit 5 middles 9"),
+  )
+  scenarios.run(main, settings: "--listen 127.0.0.1:8090 {options}".words().list(), () => {
+    register([14, 3, 10])
+    shown = send("guest", "show\n")
+    expect shown.starts_with("switch {shape} rearrange on guarantee on\n")
+    expect shown.ends_with("\nports 3 10 14\nok show\n")
   })
 }
 
