@@ -2,7 +2,7 @@
 part proofs/fabric
 
 import ./paths { Call, Ends, Side, is_open, no_link_is_shared }
-import ./rearrange { Move, has_free_link, only_moved }
+import ./rearrange { Move, are_the_moves, has_free_link, only_moved }
 import ./shape { Shape, Stage, Unit }
 
 // A retiring unit takes no new calls, and keeps its old ones until they end or can be moved.
@@ -61,6 +61,8 @@ pub spec fn Fabric.is_set_like(self, other: Fabric) -> Bool {
 }
 
 fn ends_of(shape: Shape, from: Size, to: Size) -> Ends {
+  claim result.entry == from / shape.ports_per_unit and result.exit == to / shape.ports_per_unit
+
   Ends { entry: shape.unit_of(from), exit: shape.unit_of(to) }
 }
 
@@ -102,6 +104,10 @@ pub fn Fabric.working_middles(self) -> List<Size> {
 
 // Whether the switch meets Slepian and Duguid's condition for never blocking.
 pub fn Fabric.is_nonblocking(self) -> Bool {
+  spec working = range_list(0, @shape.middles)
+    .filter(number => { @condition(Unit { stage: :middle, number }) is :working })
+  claim result == (@rearranges and working.size >= @shape.ports_per_unit)
+
   @rearranges and @working_middles().size >= @shape.ports_per_unit
 }
 
@@ -120,6 +126,11 @@ pub fn Fabric.connect(edit self, from: Size, to: Size) -> Connected fails Refusa
       and result.call.from == from
       and result.call.to == to
       and only_moved(old @calls, @calls[..@calls.size - 1], @working_middles())
+  }
+
+  // The moves that it reports are the ones that it made.
+  claim if succeeds {
+    are_the_moves(result.moves, old @calls, @calls[..@calls.size - 1])
   }
 
   // It crosses only working units.

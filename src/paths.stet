@@ -35,6 +35,11 @@ pub fn Call.is_on(self, side: Side, unit: Size, middle: Size) -> Bool {
 }
 
 pub fn Call.crosses(self, unit: Unit) -> Bool {
+  claim result
+    == (unit == Unit { stage: :entry, number: @ends.entry }
+      or unit == Unit { stage: :middle, number: @middle }
+      or unit == Unit { stage: :exit, number: @ends.exit })
+
   unit.number == match unit.stage {
     :entry => @ends.entry
     :middle => @middle

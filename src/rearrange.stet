@@ -25,6 +25,21 @@ pub spec fn only_moved(before: [Call], after: [Call], middles: [Size]) -> Bool {
   }
 }
 
+// Whether `moves` names each call whose middle unit has changed, and no other.
+pub spec fn are_the_moves(moves: [Move], before: [Call], after: [Call]) -> Bool {
+  after.size == before.size
+    and (every i, call in before {
+      after[i].middle == call.middle or moves.has(move_of(call, after[i]))
+    })
+    and every move in moves {
+      move.from != move.to and any i, call in before { move == move_of(call, after[i]) }
+    }
+}
+
+spec fn move_of(before: Call, after: Call) -> Move {
+  Move { call: before.id, from: before.middle, to: after.middle }
+}
+
 // Whether an entry or exit unit has a free link to one of `middles`.
 pub spec fn has_free_link(calls: [Call], middles: [Size], side: Side, unit: Int) -> Bool {
   any middle in middles { is_free(calls, side, unit, middle) }
@@ -37,6 +52,8 @@ pub fn make_room(edit calls: List<Call>, middles: [Size], ends: Ends, may_move: 
   claim if result is some(room) {
     middles.has(room.middle) and is_open(calls, ends, room.middle)
   }
+
+  claim if result is some(room) { are_the_moves(room.moves, old calls, calls) }
 
   spec is_direct = any middle in middles { is_open(old calls, ends, middle) }
   spec is_possible = has_free_link(old calls, middles, :entry, ends.entry)
