@@ -214,6 +214,12 @@ pub fn Fabric.set_condition(edit self, unit: Unit, condition: Condition) -> Fall
   if condition is not :failed { return Fallout { moves } }
 
   spec retired = self
+
+  // The prover takes seconds to find this step by itself.
+  prove if unit.stage is :middle and @is_nonblocking() {
+    every call in @calls { not call.crosses(unit) }
+  }
+
   dropped = @calls.filter(call => call.crosses(unit))
   @calls.retain(call => not call.crosses(unit))
   @conditions[unit] = :failed

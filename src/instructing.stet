@@ -63,6 +63,9 @@ fn Exchange.set_condition(edit self, edit tx: Tx, unit: Unit, condition: Conditi
   before = @fabric
   Fallout { moves, dropped } = @fabric.edit_value(switch => switch.set_condition(unit, condition))
   for call in dropped {
+    // The prover takes half a minute to find this by itself.
+    invariant every anyone: ClientId { keeps_output(old self, self, anyone) }
+
     notice = "ended {call.id} unit_failed"
     @tell_port(edit tx, call.from, notice)
     @tell_port(edit tx, call.to, notice)
