@@ -182,6 +182,7 @@ pub fn Exchange.tell(edit self, edit tx: Tx, client: ClientId, line: [u8]) {
 
 fn Exchange.tell_port(edit self, edit tx: Tx, port: Int, line: [u8]) {
   proved require @owners.has(port)
+  claim @was_just_told(@owners.at(port), line)
 
   @tell(edit tx, @owners.at(port), line)
 }
@@ -215,7 +216,7 @@ pub fn Exchange.run(edit self, edit tx: Tx, client: ClientId, request: Command) 
 
   // Two idle ports always connect. The dial waits only while the other end is behind.
   claim if request is :dial(to) and (old self).must_connect(client, to) {
-    succeeds and result == not (old self).is_behind((old @owners).at(to))
+    succeeds and result == not (old self).is_port_behind(to)
   }
 
   claim if request is :dial(to) and (old self).must_connect(client, to) and succeeds and result {
@@ -291,7 +292,7 @@ fn Exchange.own_call(self, port: Size, id: Int) -> Call {
 
 fn Exchange.dial(edit self, edit tx: Tx, client: ClientId, to: Int) -> Text {
   claim if (old self).must_connect(client, to) {
-    if (old self).is_behind((old @owners).at(to)) {
+    if (old self).is_port_behind(to) {
       fails OutboxFull
     } else {
       succeeds and @has_rung(client, to)
@@ -307,6 +308,15 @@ fn Exchange.dial(edit self, edit tx: Tx, client: ClientId, to: Int) -> Text {
 
   if @fabric.is_idle(from) and @fabric.is_idle(to) { @require_room(to) }
 
+  // The prover needs a long search without this step and the next.
+  prove if @must_connect(client, to) {
+    @fabric.is_nonblocking()
+      and @fabric.is_in_service(from, to)
+      and @fabric.is_idle(from)
+      and @fabric.is_idle(to)
+      and from != to
+  }
+
   edit counts = if @fabric.rearranges { @tallies.on } else { @tallies.off }
   Connected { call, moves } = @fabric.edit_value(switch => switch.connect(from, to)) catch refusal {
     if refusal is :blocked {
@@ -314,6 +324,7 @@ fn Exchange.dial(edit self, edit tx: Tx, client: ClientId, to: Int) -> Text {
       @announce(edit tx, "blocked from {from} to {to}")
     }
 
+    prove not (old self).must_connect(client, to)
     return "error {refusal.name}"
   }
 

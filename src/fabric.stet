@@ -197,10 +197,14 @@ pub fn Fabric.set_condition(edit self, unit: Unit, condition: Condition) -> Fall
     other == unit or @condition(other) == (old self).condition(other)
   }
 
-  claim every call in result.dropped { call.crosses(unit) }
+  claim every call in result.dropped { call.crosses(unit) and has_call(old @calls, call) }
   claim every call in old @calls { has_call(@calls, call) or has_call(result.dropped, call) }
   claim every call in @calls {
     has_call(old @calls, call) and ((old @calls).has(call) or @is_working(:middle, call.middle))
+  }
+
+  claim every call in old @calls {
+    has_call(@calls, call) or (condition is :failed and call.crosses(unit))
   }
 
   // Only a failure drops calls, and not that of a middle unit if enough others are left.

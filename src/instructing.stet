@@ -62,17 +62,19 @@ fn Exchange.set_condition(edit self, edit tx: Tx, unit: Unit, condition: Conditi
   if not @fabric.shape.has_unit(unit) { fail Refusal.no_such_unit }
   before = @fabric
   Fallout { moves, dropped } = @fabric.edit_value(switch => switch.set_condition(unit, condition))
-  for call in dropped {
-    // The prover takes half a minute to find this by itself.
-    invariant every anyone: ClientId { keeps_output(old self, self, anyone) }
+  @report_dropped(edit tx, dropped)
+  @announce_moves(edit tx, moves)
+  @announce_units(edit tx, before.value)
+  "ok {report.unit_line(@fabric.value, unit)} moved {moves.size} dropped {dropped.size}"
+}
 
+fn Exchange.report_dropped(edit self, edit tx: Tx, dropped: [Call]) {
+  proved require every call in dropped { @owners.has(call.from) and @owners.has(call.to) }
+
+  for call in dropped {
     notice = "ended {call.id} unit_failed"
     @tell_port(edit tx, call.from, notice)
     @tell_port(edit tx, call.to, notice)
     @announce(edit tx, notice)
   }
-
-  @announce_moves(edit tx, moves)
-  @announce_units(edit tx, before.value)
-  "ok {report.unit_line(@fabric.value, unit)} moved {moves.size} dropped {dropped.size}"
 }

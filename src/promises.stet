@@ -21,6 +21,10 @@ spec fn Exchange.output(self, client: ClientId) -> [u8] {
 // Whether a client is so far behind in its reading that data and dials for it have to wait.
 spec fn Exchange.is_behind(self, client: ClientId) -> Bool { @output(client).size >= 65_536 }
 
+spec fn Exchange.is_port_behind(self, port: Int) -> Bool {
+  @owners.get(port) is some(owner) and @is_behind(owner)
+}
+
 // Whether two clients are the two ends of the call with this id.
 spec fn Exchange.joins(self, id: Int, a: ClientId, b: ClientId) -> Bool {
   any call in @fabric.calls {
@@ -33,6 +37,8 @@ spec fn Exchange.joins(self, id: Int, a: ClientId, b: ClientId) -> Bool {
 // Whether SPEC.md promises that this dial connects. It's written without the fabric's own tests, so
 // that a slip in one of those can't excuse itself.
 spec fn Exchange.must_connect(self, client: ClientId, to: Int) -> Bool {
+  opaque
+
   from = @clients.get(client)?.port else return false
   Shape { ports_per_unit, middles, .. } = @fabric.shape
   from != to
@@ -59,7 +65,17 @@ spec fn Exchange.has_rung(self, client: ClientId, to: Int) -> Bool {
   callee = @owners.get(to) else return false
   @is_on(client, call.from)
     and call.to == to
-    and @output(callee).ends_with("incoming {call.id} from {call.from}\n")
+    and @was_just_told(callee, "incoming {call.id} from {call.from}")
+}
+
+spec fn Exchange.was_just_told(self, client: ClientId, line: [u8]) -> Bool {
+  is_last_line(@output(client), line)
+}
+
+spec fn is_last_line(output: [u8], line: [u8]) -> Bool {
+  opaque
+
+  output.ends_with(line + ['\n'])
 }
 
 // Whether all that was waiting for a client still is, in order, and ahead of anything new.
