@@ -73,7 +73,7 @@ pub type Exchange {
       (old self).is_instructor(anyone) or not @is_instructor(anyone)
     }
   }
-  // A command that's refused changes nothing.
+  // A change that fails leaves nothing half done.
   claim every method {
     if fails { identical(self, old self) }
   }

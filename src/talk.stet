@@ -138,8 +138,13 @@ fn send_output(edit connection: Connection, client: ClientId) {
 fn take_output(client: ClientId) -> List<u8> {
   claim before Exchange.take_output(_, _, owner) { owner == client }
   claim last Exchange.take_output returned taken and taken == result
+  claim shared_state.change.calls.size <= 1
 
-  shared_state.change(Shared, (state, tx) => state.take_output(edit tx, client))
+  shared_state.change(Shared, (state, tx) => {
+    claim Exchange.take_output.calls.size <= 1
+
+    state.take_output(edit tx, client)
+  })
 }
 
 // While a command is held up, no more are read, which slows a sender to its receiver's pace. Its
@@ -171,8 +176,13 @@ fn run(edit connection: Connection, client: ClientId, request: Command) {
 fn try_to_run(client: ClientId, request: Command) -> Bool {
   claim before Exchange.run(_, _, sender, tried) { sender == client and tried == request }
   claim if succeeds { last Exchange.run returned is_done and is_done == result }
+  claim shared_state.change.calls.size <= 1
 
-  shared_state.change(Shared, (state, tx) => state.run(edit tx, client, request))
+  shared_state.change(Shared, (state, tx) => {
+    claim Exchange.run.calls.size <= 1
+
+    state.run(edit tx, client, request)
+  })
 }
 
 fn tell(client: ClientId, line: Str) {
