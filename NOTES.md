@@ -12,6 +12,7 @@
 4. A dial moves other calls only if rearrangement is on and that's the only way to fit it. It never drops one.
 5. No call crosses a failed unit. A retiring unit takes no new call, and drops none.
 6. Only an instructor can change the switch.
+7. A port has at most one client, and both ports of a call have one. Nobody else can end that call, except an instructor who fails one of its units.
 
 ## Other rules
 - A call takes the lowest-numbered middle unit that's free at both ends. If there's none, the relay takes each end's lowest free middle unit, and moves the shorter of the two chains between those. On a tie, that's the one that starts at the exit unit.

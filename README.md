@@ -93,15 +93,35 @@ Proved of the switch (src/fabric.stet), for every size and every order of events
 
 - No internal link carries two calls, no port is in two calls, and no call crosses a failed unit.
 - With rearrangement on and at least as many working middle units as ports per unit, two idle ports connect, provided that the caller's entry unit and the other's exit unit work. The search always ends, and can't crash before call numbers run out at 2^63.
-- A dial moves nothing if there's a free path, or if rearrangement is off. A refused dial changes nothing, and a new call crosses only working units.
+- A dial moves nothing if there's a free path, or if rearrangement is off. A refused dial changes nothing, a new call crosses only working units, and the moves that a dial reports are the ones that it made.
 - A move changes nothing about a call but its middle unit, and always takes it to a working one.
 - A dial, a retirement or a restoration drops no call, and a hangup ends only its own. A middle unit's failure drops none if rearrangement is on and enough others work.
 
+Proved of the exchange (src/exchange.stet, in the terms of src/promises.stet), for every command from every client:
+
+- Data that gets `ok sent` is added, whole and once, to the output that's waiting for the other end of the sender's call, and to nobody else's. A `send` on one's own call is never refused, and waits only while the other end has 64 KB waiting.
+- Waiting output is never lost or reordered, by a move or by anything else, until its client takes all of it or leaves.
+- A call joins the same two clients, however often it moves, until one of them hangs up or leaves, or an instructor fails one of its units.
+- Under the conditions above, a caller's `dial` to another idle, registered port connects, and that port is told. It waits only while that port has 64 KB waiting.
+- Only an instructor changes a unit's condition or the rearrangement setting, or watches. Anyone else's `rearrange`, `fail`, `retire`, `restore`, `watch` or `stats` is refused.
+- A port has at most one client, a client has at most one port, and both ports of a call have a client.
+
+Proved of a connection (src/talk.stet and src/command.stet):
+
+- It runs commands, signs in and takes output only as its own client. What it takes is handed to the listener to send, once and unchanged.
+- A command that's held up is tried again, and never after it has been carried out. The payload of a `send` is the rest of its line, byte for byte.
+- A client becomes an instructor only after the token that it gave has been accepted.
+
+The compiler also checks that no other code takes output, runs a command or makes an instructor (src/main.stet). An outbox's bytes are private, so no reply or event can quote somebody's waiting data. Others can still tell that it's full, since they have to wait.
+
+The proofs stop at the libraries. They trust those to split lines, check tokens, write to sockets, and commit each change whole. Apart from the fabric's search, they don't show that the code ends without a panic. That a client or a port is there is checked at run time on each lookup, and a failed check would end just that connection.
+
 Only tested:
 
-- That data reaches the right caller, once and in order, while calls move. src/main.tests does this on a simulated network, and test/load.py with 4,096 real connections.
-- That a call leaves a retiring unit as soon as it can, that a failure drops only the calls that can't move, and that the reported moves are the real ones. src/model.tests checks long random runs against a plain model.
-- The protocol around the switch, including who may instruct it, and the counts in `stats` and `compare`.
+- That waiting output and held commands get their turn, and so that data really arrives. src/main.tests does this on a simulated network, and test/load.py with 4,096 real connections.
+- Which middle unit and which chain a call takes, that calls leave a retiring unit as soon as they can and oldest first, that a failure drops only the calls that can't move, and the moves that are reported for anything but a dial. src/model.tests checks long random runs against a plain model.
+- That a registration, a hangup or an instruction takes effect, the other replies and notices, a watcher's events, and the counts in `stats`. src/transcript.tests checks every byte that each client is sent against a plain model.
+- Reading the rest of a command, `show`, the limits and timeouts, and `compare`, including that it's only for instructors.
 
 ## The files
 
@@ -110,4 +130,5 @@ Only tested:
 | shape, paths, rearrange, fabric | the switch: its size, its links, the chains of moves, and its calls and units |
 | tally, traffic | counting dials, and `compare` |
 | exchange, with instructing and watching | the state that connections share, and what each command does to it |
+| outbox, promises | a client's waiting output, and the terms that the exchange's claims use |
 | command, report, talk, main | reading commands, wording replies, running a connection, and starting up |
