@@ -609,3 +609,33 @@ test "a sender that's held up hears at once that its call was dropped" with scen
     expect receive("p2") == accepted + "ended 1 unit_failed\n"
   })
 }
+
+fn with_largest_switch(scenario: fn()) {
+  options = "--listen 127.0.0.1:8090 --units 64 --ports-per-unit 64 --middles 128"
+  scenarios.run(main, settings: "INSTRUCTORS=ann:{token} {options}".words().list(), scenario)
+}
+
+// Has each of the first `count` ports call one of the next `count`, and send until it's held up.
+// The calls last for as long as the sockets that this returns.
+fn stall_calls(count: Int) -> List<net.Conn> {
+  var sockets = List<net.Conn>()
+  for port in 0..count {
+    (caller, callee) = (net.connect("127.0.0.1", 8090), net.connect("127.0.0.1", 8090))
+    callee.add("register {count + port}\n")
+    wait(1ms)
+    caller.add("register {port}\ndial {count + port}\n")
+    caller.add("send {port + 1} {"x".repeat(8000)}\n".repeat(22))
+    sockets.push(caller)
+    sockets.push(callee)
+  }
+
+  sockets
+}
+
+test "an instructor can fail a unit whose 64 calls all have a backlog" with scenarios {
+  with_largest_switch(() => {
+    sign_in()
+    _stalled = stall_calls(64)
+    expect send("ann", "fail entry 0\n") == "ok entry 0 failed calls 0 moved 0 dropped 64\n"
+  })
+}
