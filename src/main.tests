@@ -615,20 +615,31 @@ fn with_largest_switch(scenario: fn()) {
   scenarios.run(main, settings: "INSTRUCTORS=ann:{token} {options}".words().list(), scenario)
 }
 
+fn expect_ok(socket: net.Conn, line: Str) {
+  socket.add("{line}\n")
+  expect socket.next() is some(reply) and reply.starts_with("ok ")
+}
+
 // Has each of the first `count` ports call one of the next `count`, and send until it's held up.
 // The calls last for as long as the sockets that this returns.
-fn stall_calls(count: Int) -> List<net.Conn> {
+fn stall_calls(count: Int, callees_watch: Bool = false) -> List<net.Conn> {
   var sockets = List<net.Conn>()
-  for port in 0..count {
-    (caller, callee) = (net.connect("127.0.0.1", 8090), net.connect("127.0.0.1", 8090))
-    callee.add("register {count + port}\n")
-    wait(1ms)
-    caller.add("register {port}\ndial {count + port}\n")
-    caller.add("send {port + 1} {"x".repeat(8000)}\n".repeat(22))
-    sockets.push(caller)
-    sockets.push(callee)
+  for port in 0..2 * count {
+    sockets.push(net.connect("127.0.0.1", 8090))
+    expect_ok(sockets[port], "register {port}")
   }
 
+  for port in 0..count { expect_ok(sockets[port], "dial {count + port}") }
+  for port in 0..count {
+    if callees_watch {
+      _ = sockets[count + port].next()  // This is the notice of its call.
+      for line in ["instructor {token}", "watch on"] { expect_ok(sockets[count + port], line) }
+    }
+
+    sockets[port].add("send {port + 1} {"x".repeat(8000)}\n".repeat(22))
+  }
+
+  wait(1s)
   sockets
 }
 
@@ -637,5 +648,41 @@ test "an instructor can fail a unit whose 64 calls all have a backlog" with scen
     sign_in()
     _stalled = stall_calls(64)
     expect send("ann", "fail entry 0\n") == "ok entry 0 failed calls 0 moved 0 dropped 64\n"
+  })
+}
+
+// Every event here goes to 200 full outboxes.
+test "others' backlogs make no command fail, and keep no client from leaving" with scenarios {
+  set_time_limit(120s)
+  with_largest_switch(() => {
+    sign_in()
+    register([4000, 4001, 4002, 4003])
+    _stalled = stall_calls(200, callees_watch: true)
+    for (client, line, reply) in [
+      ("p4000", "dial 4001", "ok call 201 middle 0 moved 0"),
+      ("p4000", "send 201 hello", "ok sent 201"),
+      ("p4000", "hangup 201", "ok hangup 201"),
+      ("p4000", "dial 4001", "ok call 202 middle 0 moved 0"),
+      ("p4002", "dial 4003", "ok call 203 middle 1 moved 0"),
+      ("p4002", "show", "ok show"),
+      ("p4002", "quit", "ok quit"),
+      ("ann", "rearrange off", "ok rearrange off"),
+      ("ann", "retire middle 100", "ok middle 100 retired calls 0 moved 0 dropped 0"),
+      ("ann", "restore middle 100", "ok middle 100 working calls 0 moved 0 dropped 0"),
+      ("ann", "fail middle 0", "ok middle 0 failed calls 0 moved 5 dropped 0"),
+      ("ann", "fail exit 4", "ok exit 4 failed calls 0 moved 0 dropped 64"),
+      ("ann", "stats", "ok stats"),
+      ("ann", "compare 10 50 1", "ok compare"),
+    ] {
+      expect send(client, "{line}\n").lines().last() == reply
+    }
+
+    close("p4000")
+    wait(1s)
+    expect receive("p4001").ends_with("\nended 202 disconnected\n")
+    expect receive("p4003").ends_with("\nended 203 disconnected\n")
+    for port in [4000, 4002] {
+      expect send("next-{port}", "register {port}\n") == "ok port {port}\n"
+    }
   })
 }
