@@ -19,7 +19,10 @@ pub const options: listener.Options = listener.Options {
   memory_per_connection: 256 << 10,  // a full outbox, and another that's being written
 
   // The longest `compare`, on the largest switch, takes about 10 s.
-  limits: tasks.Limits { cpu: :per_slice(2m), memory: 8 << 20 },
+  //
+  // A connection has no memory limit of its own, because that would count the copies that a change
+  // makes of other clients' outboxes. The sizes of a line and of an outbox bound what it keeps.
+  limits: tasks.Limits { cpu: :per_slice(2m) },
 }
 
 // However a connection ends, its Session is dropped, and that ends its call and frees its port.
