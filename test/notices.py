@@ -1,0 +1,61 @@
+#!/usr/bin/env python3
+"""Checks that a client gets its notices while its own command is unfinished.
+
+This runs the built server, because a `compare` takes no time on a simulated clock.
+"""
+import contextlib
+import os
+import socket
+import subprocess
+
+TOKEN = "a-token-for-this-script"
+PORT = int(os.environ["PORT"])
+
+
+class Client:
+    def __init__(self, port):
+        self.socket = socket.create_connection(("127.0.0.1", PORT), timeout=120)
+        self.lines = self.socket.makefile()
+        self.send(f"register {port}\n", f"ok port {port}")
+
+    def send(self, text, *replies):
+        self.socket.sendall(text.encode())
+        self.expect(*replies)
+
+    def expect(self, *lines):
+        for expected in lines:
+            line = self.lines.readline()
+            assert line == f"{expected}\n", f"expected {expected!r}, but got {line!r}"
+
+
+@contextlib.contextmanager
+def large_switch():
+    """A switch on which the longest `compare` takes seconds."""
+    options = f"--listen 127.0.0.1:{PORT} --units 64 --ports-per-unit 64 --middles 128".split()
+    with subprocess.Popen(
+        [os.environ["PROGRAM"], *options],
+        env={**os.environ, "INSTRUCTORS": f"ann:{TOKEN}"},
+        stdout=subprocess.PIPE,
+    ) as server:
+        try:
+            assert server.stdout.readline().startswith(b"listening on ")
+            yield server
+        finally:
+            server.kill()
+
+
+def instructor_who_sent(text):
+    """The server is at work on `text` by the time it sends the replies that come before it."""
+    ann = Client(0)
+    ann.send(f"instructor {TOKEN}\nwatch on\n{text}", "ok instructor", "ok watch on")
+    return ann
+
+
+with large_switch():
+    ann, bob = instructor_who_sent("compare 100000 100 1\n"), Client(1)
+    bob.send("dial 0\n", "ok call 1 middle 0 moved 0")
+    ann.expect("event call 1 from 1 to 0 entry 0 middle 0 exit 0", "incoming 1 from 1")
+
+    # If those had waited for the comparison, its reply would be next.
+    bob.send("send 1 hello\n", "ok sent 1")
+    ann.expect("data 1 hello")
