@@ -1,7 +1,8 @@
 #!/usr/bin/env python3
 """Checks that a client gets its notices while its own command is unfinished.
 
-This runs the built server, because a `compare` takes no time on a simulated clock.
+This runs the built server, because a `compare` takes no time on a simulated clock. Commands that
+wait for another client are tested in src/main.tests.
 """
 import contextlib
 import os
@@ -10,6 +11,7 @@ import subprocess
 
 TOKEN = "a-token-for-this-script"
 PORT = int(os.environ["PORT"])
+COMPARE = "compare 100000 100 1\n"
 
 
 class Client:
@@ -51,11 +53,24 @@ def instructor_who_sent(text):
     return ann
 
 
-with large_switch():
-    ann, bob = instructor_who_sent("compare 100000 100 1\n"), Client(1)
-    bob.send("dial 0\n", "ok call 1 middle 0 moved 0")
-    ann.expect("event call 1 from 1 to 0 entry 0 middle 0 exit 0", "incoming 1 from 1")
+def every_notice_arrives(unfinished):
+    """If a notice waited for the command to end, its reply would come in place of the next."""
+    with large_switch():
+        bob = Client(1)
+        bob.send(f"instructor {TOKEN}\n", "ok instructor")
+        ann = instructor_who_sent(unfinished)
+        bob.send("dial 0\n", "ok call 1 middle 0 moved 0")
+        ann.expect("event call 1 from 1 to 0 entry 0 middle 0 exit 0", "incoming 1 from 1")
+        bob.send("fail middle 0\n", "ok middle 0 failed calls 0 moved 1 dropped 0")
+        ann.expect("event moved 1 middle 0 to 1", "event unit middle 0 failed calls 0")
 
-    # If those had waited for the comparison, its reply would be next.
-    bob.send("send 1 hello\n", "ok sent 1")
-    ann.expect("data 1 hello")
+        # This is more than an outbox holds.
+        for number in range(20):
+            bob.send(f"send 1 {number:8000}\n", "ok sent 1")
+            ann.expect(f"data 1 {number:8000}")
+        bob.send("hangup 1\n", "ok hangup 1")
+        ann.expect("ended 1 hangup", "event ended 1 hangup")
+
+
+for unfinished in ["", "\n\n", "sho", COMPARE, COMPARE + "sho", COMPARE + "quit\n"]:
+    every_notice_arrives(unfinished)
