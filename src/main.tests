@@ -686,3 +686,21 @@ test "others' backlogs make no command fail, and keep no client from leaving" wi
     }
   })
 }
+
+test "an instructor that closes its sending side still gets its comparison" with scenarios {
+  with_switch(() => {
+    socket = net.connect("127.0.0.1", 8090)
+    socket.add("instructor {token}\ncompare 500 100 1\nstats reset\n")
+    Net.shutdown(socket)
+    expect read_to_end(socket).ends_with("\nok compare\nok stats reset\n")
+  })
+}
+
+test "instructors that compare at once each get their own figures" with scenarios {
+  with_switch(() => {
+    lines = List.filled_by(3, i => "instructor {token}\ncompare {i + 1} 100 1\n")
+    alone = List.filled_by(3, i => send("first-{i}", lines[i]))
+    expect alone.all(reply => reply.ends_with("\nok compare\n"))
+    expect simulate(only: [], () => tasks.map_index(3, i => send("next-{i}", lines[i]))) == alone
+  })
+}

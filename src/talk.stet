@@ -103,12 +103,37 @@ fn sign_in(socket: net.Conn, client: ClientId, token: Str, instructors: config.T
   }
 }
 
+// Lets the task that runs a trial tell its connection's task that it's over.
+shared port Progress = TrialProgress { finish, is_finished }
+
+type TrialProgress { is_over: Bool = false }
+
+fn TrialProgress.finish(edit self, client: ClientId) {
+  @is_over = true
+  exchange.wake_key(client).wake_all()
+}
+
+fn TrialProgress.is_finished(self) -> Bool { @is_over }
+
+// A trial can take seconds, and the client goes on getting its events and data meanwhile.
 fn compare(edit connection: Connection, client: ClientId, trial: Trial) {
   switch = shared_state.read(Shared, state => state.switch_for_trial(client))
-  connection.flush()
-  computed = cores.compute(() => traffic.compare(switch.value, trial)) else fail Refusal.try_later
-  comparison = computed else fail Refusal.too_few_ports
-  tell(client, "{comparison.lines()}ok compare")
+  with Progress = TrialProgress {} {
+    (_, outcome) = tasks.all(
+      () => {
+        while not Progress.is_finished() {
+          send_and_wait(edit connection, client, () => Progress.is_finished())
+        }
+      },
+      () => {
+        computed = cores.compute(() => traffic.compare(switch.value, trial))
+        Progress.finish(client)
+        computed else fail Refusal.try_later
+      },
+    )
+    comparison = outcome else fail Refusal.too_few_ports
+    tell(client, "{comparison.lines()}ok compare")
+  }
 }
 
 // Waits for the client's next line, and meanwhile sends whatever arrives in its outbox.
@@ -118,7 +143,7 @@ fn next_line(edit connection: Connection, client: ClientId) -> List<u8> {
     line = connection.read_line_or(
       max_line_size,
       exchange.wake_key(client),
-      () => shared_state.read(Shared, state => state.has_output(client)),
+      () => has_output(client),
     ) else continue
 
     return line
@@ -161,19 +186,25 @@ fn run(edit connection: Connection, client: ClientId, request: Command) {
   claim if succeeds { try_to_run returned true }
 
   while not try_to_run(client, request) {
-    send_output(edit connection, client)
-    connection.flush()
-
-    // This goes on if the client has closed its sending side, since its data is still owed.
-    _ = connection.wait_for(
-      exchange.wake_key(client),
-      forever,
-      () => shared_state.read(
-        Shared,
-        state => state.has_output(client) or not state.is_held(client),
-      ),
-    )
+    send_and_wait(edit connection, client, () => not is_held(client))
   }
+}
+
+// Sends the client's output, and waits until there's more or `is_ready` is true.
+fn send_and_wait(
+  edit connection: Connection,
+  client: ClientId,
+  is_ready: concurrent nonblocking fn() -> Bool,
+) {
+  send_output(edit connection, client)
+  connection.flush()
+
+  // This goes on if the client has closed its sending side, since its commands are still owed.
+  _ = connection.wait_for(
+    exchange.wake_key(client),
+    forever,
+    () => has_output(client) or is_ready(),
+  )
 }
 
 fn try_to_run(client: ClientId, request: Command) -> Bool {
@@ -191,6 +222,12 @@ fn try_to_run(client: ClientId, request: Command) -> Bool {
 fn tell(client: ClientId, line: Str) {
   shared_state.change(Shared, (state, tx) => state.tell(edit tx, client, line))
 }
+
+fn has_output(client: ClientId) -> Bool {
+  shared_state.read(Shared, state => state.has_output(client))
+}
+
+fn is_held(client: ClientId) -> Bool { shared_state.read(Shared, state => state.is_held(client)) }
 
 fn is_guest(client: ClientId) -> Bool { shared_state.read(Shared, state => state.is_guest(client)) }
 
