@@ -704,3 +704,13 @@ test "instructors that compare at once each get their own figures" with scenario
     expect simulate(only: [], () => tasks.map_index(3, i => send("next-{i}", lines[i]))) == alone
   })
 }
+
+test "an instructor can sign in with a token of several words" with scenarios {
+  phrase = "correct horse battery staple"
+  scenarios.run(main, settings: ["INSTRUCTORS=ann:{phrase}", "--listen", "127.0.0.1:8090"], () => {
+    expect send("ann", "instructor {phrase}\n") == "ok instructor\n"
+    for i, wrong in ["correct", "{phrase} too", "correct  horse battery staple"] {
+      expect_last("guest-{i}", "instructor {wrong}\n", "error wrong_token\n")
+    }
+  })
+}
