@@ -118,3 +118,10 @@ expect parse("compare 7 8 9") == :compare(Trial { dials: 7, load: 8, seed: 9 })
 expect parse("register 9223372036854775808") is none
 
 test "no line makes the parser panic" (line: List<u8>) { _ = parse(line) }
+
+test "any token is read whole, without the blanks around it" (start: Text, end: Text) {
+  token = "a{start}{each("", " ", "  ", "\t", " instructor ")}{end}z"
+  blank = each("", " \t")
+  expect parse("{blank}instructor {blank}{token}{blank}") == :sign_in(token)
+  expect parse("{blank}instructor{blank}") is none
+}
