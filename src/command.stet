@@ -54,9 +54,10 @@ pub fn parse(line: [u8]) -> Request? {
 
   if line.strip_prefix("send ") is some(rest) { return :command(try parse_send(rest)) }
 
-  words = (try line.utf8()).words().list()
+  text = (try line.utf8()).trim()
+  words = text.words().list()
   match words {
-    ["instructor", token] => :sign_in(token)
+    ["instructor", _, ..] => :sign_in(text.trim_prefix("instructor").trim_start())
     ["compare", dials, load, seed] => :compare(try parse_trial(dials, load, seed))
     ["help"] => :help
     ["quit"] => :quit
