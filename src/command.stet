@@ -52,6 +52,15 @@ pub fn parse(line: [u8]) -> Request? {
       and not payload.has('\r')
   }
 
+  // No payload is refused, unless it has a CR.
+  claim if line.starts_with("send ")
+      and line[5..].cut(' ') is (number, some(rest))
+      and number.to_u64() is some(call)
+      and call <= Int.max_value()
+      and not rest.has('\r') {
+    result is some(:command(:send(_, _)))
+  }
+
   if line.strip_prefix("send ") is some(rest) { return :command(try parse_send(rest)) }
 
   text = (try line.utf8()).trim()

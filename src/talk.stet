@@ -41,6 +41,13 @@ pub fn handle_connection(edit connection: Connection, instructors: config.Tokens
   claim before sign_in(_, asker, _, _) { join returned asker }
   claim before send_output(_, reader) { join returned reader }
 
+  // It answers the line that it has just read, unchanged, and only once.
+  claim before answer(_, _, answered, _) { last next_line returned line and line == answered }
+  claim before answer {
+    (after answer returned _ { next_line returned _ })
+      and after answer failed _ { next_line returned _ }
+  }
+
   session = Session { client: join() }
   client = session.client
   loop {
@@ -74,6 +81,7 @@ fn answer(
 ) -> Next {
   claim run.calls.size <= 1
   claim before run(_, _, order) { command.parse(line) == :command(order) }
+  claim before sign_in(_, _, token, _) { command.parse(line) == :sign_in(token) }
 
   request = command.parse(line) else fail Refusal.bad_command
   match request {
@@ -138,6 +146,10 @@ fn compare(edit connection: Connection, client: ClientId, trial: Trial) {
 
 // Waits for the client's next line, and meanwhile sends whatever arrives in its outbox.
 fn next_line(edit connection: Connection, client: ClientId) -> List<u8> {
+  claim if succeeds {
+    last Connection.read_line_or returned some(read) and read == result
+  }
+
   loop {
     send_output(edit connection, client)
     line = connection.read_line_or(
