@@ -102,6 +102,8 @@ pub fn Exchange.join(edit self) -> ClientId {
 }
 
 pub fn Exchange.leave(edit self, edit tx: Tx, client: ClientId) {
+  // With the exchange's own claims, this means that its port is free and its call is over.
+  claim not @clients.has(client)
   claim every other: ClientId {
     other == client or (keeps_output(old self, self, other) and keeps_port(old self, self, other))
   }
@@ -236,6 +238,13 @@ pub fn Exchange.run(edit self, edit tx: Tx, client: ClientId, request: Command) 
       or (request is :instruct(:set_condition(unit, :failed)) and call.crosses(unit))
   }
 
+  // Either end can hang up, at once.
+  claim every call in old @fabric.calls {
+    if request == :hang_up(call.id) and (old self).is_party(client, call) {
+      succeeds and result and not has_call(@fabric.calls, call)
+    }
+  }
+
   // A command that's held up tells nobody anything, and leaves the switch alone.
   claim if succeeds and not result {
     identical(@fabric, old @fabric)
@@ -357,6 +366,12 @@ fn Exchange.hang_up(edit self, edit tx: Tx, client: ClientId, id: Int) -> Text {
   claim @fabric.is_set_like((old @fabric).value)
   claim every call in old @fabric.calls {
     has_call(@fabric.calls, call) or (call.id == id and (old self).is_party(client, call))
+  }
+
+  claim every call in old @fabric.calls {
+    if call.id == id and (old self).is_party(client, call) {
+      succeeds and not has_call(@fabric.calls, call)
+    }
   }
 
   port = @port_of(client)

@@ -16,6 +16,8 @@ fn Exchange.require_instructor(self, client: ClientId) {
 
 // Returns the switch as it is now, for a trial that runs while the exchange carries on.
 pub fn Exchange.switch_for_trial(self, client: ClientId) -> Frozen<Fabric> {
+  claim succeeds == @is_instructor(client)
+
   @require_instructor(client)
   @fabric
 }

@@ -11,12 +11,22 @@ import ./exchange { Exchange, Shared }
 import ./outbox { Outbox }
 import ./shape { PortCount, Shape, UnitCount, MiddleCount }
 import ./talk
+import ./traffic
 
 // These rule out other routes around the claims in talk.stet.
 claim never uses Exchange.make_instructor except [talk.sign_in]
 claim never uses Exchange.run except [talk.run]
 claim never uses Exchange.take_output except [talk.send_output]
 claim never uses Outbox.take_all except [Exchange.take_output]
+claim never uses Exchange.leave except [talk.leave]
+claim never uses traffic.compare except [talk.compare]
+
+claim never uses Exchange.tell except [
+  talk.tell,
+  Exchange.run,
+  Exchange.leave,
+  Exchange.make_instructor,
+]
 
 // Relays calls through a modeled three-stage telephone switch.
 data Options is cli.Cli {

@@ -31,6 +31,8 @@ unique type Session { client: ClientId } cleanup leave(client)
 fn join() -> ClientId { shared_state.change(Shared, (state, _) => state.join()) }
 
 fn leave(client: ClientId) {
+  claim before Exchange.leave(_, _, leaver) { leaver == client }
+
   shared_state.change(Shared, (state, tx) => state.leave(edit tx, client))
 }
 
@@ -40,9 +42,16 @@ pub fn handle_connection(edit connection: Connection, instructors: config.Tokens
   claim before run(_, sender, _) { join returned sender }
   claim before sign_in(_, asker, _, _) { join returned asker }
   claim before send_output(_, reader) { join returned reader }
+  claim before tell(told, _) { join returned told }
+  claim before compare(_, asker, _) { join returned asker }
+
+  // However it ends, its own client leaves, and no other.
+  claim if succeeds or fails {
+    leave.calls.size == 1 and last join returned joined and leave(joined) called
+  }
 
   // It answers the line that it has just read, unchanged, and only once.
-  claim before answer(_, _, answered, _) { last next_line returned line and line == answered }
+  claim before answer(_, _, answered, _) { last next_line returned answered }
   claim before answer {
     (after answer returned _ { next_line returned _ })
       and after answer failed _ { next_line returned _ }
@@ -125,6 +134,8 @@ fn TrialProgress.is_finished(self) -> Bool { @is_over }
 
 // A trial can take seconds, and the client goes on getting its events and data meanwhile.
 fn compare(edit connection: Connection, client: ClientId, trial: Trial) {
+  claim before traffic.compare { Exchange.switch_for_trial(client: client) returned _ }
+
   switch = shared_state.read(Shared, state => state.switch_for_trial(client))
   with Progress = TrialProgress {} {
     (_, outcome) = tasks.all(
@@ -232,6 +243,8 @@ fn try_to_run(client: ClientId, request: Command) -> Bool {
 }
 
 fn tell(client: ClientId, line: Str) {
+  claim before Exchange.tell(_, _, told, _) { told == client }
+
   shared_state.change(Shared, (state, tx) => state.tell(edit tx, client, line))
 }
 
