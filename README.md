@@ -15,7 +15,7 @@ A TCP relay that carries each call through a modeled three-stage (Clos) switch. 
 
 Everything is numbered from 0. Port P dials out through entry unit P / ports-per-unit, rounded down, and is dialed through the exit unit with that number. Rearrangement starts on.
 
-`INSTRUCTORS` holds comma-separated `name:token` pairs. Without it, nobody is an instructor. Connections aren't encrypted, so keep the relay on a network that you trust. Nothing is saved across a restart. Each client takes one file descriptor, so a large switch needs a limit on open files to match.
+`INSTRUCTORS` holds comma-separated `name:token` pairs. A token may have spaces inside it, and has to fit in a command's line. Without the setting, nobody is an instructor. Connections aren't encrypted, so keep the relay on a network that you trust. Nothing is saved across a restart. Each client takes one file descriptor, so a large switch needs a limit on open files to match.
 
 ## A first lesson
 
@@ -102,26 +102,30 @@ Proved of the exchange (src/exchange.stet, in the terms of src/promises.stet), f
 - Data that gets `ok sent` is added, whole and once, to the output that's waiting for the other end of the sender's call, and to nobody else's. A `send` on one's own call is never refused, and waits only while the other end has 64 KB waiting.
 - Waiting output is never lost or reordered, by a move or by anything else, until its client takes all of it or leaves.
 - A call joins the same two clients, however often it moves, until one of them hangs up or leaves, or an instructor fails one of its units.
+- A `hangup` of one's own call ends it. A client that leaves ends its call and frees its port.
 - Under the conditions above, a caller's `dial` to another idle, registered port connects, and that port is told. It waits only while that port has 64 KB waiting.
 - Only an instructor changes a unit's condition or the rearrangement setting, or watches. Anyone else's `rearrange`, `fail`, `retire`, `restore`, `watch` or `stats` is refused.
 - A port has at most one client, a client has at most one port, and both ports of a call have a client.
 
 Proved of a connection (src/talk.stet and src/command.stet):
 
-- It runs commands, signs in and takes output only as its own client. What it takes is handed to the listener to send, once and unchanged.
-- A command that's held up is tried again, and never after it has been carried out. The payload of a `send` is the rest of its line, byte for byte.
-- A client becomes an instructor only after the token that it gave has been accepted.
+- It runs commands, signs in, replies and takes output only as its own client. What it takes is handed to the listener to send, once and unchanged.
+- It answers only the line that it has just read, and at most once. A command that's held up is tried again, and never after it has been carried out.
+- The payload of a `send` is the rest of its line, byte for byte, and no byte but CR gets it refused.
+- When it ends, unless by a panic or a limit, its own client leaves, and no other.
+- A client becomes an instructor only after the token that it gave has been accepted. Only an instructor's `compare` is run.
 
-The compiler also checks that no other code takes output, runs a command or makes an instructor (src/main.stet). An outbox's bytes are private, so no reply or event can quote somebody's waiting data. Others can still tell that it's full, since they have to wait.
+The compiler also checks that no other code takes output, runs a command or a comparison, makes a client leave or makes an instructor (src/main.stet). An outbox's bytes are private, so no reply or event can quote somebody's waiting data. Others can still tell that it's full, since they have to wait.
 
-The proofs stop at the libraries. They trust those to split lines, check tokens, write to sockets, and commit each change whole. Apart from the fabric's search, they don't show that the code ends without a panic. That a client or a port is there is checked at run time on each lookup, and a failed check would end just that connection.
+The proofs stop at the libraries. They trust those to split lines, check tokens, write to sockets, and commit each change whole, and they assume that memory doesn't run out. Apart from the fabric's search, they don't show that the code ends without a panic. That a client or a port is there is checked at run time on each lookup, and a failed check would end just that connection.
 
 Only tested:
 
-- That waiting output and held commands get their turn, and so that data really arrives. src/main.tests does this on a simulated network, and test/load.py with 4,096 real connections.
+- That waiting output and held commands get their turn, and so that data really arrives. src/main.tests does this on a simulated network, and test/load.py with 4,096 real connections. test/notices.py checks that output flows during a `compare`.
+- That commands work, and clients can leave, while 200 others are behind in their reading.
 - Which middle unit and which chain a call takes, that calls leave a retiring unit as soon as they can and oldest first, that a failure drops only the calls that can't move, and the moves that are reported for anything but a dial. src/model.tests checks long random runs against a plain model.
-- That a registration, a hangup or an instruction takes effect, the other replies and notices, a watcher's events, and the counts in `stats`. src/transcript.tests checks every byte that each client is sent against a plain model.
-- Reading the rest of a command, `show`, the limits and timeouts, and `compare`, including that it's only for instructors.
+- That a registration or an instruction takes effect, the other replies and notices, a watcher's events, and the counts in `stats`. src/transcript.tests checks every byte that each client is sent against a plain model.
+- Reading the rest of a command, `show`, the limits and timeouts, and `compare`'s figures.
 
 ## The files
 
