@@ -12,6 +12,7 @@ pub type Command =
   | send(call: Int, payload: List<u8>)
   | hang_up(call: Int)
   | show
+  | matrix
   | instruct(Instruction)
 
 // What only an instructor may ask for.
@@ -38,6 +39,7 @@ pub type Refusal =
 
 pub const help = """
   help for callers: register PORT, dial PORT, send CALL DATA, hangup CALL, show, quit
+  help for anyone: matrix
   help for instructors: instructor TOKEN, rearrange on|off, watch on|off, stats [reset]
   help for instructors: fail|retire|restore entry|middle|exit NUMBER, compare DIALS LOAD SEED
   """
@@ -74,6 +76,7 @@ pub fn parse(line: [u8]) -> Request? {
     ["dial", port] => :command(:dial(try parse_number(port)))
     ["hangup", call] => :command(:hang_up(try parse_number(call)))
     ["show"] => :command(:show)
+    ["matrix"] => :command(:matrix)
     else => :command(:instruct(try parse_instruction(words)))
   }
 }

@@ -272,6 +272,7 @@ inline fn Exchange.carry_out(edit self, edit tx: Tx, client: ClientId, request: 
     :send(call, payload) => @send(edit tx, client, call, payload)
     :hang_up(call) => @hang_up(edit tx, client, call)
     :show => "{report.overview(@fabric.value, @owners.keys())}ok show"
+    :matrix => "{report.matrix(@fabric.value)}ok matrix"
     :instruct(instruction) => @instruct(edit tx, client, instruction)
   }
 }

@@ -714,3 +714,18 @@ test "an instructor can sign in with a token of several words" with scenarios {
     }
   })
 }
+
+test "anyone can see the matrix, whose cells are in numerical order" with scenarios {
+  with_switch(middles: 11, () => {
+    sign_in()
+    register([0, 1, 2, 3, 4, 6])
+    for middle in 0..10 { _ = send("ann", "retire middle {middle}\n") }
+    expect send("p0", "dial 2\n") == "ok call 1 middle 10 moved 0\n"
+    _ = send("ann", "restore middle 9\n")
+    expect send("p1", "dial 3\n") == "ok call 2 middle 9 moved 0\n"
+    expect send("p6", "dial 4\n") == "ok call 3 middle 9 moved 0\n"
+    expect send("ann", "retire middle 10\n") == "ok middle 10 retiring calls 1 moved 0 dropped 0\n"
+    expect send("guest", "matrix\n").lines()
+      == ["row 0: - 9,10 - -", "row 1: - - - -", "row 2: - - - -", "row 3: - - 9 -", "ok matrix"]
+  })
+}

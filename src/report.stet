@@ -45,3 +45,25 @@ pub fn overview(switch: Fabric, ports: [Int]) -> Text {
   for call in switch.calls { text.add("{call_line(call)}\n") }
   text
 }
+
+// Paull's matrix has a row for each entry unit and a column for each exit unit. A cell lists the
+// middle units of the calls between those two.
+pub fn matrix(switch: Fabric) -> Text {
+  var text = ""
+  for entry in 0..switch.shape.units {
+    row = switch.calls.filter(call => call.ends.entry == entry)
+    text.add("row {entry}:")
+    for exit in 0..switch.shape.units {
+      middles = row.filter(call => call.ends.exit == exit).map(call => call.middle).sorted()
+      text.add(" {list_or("-", middles, ",")}")
+    }
+
+    text.add("\n")
+  }
+
+  text
+}
+
+fn list_or(if_empty: Str, numbers: [Size], separator: Str) -> Text {
+  if numbers.is_empty() { if_empty } else { numbers.map(number => "{number}").join(separator) }
+}

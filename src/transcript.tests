@@ -112,6 +112,29 @@ fn Model.dial(edit self, from: Size, to: Int) -> Text {
   "ok call {call.id} middle {call.middle} moved {connected.moves.size}"
 }
 
+fn Model.matrix(self) -> Text {
+  Shape { units, ports_per_unit, middles } = @switch.shape
+  paths = Set.of(
+    @switch.calls.map(call => (call.from / ports_per_unit, call.middle, call.to / ports_per_unit))
+  )
+  var text = ""
+  for entry in 0..units {
+    text.add("row {entry}:")
+    for exit in 0..units {
+      var cell = ""
+      for middle in 0..middles {
+        if paths.has((entry, middle, exit)) { cell.add(",{middle}") }
+      }
+
+      text.add(if cell.is_empty() { " -" } else { " {cell[1..]}" })
+    }
+
+    text.add("\n")
+  }
+
+  "{text}ok matrix"
+}
+
 fn Model.instruct(edit self, client: ClientId, instruction: Instruction) -> Text {
   if not @people[client].is_instructor { return "error not_instructor" }
   before = copy @switch
@@ -150,6 +173,7 @@ fn Model.answer(edit self, client: ClientId, request: Command) -> Text {
   match (request, @people[client].port) {
     (:instruct(instruction), _) => @instruct(client, instruction)
     (:show, _) => panic("main.tests covers show")
+    (:matrix, _) => @matrix()
     (:register(_), some(_)) => "error already_registered"
     (:register(port), none) => {
       if not (0 <= port < @switch.shape.port_count()) { return "error no_such_port" }
@@ -243,6 +267,8 @@ fn random_command(edit rng: random.Rng, switch: Fabric, person: Person) -> Comma
     return :instruct(random_instruction(edit rng, switch.shape))
   }
 
+  if rng.below(100) == 0 { return :matrix }
+
   is_sensible = rng.below(8) != 0
   if is_sensible and person.port is none { return :register(port) }
   if is_sensible and own_id == 0 { return :dial(port) }
@@ -314,6 +340,7 @@ test "every client is sent just what it should be, in a long run with every kind
   for part in [
     "data ", "incoming ", " hangup", " disconnected", " unit_failed", "event moved ",
     "event blocked ", "event missed ", " retired ", "ok stats reset", "longest_chain 2",
+    "ok matrix",
   ] {
     expect both.transcript.any(line => line.contains(part))
   }
