@@ -12,6 +12,7 @@ pub type Command =
   | send(call: Int, payload: List<u8>)
   | hang_up(call: Int)
   | show
+  | explain(from: Int, to: Int)
   | matrix
   | instruct(Instruction)
 
@@ -39,7 +40,7 @@ pub type Refusal =
 
 pub const help = """
   help for callers: register PORT, dial PORT, send CALL DATA, hangup CALL, show, quit
-  help for anyone: matrix
+  help for anyone: explain FROM TO, matrix
   help for instructors: instructor TOKEN, rearrange on|off, watch on|off, stats [reset]
   help for instructors: fail|retire|restore entry|middle|exit NUMBER, compare DIALS LOAD SEED
   """
@@ -76,6 +77,7 @@ pub fn parse(line: [u8]) -> Request? {
     ["dial", port] => :command(:dial(try parse_number(port)))
     ["hangup", call] => :command(:hang_up(try parse_number(call)))
     ["show"] => :command(:show)
+    ["explain", from, to] => :command(:explain(try parse_number(from), try parse_number(to)))
     ["matrix"] => :command(:matrix)
     else => :command(:instruct(try parse_instruction(words)))
   }
@@ -127,6 +129,7 @@ expect parse(each("send 3", "send x y", "send 3 a\rended 3 hangup")) is none
 expect parse(each("compare 0 1 1", "compare 100001 1 1", "compare 1 0 1", "compare 1 101 1"))
   is none
 
+expect parse(each("explain 1", "explain 1 2 3", "explain 1 -2", "matrix 1")) is none
 expect parse("compare 7 8 9") == :compare(Trial { dials: 7, load: 8, seed: 9 })
 expect parse("register 9223372036854775808") is none
 

@@ -272,6 +272,7 @@ inline fn Exchange.carry_out(edit self, edit tx: Tx, client: ClientId, request: 
     :send(call, payload) => @send(edit tx, client, call, payload)
     :hang_up(call) => @hang_up(edit tx, client, call)
     :show => "{report.overview(@fabric.value, @owners.keys())}ok show"
+    :explain(from, to) => @explain(from, to)
     :matrix => "{report.matrix(@fabric.value)}ok matrix"
     :instruct(instruction) => @instruct(edit tx, client, instruction)
   }
@@ -343,6 +344,15 @@ fn Exchange.dial(edit self, edit tx: Tx, client: ClientId, to: Int) -> Text {
   @announce(edit tx, report.call_line(call))
   @tell_port(edit tx, to, "incoming {call.id} from {from}")
   "ok call {call.id} middle {call.middle} moved {moves.size}"
+}
+
+fn Exchange.explain(self, from: Int, to: Int) -> Text {
+  if not @fabric.shape.has_port(from) or not @fabric.shape.has_port(to) {
+    fail Refusal.no_such_port
+  }
+
+  forecast = @fabric.value.forecast(from, to) catch refusal { return "error {refusal.name}" }
+  report.explanation(forecast)
 }
 
 // A payload crosses the switch within one change, and a call is moved within another. So nothing is

@@ -2,7 +2,7 @@
 part proofs/fabric
 
 import ./paths { Call, Ends, Side, is_open, no_link_is_shared }
-import ./rearrange { Move, are_the_moves, has_free_link, only_moved }
+import ./rearrange { Move, Room, are_the_moves, has_free_link, only_moved }
 import ./shape { Shape, Stage, Unit }
 
 // A retiring unit takes no new calls, and keeps its old ones until they end or can be moved.
@@ -42,6 +42,17 @@ pub type Refusal = own_port | in_call | busy | out_of_service | blocked
 
 // A new call, and the calls that were moved to fit it.
 pub data Connected { call: Call, moves: List<Move> }
+
+// What a call between two idle ports would do.
+pub data Forecast {
+  ends: Ends,
+  free_at_entry: List<Size>,  // the working middle units to which the entry unit has a free link
+  free_at_exit: List<Size>,
+  outcome: Outcome,
+}
+
+pub type Outcome = fits(Room) | blocked(Obstacle)
+pub type Obstacle = entry_full | exit_full | rearrange_off
 
 // What a change in a unit's condition did to the calls.
 pub data Fallout { moves: List<Move>, dropped: List<Call> = [] }
@@ -173,6 +184,35 @@ pub fn Fabric.connect(edit self, from: Size, to: Size) -> Connected fails Refusa
 }
 
 fn out_of_call_ids() -> never { panic("2^63 calls have been made") }
+
+// Tries the call on a copy of the switch, so that a forecast and a real call choose in one way.
+pub fn Fabric.forecast(self, from: Size, to: Size) -> Forecast fails Refusal {
+  require @shape.has_port(from) and @shape.has_port(to)
+
+  ends = ends_of(@shape, from, to)
+  middles = @working_middles()
+  free_at_entry = paths.free_middles(@calls, middles, :entry, ends.entry)
+  free_at_exit = paths.free_middles(@calls, middles, :exit, ends.exit)
+
+  var trial = copy self
+  Connected { call, moves } = trial.connect(from, to) catch :blocked {
+    outcome = Outcome.blocked(obstacle(free_at_entry.is_empty(), free_at_exit.is_empty()))
+    return Forecast { ends, free_at_entry, free_at_exit, outcome }
+  }
+
+  Forecast {
+    ends,
+    free_at_entry,
+    free_at_exit,
+    outcome: :fits(Room { middle: call.middle, moves }),
+  }
+}
+
+table obstacle(is_entry_full: Bool, is_exit_full: Bool) -> Obstacle {
+  true  | _     => :entry_full
+  false | true  => :exit_full
+  false | false => :rearrange_off
+}
 
 // Ends the call with this id, if there is one. Calls on retiring units may then move to its links.
 pub fn Fabric.release(edit self, id: Int) -> List<Move> {

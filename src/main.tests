@@ -729,3 +729,42 @@ test "anyone can see the matrix, whose cells are in numerical order" with scenar
       == ["row 0: - 9,10 - -", "row 1: - - - -", "row 2: - - - -", "row 3: - - 9 -", "ok matrix"]
   })
 }
+
+test "anyone can ask what a dial would do, which changes nothing" with scenarios {
+  with_switch(() => {
+    sign_in()
+    block_1_to_3()
+    before = send("ann", "watch on\nshow\nstats\n").trim_prefix("ok watch on\n")
+    links = "entry 0 free 1\nexit 1 free 0\n"
+    expect send("guest", "explain 1 3\n")
+      == "{links}move 3 middle 1 to 0\nok explain middle 1 moved 1\n"
+    expect send("guest", "explain 5 7\n")
+      == "entry 2 free 0 1\nexit 3 free 0 1\nok explain middle 0 moved 0\n"
+    _ = send("ann", "rearrange off\n")
+    expect send("guest", "explain 1 3\n") == "{links}ok explain blocked rearrange_off\n"
+    expect send("ann", "rearrange on\nshow\nstats\n")
+      == "event rearrange on\nok rearrange on\n{before}"
+    expect send("p1", "dial 3\n") == "ok call 4 middle 1 moved 1\n"
+  })
+}
+
+test "a refused explain gives the first reason that applies" with scenarios {
+  with_switch(() => {
+    sign_in()
+    block_1_to_3()
+    _ = send("ann", "retire entry 0\nretire exit 2\n")
+    for (ports, reason) in [
+      ("8 8", "no_such_port"),
+      ("8 0", "no_such_port"),
+      ("0 8", "no_such_port"),
+      ("0 0", "own_port"),
+      ("0 4", "in_call"),
+      ("4 3", "in_call"),
+      ("1 4", "busy"),
+      ("1 3", "out_of_service"),
+      ("3 5", "out_of_service"),
+    ] {
+      expect send("guest", "explain {ports}\n") == "error {reason}\n"
+    }
+  })
+}

@@ -3,7 +3,7 @@
 // rules. It also works out by itself which middle units NOTES.md says that they should choose.
 import random
 import ./fabric { Condition, Fabric }
-import ./rearrange { Move }
+import ./rearrange { Move, Room }
 import ./shape { Shape, Stage, Unit }
 
 data Route { from: Int, to: Int, middle: Int }
@@ -121,12 +121,17 @@ fn Model.dial(edit self, edit switch: Fabric, from: Size, to: Size) {
   }
 
   fit = @fit(wanted)
+  forecast = switch.forecast(from, to)
+  expect forecast.free_at_entry == @free_links(@units_of(wanted)[0])
+  expect forecast.free_at_exit == @free_links(@units_of(wanted)[2])
   if fit is :blocked {
+    expect forecast.outcome is :blocked(_)
     expect switch.connect(from, to) fails :blocked
     return
   }
 
   connected = switch.connect(from, to)
+  expect forecast.outcome == :fits(Room { middle: connected.call.middle, moves: connected.moves })
   expect connected.moves.is_empty() == (fit is :direct)
   @longest_chain = max(@longest_chain, connected.moves.size)
   var expected = copy self

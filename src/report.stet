@@ -1,5 +1,5 @@
 // Describes the switch in the protocol's words.
-import ./fabric { Fabric }
+import ./fabric { Fabric, Forecast }
 import ./paths { Call }
 import ./shape { Unit }
 
@@ -43,6 +43,23 @@ pub fn overview(switch: Fabric, ports: [Int]) -> Text {
 
   text.add("ports{ports.sorted().map(port => " {port}").join("")}\n")
   for call in switch.calls { text.add("{call_line(call)}\n") }
+  text
+}
+
+pub fn explanation(forecast: Forecast) -> Text {
+  var text = "entry {forecast.ends.entry} free {list_or("none", forecast.free_at_entry, " ")}\n"
+  text.add("exit {forecast.ends.exit} free {list_or("none", forecast.free_at_exit, " ")}\n")
+  match forecast.outcome {
+    :fits(room) => {
+      for move in room.moves {
+        text.add("move {move.call} middle {move.from} to {move.to}\n")
+      }
+
+      text.add("ok explain middle {room.middle} moved {room.moves.size}")
+    }
+    :blocked(obstacle) => text.add("ok explain blocked {obstacle.name}")
+  }
+
   text
 }
 

@@ -112,6 +112,36 @@ fn Model.dial(edit self, from: Size, to: Int) -> Text {
   "ok call {call.id} middle {call.middle} moved {connected.moves.size}"
 }
 
+fn Model.free_links(self, unit: Unit) -> Text {
+  var list = ""
+  for middle in 0..@switch.shape.middles {
+    if @switch.condition(Unit { stage: :middle, number: middle }) is :working
+        and not @switch.calls.any(call => call.middle == middle and call.crosses(unit)) {
+      list.add(" {middle}")
+    }
+  }
+
+  "{unit.stage.name} {unit.number} free{if list.is_empty() { " none" } else { list }}\n"
+}
+
+fn Model.explain(self, from: Int, to: Int) -> Text {
+  if max(from, to) >= @switch.shape.port_count() { return "error no_such_port" }
+  at_entry = @free_links(Unit { stage: :entry, number: from / @switch.shape.ports_per_unit })
+  at_exit = @free_links(Unit { stage: :exit, number: to / @switch.shape.ports_per_unit })
+  var future = copy @switch
+  connected = future.connect(from, to) catch refusal {
+    if refusal is not :blocked { return "error {refusal.name}" }
+    start = "{at_entry}{at_exit}ok explain blocked"
+    if at_entry.contains("none") { return "{start} entry_full" }
+    if at_exit.contains("none") { return "{start} exit_full" }
+    expect not @switch.rearranges
+    return "{start} rearrange_off"
+  }
+
+  moves = connected.moves.map(move => "move {move.call} middle {move.from} to {move.to}\n")
+  "{at_entry}{at_exit}{moves.join("")}ok explain middle {connected.call.middle} moved {moves.size}"
+}
+
 fn Model.matrix(self) -> Text {
   Shape { units, ports_per_unit, middles } = @switch.shape
   paths = Set.of(
@@ -173,6 +203,7 @@ fn Model.answer(edit self, client: ClientId, request: Command) -> Text {
   match (request, @people[client].port) {
     (:instruct(instruction), _) => @instruct(client, instruction)
     (:show, _) => panic("main.tests covers show")
+    (:explain(from, to), _) => @explain(from, to)
     (:matrix, _) => @matrix()
     (:register(_), some(_)) => "error already_registered"
     (:register(port), none) => {
@@ -268,6 +299,7 @@ fn random_command(edit rng: random.Rng, switch: Fabric, person: Person) -> Comma
   }
 
   if rng.below(100) == 0 { return :matrix }
+  if rng.below(8) == 0 { return :explain(random_port(edit rng, switch), port) }
 
   is_sensible = rng.below(8) != 0
   if is_sensible and person.port is none { return :register(port) }
@@ -278,6 +310,13 @@ fn random_command(edit rng: random.Rng, switch: Fabric, person: Person) -> Comma
     2..=4 => :send(id, " {rng.below(1000)}{padding}".bytes)
     else => :hang_up(id)
   }
+}
+
+// This is usually an idle port, and sometimes one that doesn't exist.
+fn random_port(edit rng: random.Rng, switch: Fabric) -> Int {
+  ports: List<Int> = List.filled_by(switch.shape.port_count() + 1, port => port)
+  suitable = if rng.below(8) == 0 { ports } else { ports.filter(port => switch.is_idle(port)) }
+  suitable[rng.below(suitable.size)]
 }
 
 fn random_instruction(edit rng: random.Rng, shape: Shape) -> Instruction {
@@ -340,7 +379,7 @@ test "every client is sent just what it should be, in a long run with every kind
   for part in [
     "data ", "incoming ", " hangup", " disconnected", " unit_failed", "event moved ",
     "event blocked ", "event missed ", " retired ", "ok stats reset", "longest_chain 2",
-    "ok matrix",
+    "ok matrix", "move ", "entry_full", "exit_full", "rearrange_off",
   ] {
     expect both.transcript.any(line => line.contains(part))
   }
