@@ -20,6 +20,7 @@ pub type Command =
 pub type Instruction =
   | rearrange(Bool)
   | set_condition(Unit, Condition)
+  | place(from: Int, to: Int)
   | watch(Bool)
   | stats
   | reset_stats
@@ -43,6 +44,7 @@ pub const help = """
   help for anyone: explain FROM TO, matrix
   help for instructors: instructor TOKEN, rearrange on|off, watch on|off, stats [reset]
   help for instructors: fail|retire|restore entry|middle|exit NUMBER, compare DIALS LOAD SEED
+  help for instructors: place FROM TO
   """
 
 pub fn parse(line: [u8]) -> Request? {
@@ -90,6 +92,7 @@ fn parse_instruction(words: [Str]) -> Instruction? {
     ["fail", stage, number] => :set_condition(try parse_unit(stage, number), :failed)
     ["retire", stage, number] => :set_condition(try parse_unit(stage, number), :retiring)
     ["restore", stage, number] => :set_condition(try parse_unit(stage, number), :working)
+    ["place", from, to] => :place(try parse_number(from), try parse_number(to))
     ["watch", "on"] => :watch(true)
     ["watch", "off"] => :watch(false)
     ["stats"] => :stats

@@ -3,7 +3,7 @@
 //
 // Replies and notices all go through a client's outbox, in the same change as the thing that they
 // report. So every client hears of things in the order in which they happened.
-part instructing, promises, watching
+part instructing, practice, promises, watching
 
 import shared_state { SharedState, Table, Tx, Visitor }
 import tasks
@@ -52,8 +52,10 @@ pub type Exchange {
   }
   // A newcomer never gets the id of a client that's here.
   claim every client: ClientId { client < @next_client or not @clients.has(client) }
-  // Both ends of a call have somebody to hear it.
-  claim every call in @fabric.calls { @owners.has(call.from) and @owners.has(call.to) }
+  // Both ends of a callers' call have somebody to hear it, and neither end of a practice call has.
+  claim every call in @fabric.calls {
+    @owners.has(call.from) == not call.is_practice and @owners.has(call.to) == not call.is_practice
+  }
   // Only instructors watch.
   claim every watcher in @watchers { @clients.get(watcher)?.is_instructor == true }
   // Nothing that's waiting for a client is lost or reordered, whatever happens to the switch.
@@ -281,11 +283,14 @@ inline fn Exchange.carry_out(edit self, edit tx: Tx, client: ClientId, request: 
 fn Exchange.register(edit self, client: ClientId, port: Int) -> Text {
   if @clients.at(client).port is not none { fail Refusal.already_registered }
   if not @fabric.shape.has_port(port) { fail Refusal.no_such_port }
-  if @owners.has(port) { fail Refusal.port_taken }
+  if @is_taken(port) { fail Refusal.port_taken }
   @owners.put(port, client)
   @clients.at_to_edit(client).port = port
   "ok port {port}"
 }
+
+// Whether a port is registered, or in a practice call.
+fn Exchange.is_taken(self, port: Int) -> Bool { @owners.has(port) or not @fabric.is_idle(port) }
 
 fn Exchange.port_of(self, client: ClientId) -> Size {
   @clients.at(client).port else fail Refusal.not_registered
@@ -315,7 +320,7 @@ fn Exchange.dial(edit self, edit tx: Tx, client: ClientId, to: Int) -> Text {
 
   from = @port_of(client)
   if not @fabric.shape.has_port(to) { fail Refusal.no_such_port }
-  if not @owners.has(to) { fail Refusal.nobody_there }
+  if not @is_taken(to) { fail Refusal.nobody_there }
 
   if @fabric.is_idle(from) and @fabric.is_idle(to) { @require_room(to) }
 
@@ -329,21 +334,20 @@ fn Exchange.dial(edit self, edit tx: Tx, client: ClientId, to: Int) -> Text {
   }
 
   edit counts = if @fabric.rearranges { @tallies.on } else { @tallies.off }
-  Connected { call, moves } = @fabric.edit_value(switch => switch.connect(from, to)) catch refusal {
+  connected = @fabric.edit_value(switch => switch.connect(from, to)) catch refusal {
     if refusal is :blocked {
       counts.add_blocked()
-      @announce(edit tx, "blocked from {from} to {to}")
+      @announce_blocked(edit tx, from, to)
     }
 
     prove not (old self).must_connect(client, to)
     return "error {refusal.name}"
   }
 
-  counts.add_connected(moves.size)
-  @announce_moves(edit tx, moves)
-  @announce(edit tx, report.call_line(call))
-  @tell_port(edit tx, to, "incoming {call.id} from {from}")
-  "ok call {call.id} middle {call.middle} moved {moves.size}"
+  counts.add_connected(connected.moves.size)
+  @announce_connected(edit tx, connected)
+  @tell_port(edit tx, to, "incoming {connected.call.id} from {from}")
+  report.connected_reply(connected)
 }
 
 fn Exchange.explain(self, from: Int, to: Int) -> Text {
@@ -392,7 +396,7 @@ fn Exchange.hang_up(edit self, edit tx: Tx, client: ClientId, id: Int) -> Text {
 
 // Ends a call from one of its ports, and tells the other why.
 fn Exchange.end_call(edit self, edit tx: Tx, call: Call, port: Size, reason: Str) {
-  proved require @fabric.calls.has(call)
+  proved require @fabric.calls.has(call) and not call.is_practice
   claim every other in @fabric.calls { other.id != call.id and has_call(old @fabric.calls, other) }
   claim every other in old @fabric.calls { other == call or has_call(@fabric.calls, other) }
   claim @fabric.is_set_like((old @fabric).value)

@@ -123,7 +123,8 @@ pub fn Fabric.is_nonblocking(self) -> Bool {
 }
 
 // Sets up a call between two ports.
-pub fn Fabric.connect(edit self, from: Size, to: Size) -> Connected fails Refusal {
+pub fn Fabric.connect(edit self, from: Size, to: Size, is_practice: Bool = false) -> Connected
+    fails Refusal {
   require @shape.has_port(from) and @shape.has_port(to)
   claim terminates
   claim never panics except [out_of_call_ids]
@@ -136,6 +137,7 @@ pub fn Fabric.connect(edit self, from: Size, to: Size) -> Connected fails Refusa
     @calls.last() == result.call
       and result.call.from == from
       and result.call.to == to
+      and result.call.is_practice == is_practice
       and only_moved(old @calls, @calls[..@calls.size - 1], @working_middles())
   }
 
@@ -177,7 +179,7 @@ pub fn Fabric.connect(edit self, from: Size, to: Size) -> Connected fails Refusa
   }
 
   room = rearrange.make_room(edit @calls, middles, ends, @rearranges) else fail Refusal.blocked
-  call = Call { id: @next_id, from, to, ends, middle: room.middle }
+  call = Call { id: @next_id, from, to, ends, middle: room.middle, is_practice }
   @next_id = @next_id.checked_add(1) else out_of_call_ids()
   @calls.push(call)
   Connected { call, moves: room.moves }

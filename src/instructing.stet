@@ -33,6 +33,7 @@ fn Exchange.instruct(edit self, edit tx: Tx, client: ClientId, instruction: Inst
   match instruction {
     :rearrange(is_on) => @set_rearranging(edit tx, is_on)
     :set_condition(unit, condition) => @set_condition(edit tx, unit, condition)
+    :place(from, to) => @place(edit tx, from, to)
     :watch(is_on) => {
       @set_watching(client, is_on)
       "ok watch {report.on_or_off(is_on)}"
@@ -71,12 +72,17 @@ fn Exchange.set_condition(edit self, edit tx: Tx, unit: Unit, condition: Conditi
 }
 
 fn Exchange.report_dropped(edit self, edit tx: Tx, dropped: [Call]) {
-  proved require every call in dropped { @owners.has(call.from) and @owners.has(call.to) }
+  proved require every call in dropped {
+    call.is_practice or (@owners.has(call.from) and @owners.has(call.to))
+  }
 
   for call in dropped {
     notice = "ended {call.id} unit_failed"
-    @tell_port(edit tx, call.from, notice)
-    @tell_port(edit tx, call.to, notice)
+    if not call.is_practice {
+      @tell_port(edit tx, call.from, notice)
+      @tell_port(edit tx, call.to, notice)
+    }
+
     @announce(edit tx, notice)
   }
 }

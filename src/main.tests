@@ -402,7 +402,7 @@ test "only an instructor can give instructions" with scenarios {
     register([0])
     for instruction in [
       "rearrange off", "fail entry 0", "retire middle 0", "restore exit 0", "watch on",
-      "compare 10 50 1", "stats", "stats reset",
+      "compare 10 50 1", "stats", "stats reset", "place 2 4", "place 0 8",
     ] {
       expect send("p0", "{instruction}\n") == "error not_instructor\n"
       expect send("guest", "{instruction}\n") == "error not_instructor\n"
@@ -766,5 +766,86 @@ test "a refused explain gives the first reason that applies" with scenarios {
     ] {
       expect send("guest", "explain {ports}\n") == "error {reason}\n"
     }
+  })
+}
+
+test "a practice call holds its ports, has no data, and outlasts its instructor" with scenarios {
+  with_switch(() => {
+    sign_in()
+    expect_last("ann", "place 0 4\nquit\n", "ok call 1 middle 0 moved 0\nok quit\n")
+    expect send("p1", "register 0\nregister 4\n") == "error port_taken\n".repeat(2)
+    register([1, 2])
+    expect send("p1", "dial 0\ndial 4\n") == "error busy\n".repeat(2)
+    expect send("p1", "send 1 hello\nhangup 1\n") == "error no_such_call\n".repeat(2)
+    expect send("p1", "dial 2\ndial 4\n") == "ok call 2 middle 1 moved 0\nerror in_call\n"
+    expect send("guest", "show\n").lines().last_items(4) == [
+      "ports 1 2",
+      "call 1 from 0 to 4 entry 0 middle 0 exit 2 practice",
+      "call 2 from 1 to 2 entry 0 middle 1 exit 1",
+      "ok show",
+    ]
+  })
+}
+
+test "a practice call moves and is dropped like any other, but isn't counted" with scenarios {
+  with_switch(() => {
+    sign_in()
+    before = send("ann", "stats\ncompare 500 100 1\n")
+    expect send("ann", "watch on\nplace 0 4\nfail middle 0\nplace 1 2\nfail exit 2\n").lines() == [
+      "ok watch on",
+      "event call 1 from 0 to 4 entry 0 middle 0 exit 2 practice",
+      "ok call 1 middle 0 moved 0",
+      "event moved 1 middle 0 to 1",
+      "event unit middle 0 failed calls 0",
+      "ok middle 0 failed calls 0 moved 1 dropped 0",
+      "event blocked from 1 to 2",
+      "error blocked",
+      "event ended 1 unit_failed",
+      "event unit exit 2 failed calls 0",
+      "ok exit 2 failed calls 0 moved 0 dropped 1",
+    ]
+    register([0, 4])
+    _ = send("ann", "restore middle 0\nrestore exit 2\nplace 1 2\n")
+    expect send("ann", "stats\ncompare 500 100 1\n") == before
+  })
+}
+
+test "a refused place gives the first reason that applies, and changes nothing" with scenarios {
+  with_switch(() => {
+    sign_in()
+    register([7])
+    _ = send("ann", "place 0 4\nretire entry 0\nretire exit 2\nwatch on\n")
+    before = send("ann", "show\n")
+    for (words, reason) in [
+      ("8 7", "no_such_port"),
+      ("7 8", "no_such_port"),
+      ("7 7", "port_taken"),
+      ("0 7", "port_taken"),
+      ("7 0", "port_taken"),
+      ("0 0", "own_port"),
+      ("0 4", "in_call"),
+      ("4 3", "in_call"),
+      ("1 4", "busy"),
+      ("1 3", "out_of_service"),
+      ("3 5", "out_of_service"),
+    ] {
+      expect send("ann", "place {words}\n") == "error {reason}\n"
+    }
+
+    expect send("ann", "show\n") == before
+    expect send("ann", "place 2 3\n").ends_with("\nok call 2 middle 0 moved 0\n")
+  })
+}
+
+test "of two instructors and a caller that want one port at once, one gets it" with scenarios {
+  with_switch(() => {
+    for name in ["c0", "c1"] { _ = send(name, "instructor {token}\n") }
+    lines = ["place 0 4\n", "place 4 2\n", "register 4\n"]
+    replies = simulate(only: [], () => tasks.map_index(3, i => send("c{i}", lines[i])))
+    placed = "ok call 1 middle 0 moved 0\n"
+    taken = "error port_taken\n"
+    expect replies == [placed, "error in_call\n", taken]
+      or replies == ["error busy\n", placed, taken]
+      or replies == [taken, taken, "ok port 4\n"]
   })
 }

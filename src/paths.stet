@@ -11,7 +11,8 @@ pub type Side = entry | exit
 // An entry unit and an exit unit that a call has to join.
 pub data Ends { entry: Size, exit: Size }
 
-pub data Call { id: Int, from: Size, to: Size, ends: Ends, middle: Size }
+// An instructor places a practice call, and nobody is on its ports. It's routed like any other.
+pub data Call { id: Int, from: Size, to: Size, ends: Ends, middle: Size, is_practice: Bool = false }
 
 pub fn Side.other(self) -> Side {
   match self {

@@ -1,5 +1,5 @@
 // Describes the switch in the protocol's words.
-import ./fabric { Fabric, Forecast }
+import ./fabric { Connected, Fabric, Forecast }
 import ./paths { Call }
 import ./shape { Unit }
 
@@ -25,6 +25,11 @@ pub fn unit_line(switch: Fabric, unit: Unit) -> Text {
 pub fn call_line(call: Call) -> Text {
   "call {call.id} from {call.from} to {call.to}"
     + " entry {call.ends.entry} middle {call.middle} exit {call.ends.exit}"
+    + if call.is_practice { " practice" } else { "" }
+}
+
+pub fn connected_reply(connected: Connected) -> Text {
+  "ok call {connected.call.id} middle {connected.call.middle} moved {connected.moves.size}"
 }
 
 // Lists the settings, the registered ports, the calls, every middle unit, and any other unit that

@@ -26,10 +26,15 @@ type Model {
   switch: Fabric,
   people: Map<ClientId, Person> = Map(),
   tallies: Comparison = Comparison {},
+  placed: Set<Int> = Set(),  // the ids of the calls that `place` has made
 }
 
 fn Model.owner(self, port: Int) -> ClientId? {
   @people.keys().first_where(client => @people[client].port == port)
+}
+
+fn Model.is_in_practice(self, port: Int) -> Bool {
+  @switch.call_at(port) is some(call) and @placed.has(call.id)
 }
 
 fn Model.tell(edit self, port: Int, line: Str) {
@@ -89,6 +94,10 @@ fn Model.end_call(edit self, port: Size, reason: Str) {
 
 fn Model.dial(edit self, from: Size, to: Int) -> Text {
   if not (0 <= to < @switch.shape.port_count()) { return "error no_such_port" }
+  if @is_in_practice(to) {
+    return if @switch.call_at(from) is none { "error busy" } else { "error in_call" }
+  }
+
   if @owner(to) is none { return "error nobody_there" }
   if @switch.call_at(from) is none and @switch.call_at(to) is none { @wait_for_room(to) }
 
@@ -109,6 +118,24 @@ fn Model.dial(edit self, from: Size, to: Int) -> Text {
   path = "entry {from / per_unit} middle {call.middle} exit {to / per_unit}"
   @announce("call {call.id} from {from} to {to} {path}")
   @tell(to, "incoming {call.id} from {from}")
+  "ok call {call.id} middle {call.middle} moved {connected.moves.size}"
+}
+
+fn Model.place(edit self, from: Int, to: Int) -> Text {
+  if max(from, to) >= @switch.shape.port_count() { return "error no_such_port" }
+  if @owner(from) is not none or @owner(to) is not none { return "error port_taken" }
+
+  before = copy @switch
+  connected = @switch.connect(from, to, is_practice: true) catch refusal {
+    if refusal is :blocked { @announce("blocked from {from} to {to}") }
+    return "error {refusal.name}"
+  }
+
+  (call, per_unit) = (connected.call, before.shape.ports_per_unit)
+  @placed.add(call.id)
+  @announce_changes(before, connected.moves)
+  path = "entry {from / per_unit} middle {call.middle} exit {to / per_unit}"
+  @announce("call {call.id} from {from} to {to} {path} practice")
   "ok call {call.id} middle {call.middle} moved {connected.moves.size}"
 }
 
@@ -180,13 +207,17 @@ fn Model.instruct(edit self, client: ClientId, instruction: Instruction) -> Text
       if not before.shape.all_units().has(unit) { return "error no_such_unit" }
       fallout = @switch.set_condition(unit, condition)
       for call in fallout.dropped {
-        for port in [call.from, call.to] { @tell(port, "ended {call.id} unit_failed") }
+        if not @placed.has(call.id) {
+          for port in [call.from, call.to] { @tell(port, "ended {call.id} unit_failed") }
+        }
+
         @announce("ended {call.id} unit_failed")
       }
 
       @announce_changes(before, fallout.moves)
       "ok {@describe(unit)} moved {fallout.moves.size} dropped {fallout.dropped.size}"
     }
+    :place(from, to) => @place(from, to)
     :watch(is_on) => {
       @people[client].is_watching = is_on
       if is_on { "ok watch on" } else { "ok watch off" }
@@ -208,7 +239,7 @@ fn Model.answer(edit self, client: ClientId, request: Command) -> Text {
     (:register(_), some(_)) => "error already_registered"
     (:register(port), none) => {
       if not (0 <= port < @switch.shape.port_count()) { return "error no_such_port" }
-      if @owner(port) is not none { return "error port_taken" }
+      if @owner(port) is not none or @is_in_practice(port) { return "error port_taken" }
       @people[client].port = port
       "ok port {port}"
     }
@@ -338,6 +369,33 @@ fn random_instruction(edit rng: random.Rng, shape: Shape) -> Instruction {
   }
 }
 
+fn Both.take_turns(
+  edit self,
+  edit rng: random.Rng,
+  steps: Int,
+  choose: fn(edit random.Rng, Fabric, Person) -> Command,
+) {
+  for _ in 0..steps {
+    client = rng.choice(@model.people.keys()) else panic("everybody left")
+    match rng.below(100) {
+      0 => {
+        @leave(client)
+        _ = @join(is_instructor: rng.below(3) == 0)
+      }
+      1..=10 => @read(client)
+      else => @run(client, choose(edit rng, @model.switch, @model.people[client]))
+    }
+
+    for other, person in @model.people {
+      expect @real.has_output(other) == not person.output.is_empty()
+      expect @real.is_held(other) == (person.held_by is not none)
+      expect @real.is_guest(other) == (person.port is none and not person.is_instructor)
+    }
+  }
+
+  for client in @model.people.keys() { @read(client) }
+}
+
 fn walk(shape: Shape, seed: Int, steps: Int) -> Both {
   var both = Both { real: Exchange(shape), model: Model { switch: Fabric(shape) } }
   var rng = random.new(seed)
@@ -346,26 +404,7 @@ fn walk(shape: Shape, seed: Int, steps: Int) -> Both {
     both.run(client, :register(i))
   }
 
-  for _ in 0..steps {
-    client = rng.choice(both.model.people.keys()) else panic("everybody left")
-    match rng.below(100) {
-      0 => {
-        both.leave(client)
-        _ = both.join(is_instructor: rng.below(3) == 0)
-      }
-      1..=10 => both.read(client)
-      else =>
-        both.run(client, random_command(edit rng, both.model.switch, both.model.people[client]))
-    }
-
-    for other, person in both.model.people {
-      expect both.real.has_output(other) == not person.output.is_empty()
-      expect both.real.is_held(other) == (person.held_by is not none)
-      expect both.real.is_guest(other) == (person.port is none and not person.is_instructor)
-    }
-  }
-
-  for client in both.model.people.keys() { both.read(client) }
+  both.take_turns(edit rng, steps, random_command)
   both
 }
 
@@ -381,6 +420,34 @@ test "every client is sent just what it should be, in a long run with every kind
     "event blocked ", "event missed ", " retired ", "ok stats reset", "longest_chain 2",
     "ok matrix", "move ", "entry_full", "exit_full", "rearrange_off",
   ] {
+    expect both.transcript.any(line => line.contains(part))
+  }
+}
+
+// Most ports are left unregistered, so that practice calls can crowd the switch.
+fn lesson(shape: Shape, seed: Int, steps: Int) -> Both {
+  var both = Both { real: Exchange(shape), model: Model { switch: Fabric(shape) } }
+  var rng = random.new(seed)
+  for i in 0..shape.port_count() / 3 + 1 { _ = both.join(is_instructor: i % 2 == 0) }
+  both.take_turns(edit rng, steps, random_lesson_command)
+  both
+}
+
+fn random_lesson_command(edit rng: random.Rng, switch: Fabric, person: Person) -> Command {
+  if rng.below(if person.is_instructor { 2 } else { 20 }) != 0 {
+    return random_command(edit rng, switch, person)
+  }
+
+  :instruct(:place(random_port(edit rng, switch), random_port(edit rng, switch)))
+}
+
+test "every client is sent just what it should be, among practice calls" (seed: Int) {
+  _ = lesson(Shape { units: 3, ports_per_unit: 3, middles: 3 }, seed, steps: 300)
+}
+
+test "every client is sent just what it should be, in a long lesson" {
+  both = lesson(Shape { units: 8, ports_per_unit: 4, middles: 3 }, seed: 1, steps: 20_000)
+  for part in [" practice", "data ", " unit_failed", "event moved ", "event blocked "] {
     expect both.transcript.any(line => line.contains(part))
   }
 }

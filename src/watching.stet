@@ -25,6 +25,15 @@ fn Exchange.announce_moves(edit self, edit tx: Tx, moves: [Move]) {
   }
 }
 
+fn Exchange.announce_connected(edit self, edit tx: Tx, connected: Connected) {
+  @announce_moves(edit tx, connected.moves)
+  @announce(edit tx, report.call_line(connected.call))
+}
+
+fn Exchange.announce_blocked(edit self, edit tx: Tx, from: Size, to: Size) {
+  @announce(edit tx, "blocked from {from} to {to}")
+}
+
 // Announces each unit whose state has changed, which includes one that has finished retiring.
 fn Exchange.announce_units(edit self, edit tx: Tx, before: Fabric) {
   if @watchers.is_empty() { return }
