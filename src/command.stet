@@ -20,7 +20,7 @@ pub type Command =
 pub type Instruction =
   | rearrange(Bool)
   | set_condition(Unit, Condition)
-  | place(from: Int, to: Int)
+  | place(from: Int, to: Int, via: Int?)
   | watch(Bool)
   | stats
   | reset_stats
@@ -44,7 +44,7 @@ pub const help = """
   help for anyone: explain FROM TO, matrix
   help for instructors: instructor TOKEN, rearrange on|off, watch on|off, stats [reset]
   help for instructors: fail|retire|restore entry|middle|exit NUMBER, compare DIALS LOAD SEED
-  help for instructors: place FROM TO
+  help for instructors: place FROM TO [via MIDDLE]
   """
 
 pub fn parse(line: [u8]) -> Request? {
@@ -92,7 +92,9 @@ fn parse_instruction(words: [Str]) -> Instruction? {
     ["fail", stage, number] => :set_condition(try parse_unit(stage, number), :failed)
     ["retire", stage, number] => :set_condition(try parse_unit(stage, number), :retiring)
     ["restore", stage, number] => :set_condition(try parse_unit(stage, number), :working)
-    ["place", from, to] => :place(try parse_number(from), try parse_number(to))
+    ["place", from, to] => :place(try parse_number(from), try parse_number(to), none)
+    ["place", from, to, "via", middle] =>
+      :place(try parse_number(from), try parse_number(to), try parse_number(middle))
     ["watch", "on"] => :watch(true)
     ["watch", "off"] => :watch(false)
     ["stats"] => :stats
@@ -133,6 +135,10 @@ expect parse(each("compare 0 1 1", "compare 100001 1 1", "compare 1 0 1", "compa
   is none
 
 expect parse(each("explain 1", "explain 1 2 3", "explain 1 -2", "matrix 1")) is none
+
+expect parse(each("place 1", "place 1 2 3", "place 1 2 via", "place 1 2 via x", "place 1 2 by 3"))
+  is none
+
 expect parse("compare 7 8 9") == :compare(Trial { dials: 7, load: 8, seed: 9 })
 expect parse("register 9223372036854775808") is none
 

@@ -38,7 +38,7 @@ spec fn crosses_a_failure(conditions: Map<Unit, Condition>, call: Call) -> Bool 
     or conditions.get(Unit { stage: :exit, number: call.ends.exit }) == :failed
 }
 
-pub type Refusal = own_port | in_call | busy | out_of_service | blocked
+pub type Refusal = own_port | in_call | busy | no_such_unit | out_of_service | blocked | link_busy
 
 // A new call, and the calls that were moved to fit it.
 pub data Connected { call: Call, moves: List<Move> }
@@ -166,9 +166,7 @@ pub fn Fabric.connect(edit self, from: Size, to: Size, is_practice: Bool = false
   claim if are_idle and has_free_path { succeeds and @calls[..@calls.size - 1] == old @calls }
   claim if not has_free_path and not @rearranges { fails }
 
-  if from == to { fail Refusal.own_port }
-  if not @is_idle(from) { fail Refusal.in_call }
-  if not @is_idle(to) { fail Refusal.busy }
+  @require_idle(from, to)
   if not @is_in_service(from, to) { fail Refusal.out_of_service }
 
   ends = ends_of(@shape, from, to)
@@ -179,10 +177,40 @@ pub fn Fabric.connect(edit self, from: Size, to: Size, is_practice: Bool = false
   }
 
   room = rearrange.make_room(edit @calls, middles, ends, @rearranges) else fail Refusal.blocked
-  call = Call { id: @next_id, from, to, ends, middle: room.middle, is_practice }
+  Connected { call: @add_call(from, to, room.middle, is_practice), moves: room.moves }
+}
+
+// Sets up a practice call through the given middle unit, and moves nothing.
+pub fn Fabric.connect_via(edit self, from: Size, to: Size, middle: Int) -> Connected fails Refusal {
+  require @shape.has_port(from) and @shape.has_port(to)
+
+  @require_idle(from, to)
+  if not @shape.has_unit(Unit { stage: :middle, number: middle }) { fail Refusal.no_such_unit }
+  if not @is_in_service(from, to) or not @is_working(:middle, middle) {
+    fail Refusal.out_of_service
+  }
+
+  if paths.find_open(@calls, [middle], ends_of(@shape, from, to)) is none { fail Refusal.link_busy }
+  Connected { call: @add_call(from, to, middle, is_practice: true), moves: [] }
+}
+
+fn Fabric.require_idle(self, from: Size, to: Size) {
+  if from == to { fail Refusal.own_port }
+  if not @is_idle(from) { fail Refusal.in_call }
+  if not @is_idle(to) { fail Refusal.busy }
+}
+
+inline fn Fabric.add_call(
+  edit self,
+  from: Size,
+  to: Size,
+  middle: Size,
+  is_practice: Bool,
+) -> Call {
+  call = Call { id: @next_id, from, to, ends: ends_of(@shape, from, to), middle, is_practice }
   @next_id = @next_id.checked_add(1) else out_of_call_ids()
   @calls.push(call)
-  Connected { call, moves: room.moves }
+  call
 }
 
 fn out_of_call_ids() -> never { panic("2^63 calls have been made") }

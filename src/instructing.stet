@@ -33,7 +33,7 @@ fn Exchange.instruct(edit self, edit tx: Tx, client: ClientId, instruction: Inst
   match instruction {
     :rearrange(is_on) => @set_rearranging(edit tx, is_on)
     :set_condition(unit, condition) => @set_condition(edit tx, unit, condition)
-    :place(from, to) => @place(edit tx, from, to)
+    :place(from, to, via) => @place(edit tx, from, to, via)
     :watch(is_on) => {
       @set_watching(client, is_on)
       "ok watch {report.on_or_off(is_on)}"

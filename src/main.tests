@@ -6,9 +6,9 @@ import server/scenarios { checkpoint, close, send_sigterm, wait, write_bytes }
 
 const token = "a-token-for-these-tests"
 
-// Starts a switch with four units of two ports each, so that ports 0 and 1 are on unit 0, 2 and 3
-// on unit 1, and so on.
-fn with_switch(middles: Int = 2, scenario: fn()) {
+// Starts a switch, by default with four units of two ports each, so that ports 0 and 1 are on unit
+// 0, 2 and 3 on unit 1, and so on.
+fn with_switch(middles: Int = 2, units: Int = 4, ports_per_unit: Int = 2, scenario: fn()) {
   scenarios.run(
     main,
     settings: [
@@ -16,9 +16,9 @@ fn with_switch(middles: Int = 2, scenario: fn()) {
       "--listen",
       "127.0.0.1:8090",
       "--units",
-      "4",
+      "{units}",
       "--ports-per-unit",
-      "2",
+      "{ports_per_unit}",
       "--middles",
       "{middles}",
     ],
@@ -402,7 +402,7 @@ test "only an instructor can give instructions" with scenarios {
     register([0])
     for instruction in [
       "rearrange off", "fail entry 0", "retire middle 0", "restore exit 0", "watch on",
-      "compare 10 50 1", "stats", "stats reset", "place 2 4", "place 0 8",
+      "compare 10 50 1", "stats", "stats reset", "place 2 4", "place 0 8", "place 2 4 via 0",
     ] {
       expect send("p0", "{instruction}\n") == "error not_instructor\n"
       expect send("guest", "{instruction}\n") == "error not_instructor\n"
@@ -829,7 +829,9 @@ test "a refused place gives the first reason that applies, and changes nothing" 
       ("1 3", "out_of_service"),
       ("3 5", "out_of_service"),
     ] {
-      expect send("ann", "place {words}\n") == "error {reason}\n"
+      expect send("ann", "place {words}\nplace {words} via 0\n") == "error {reason}\n".repeat(2)
+      expect send("ann", "place {words} via 2\n")
+        == if reason == "out_of_service" { "error no_such_unit\n" } else { "error {reason}\n" }
     }
 
     expect send("ann", "show\n") == before
@@ -847,5 +849,43 @@ test "of two instructors and a caller that want one port at once, one gets it" w
     expect replies == [placed, "error in_call\n", taken]
       or replies == ["error busy\n", placed, taken]
       or replies == [taken, taken, "ok port 4\n"]
+  })
+}
+
+test "a place with via needs that unit working and both its links free" with scenarios {
+  with_switch(middles: 3, () => {
+    sign_in()
+    _ = send("ann", "place 0 4 via 1\nretire middle 2\nwatch on\n")
+    expect send("ann", "place 1 2 via 1\nplace 2 5 via 1\n") == "error link_busy\n".repeat(2)
+    expect send("ann", "place 1 2 via 2\n") == "error out_of_service\n"
+    expect send("ann", "place 5 1 via 1\n").lines()
+      == ["event call 2 from 5 to 1 entry 2 middle 1 exit 0 practice", "ok call 2 middle 1 moved 0"]
+  })
+}
+
+test "a place makes the moves that explain gave, within one unit too" with scenarios {
+  with_switch(ports_per_unit: 4, () => {
+    sign_in()
+    for i, (from, to, via) in [(4, 0, 1), (5, 6, 0), (1, 8, 0), (9, 10, 1), (11, 12, 0)] {
+      expect send("ann", "place {from} {to} via {via}\n")
+        == "ok call {i + 1} middle {via} moved 0\n"
+    }
+
+    expect send("ann", "explain 2 3\n").lines() == [
+      "entry 0 free 1",
+      "exit 0 free 0",
+      "move 1 middle 1 to 0",
+      "move 2 middle 0 to 1",
+      "ok explain middle 1 moved 2",
+    ]
+    expect send("ann", "watch on\nplace 2 3\n").lines() == [
+      "ok watch on",
+      "event moved 1 middle 1 to 0",
+      "event moved 2 middle 0 to 1",
+      "event call 6 from 2 to 3 entry 0 middle 1 exit 0 practice",
+      "ok call 6 middle 1 moved 2",
+    ]
+    expect send("ann", "matrix\n").lines()
+      == ["row 0: 1 - 0 -", "row 1: 0 1 - -", "row 2: - - 1 0", "row 3: - - - -", "ok matrix"]
   })
 }

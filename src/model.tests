@@ -141,6 +141,28 @@ fn Model.dial(edit self, edit switch: Fabric, from: Size, to: Size) {
   expect @routes == expected.routes
 }
 
+fn Model.place_via(edit self, edit switch: Fabric, from: Size, to: Size, middle: Int) {
+  route = Route { from, to, middle }
+  units = @units_of(route)
+  if from == to {
+    expect switch.connect_via(from, to, middle) fails :own_port
+  } else if @routes.any((_, other) => other.from == from or other.to == from) {
+    expect switch.connect_via(from, to, middle) fails :in_call
+  } else if @routes.any((_, other) => other.from == to or other.to == to) {
+    expect switch.connect_via(from, to, middle) fails :busy
+  } else if middle >= @shape.middles {
+    expect switch.connect_via(from, to, middle) fails :no_such_unit
+  } else if not units.all(unit => @works(unit)) {
+    expect switch.connect_via(from, to, middle) fails :out_of_service
+  } else if not @free_links(units[0]).has(middle) or not @free_links(units[2]).has(middle) {
+    expect switch.connect_via(from, to, middle) fails :link_busy
+  } else {
+    connected = switch.connect_via(from, to, middle)
+    expect connected.moves.is_empty()
+    @routes[connected.call.id] = route
+  }
+}
+
 fn Model.hang_up(edit self, edit switch: Fabric, id: Int) {
   @routes.retain((other, _) => other != id)
   @evacuate(switch.release(id))
@@ -177,12 +199,20 @@ fn Model.check(self, switch: Fabric) {
   }
 }
 
-// Takes random steps, of which about `percent_instructed` are an instructor's.
-fn walk(shape: Shape, seed: Int, steps: Int, percent_instructed: Int) -> Model {
+// Takes random steps, of which about `percent_instructed` change the units and settings.
+fn walk(
+  shape: Shape,
+  seed: Int,
+  steps: Int,
+  percent_instructed: Int,
+  has_practice: Bool = false,
+) -> Model {
   var switch = Fabric(shape), model = Model { shape }, rng = random.new(seed)
   for _ in 0..steps {
     if rng.below(100) < percent_instructed {
       instruct(edit model, edit switch, edit rng)
+    } else if has_practice and rng.below(2) == 0 {
+      practice(edit model, edit switch, edit rng)
     } else if rng.below(12) == 0 and rng.choice(model.routes.keys()) is some(id) {
       model.hang_up(edit switch, id)
     } else {
@@ -193,6 +223,11 @@ fn walk(shape: Shape, seed: Int, steps: Int, percent_instructed: Int) -> Model {
   }
 
   model
+}
+
+fn practice(edit model: Model, edit switch: Fabric, edit rng: random.Rng) {
+  (from, to) = (rng.below(model.shape.port_count()), rng.below(model.shape.port_count()))
+  model.place_via(edit switch, from, to, rng.below(model.shape.middles + 1))
 }
 
 fn instruct(edit model: Model, edit switch: Fabric, edit rng: random.Rng) {
@@ -236,4 +271,9 @@ test "a chain starts from the lowest of several free middle units" {
   shape = Shape { units: 4, ports_per_unit: 12, middles: each(5, 6, 7) }
   model = walk(shape, seed: 2, steps: 2000, percent_instructed: 0)
   expect model.longest_chain > 0
+}
+
+test "the fabric follows the rules among practice calls" (seed: Int) {
+  shape = Shape { units: 4, ports_per_unit: 4, middles: 4 }
+  _ = walk(shape, seed, steps: 400, percent_instructed: 15, has_practice: true)
 }

@@ -1,7 +1,7 @@
 // Practice calls, with which an instructor sets up a lesson on ports that nobody has registered.
 part of exchange
 
-fn Exchange.place(edit self, edit tx: Tx, from: Int, to: Int) -> Text {
+fn Exchange.place(edit self, edit tx: Tx, from: Int, to: Int, via: Int?) -> Text {
   claim every call in old @fabric.calls { has_call(@fabric.calls, call) }
 
   if not @fabric.shape.has_port(from) or not @fabric.shape.has_port(to) {
@@ -10,9 +10,10 @@ fn Exchange.place(edit self, edit tx: Tx, from: Int, to: Int) -> Text {
 
   if @owners.has(from) or @owners.has(to) { fail Refusal.port_taken }
 
-  connected = @fabric.edit_value(
-    switch => switch.connect(from, to, is_practice: true)
-  ) catch refusal {
+  connected = @fabric.edit_value(switch => match via {
+    some(middle) => switch.connect_via(from, to, middle)
+    none => switch.connect(from, to, is_practice: true)
+  }) catch refusal {
     if refusal is :blocked { @announce_blocked(edit tx, from, to) }
     return "error {refusal.name}"
   }

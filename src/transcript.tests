@@ -121,12 +121,16 @@ fn Model.dial(edit self, from: Size, to: Int) -> Text {
   "ok call {call.id} middle {call.middle} moved {connected.moves.size}"
 }
 
-fn Model.place(edit self, from: Int, to: Int) -> Text {
+fn Model.place(edit self, from: Int, to: Int, via: Int?) -> Text {
   if max(from, to) >= @switch.shape.port_count() { return "error no_such_port" }
   if @owner(from) is not none or @owner(to) is not none { return "error port_taken" }
 
   before = copy @switch
-  connected = @switch.connect(from, to, is_practice: true) catch refusal {
+  connected = (if via is some(middle) {
+    @switch.connect_via(from, to, middle)
+  } else {
+    @switch.connect(from, to, is_practice: true)
+  }) catch refusal {
     if refusal is :blocked { @announce("blocked from {from} to {to}") }
     return "error {refusal.name}"
   }
@@ -217,7 +221,7 @@ fn Model.instruct(edit self, client: ClientId, instruction: Instruction) -> Text
       @announce_changes(before, fallout.moves)
       "ok {@describe(unit)} moved {fallout.moves.size} dropped {fallout.dropped.size}"
     }
-    :place(from, to) => @place(from, to)
+    :place(from, to, via) => @place(from, to, via)
     :watch(is_on) => {
       @people[client].is_watching = is_on
       if is_on { "ok watch on" } else { "ok watch off" }
@@ -438,7 +442,8 @@ fn random_lesson_command(edit rng: random.Rng, switch: Fabric, person: Person) -
     return random_command(edit rng, switch, person)
   }
 
-  :instruct(:place(random_port(edit rng, switch), random_port(edit rng, switch)))
+  via: Int? = if rng.below(2) == 0 { rng.below(switch.shape.middles + 1) } else { none }
+  :instruct(:place(random_port(edit rng, switch), random_port(edit rng, switch), via))
 }
 
 test "every client is sent just what it should be, among practice calls" (seed: Int) {
