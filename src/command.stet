@@ -21,6 +21,8 @@ pub type Instruction =
   | rearrange(Bool)
   | set_condition(Unit, Condition)
   | place(from: Int, to: Int, via: Int?)
+  | clear(call: Int)
+  | clear_all
   | watch(Bool)
   | stats
   | reset_stats
@@ -34,6 +36,7 @@ pub type Refusal =
   | not_registered
   | nobody_there
   | no_such_call
+  | not_practice
   | wrong_token
   | try_later
   | not_instructor
@@ -44,7 +47,7 @@ pub const help = """
   help for anyone: explain FROM TO, matrix
   help for instructors: instructor TOKEN, rearrange on|off, watch on|off, stats [reset]
   help for instructors: fail|retire|restore entry|middle|exit NUMBER, compare DIALS LOAD SEED
-  help for instructors: place FROM TO [via MIDDLE]
+  help for instructors: place FROM TO [via MIDDLE], clear CALL|all
   """
 
 pub fn parse(line: [u8]) -> Request? {
@@ -95,6 +98,8 @@ fn parse_instruction(words: [Str]) -> Instruction? {
     ["place", from, to] => :place(try parse_number(from), try parse_number(to), none)
     ["place", from, to, "via", middle] =>
       :place(try parse_number(from), try parse_number(to), try parse_number(middle))
+    ["clear", "all"] => :clear_all
+    ["clear", call] => :clear(try parse_number(call))
     ["watch", "on"] => :watch(true)
     ["watch", "off"] => :watch(false)
     ["stats"] => :stats
@@ -139,6 +144,7 @@ expect parse(each("explain 1", "explain 1 2 3", "explain 1 -2", "matrix 1")) is 
 expect parse(each("place 1", "place 1 2 3", "place 1 2 via", "place 1 2 via x", "place 1 2 by 3"))
   is none
 
+expect parse(each("clear", "clear -1", "clear some", "clear all 1")) is none
 expect parse("compare 7 8 9") == :compare(Trial { dials: 7, load: 8, seed: 9 })
 expect parse("register 9223372036854775808") is none
 

@@ -234,10 +234,12 @@ pub fn Exchange.run(edit self, edit tx: Tx, client: ClientId, request: Command) 
   }
 
   // A call may move, but it lasts until one of its ends hangs up or one of its units is failed.
+  // Only a practice call can be cleared.
   claim every call in old @fabric.calls {
     has_call(@fabric.calls, call)
       or (request == :hang_up(call.id) and (old self).is_party(client, call))
       or (request is :instruct(:set_condition(unit, :failed)) and call.crosses(unit))
+      or (request is :instruct(instruction) and clears(instruction, call))
   }
 
   // Either end can hang up, at once.

@@ -253,6 +253,14 @@ pub fn Fabric.release(edit self, id: Int) -> List<Move> {
   @evacuate(freed: ended.ends)
 }
 
+// Ends every practice call. Only then may calls on retiring units move to their links.
+pub fn Fabric.release_practice(edit self) -> List<Move> {
+  claim only_moved((old @calls).filter(call => not call.is_practice), @calls, @working_middles())
+
+  @calls.retain(call => not call.is_practice)
+  @evacuate()
+}
+
 pub fn Fabric.set_rearranging(edit self, is_on: Bool) -> List<Move> {
   claim @rearranges == is_on and only_moved(old @calls, @calls, @working_middles())
 

@@ -27,6 +27,7 @@ fn Exchange.instruct(edit self, edit tx: Tx, client: ClientId, instruction: Inst
   claim every call in old @fabric.calls {
     has_call(@fabric.calls, call)
       or (instruction is :set_condition(unit, :failed) and call.crosses(unit))
+      or clears(instruction, call)
   }
 
   @require_instructor(client)
@@ -34,6 +35,8 @@ fn Exchange.instruct(edit self, edit tx: Tx, client: ClientId, instruction: Inst
     :rearrange(is_on) => @set_rearranging(edit tx, is_on)
     :set_condition(unit, condition) => @set_condition(edit tx, unit, condition)
     :place(from, to, via) => @place(edit tx, from, to, via)
+    :clear(call) => @clear(edit tx, call)
+    :clear_all => @clear_all(edit tx)
     :watch(is_on) => {
       @set_watching(client, is_on)
       "ok watch {report.on_or_off(is_on)}"

@@ -403,6 +403,7 @@ test "only an instructor can give instructions" with scenarios {
     for instruction in [
       "rearrange off", "fail entry 0", "retire middle 0", "restore exit 0", "watch on",
       "compare 10 50 1", "stats", "stats reset", "place 2 4", "place 0 8", "place 2 4 via 0",
+      "clear 1", "clear all",
     ] {
       expect send("p0", "{instruction}\n") == "error not_instructor\n"
       expect send("guest", "{instruction}\n") == "error not_instructor\n"
@@ -585,6 +586,10 @@ test "a newcomer can ask for help" with scenarios {
   with_switch(() => {
     reply = send("guest", "help\nregister 0\n")
     expect reply.starts_with("help for callers: register PORT, ")
+    for usage in ["place FROM TO [via MIDDLE]", "clear CALL|all", "explain FROM TO", "matrix"] {
+      expect reply.contains(usage)
+    }
+
     expect reply.ends_with("\nok help\nok port 0\n")
   })
 }
@@ -671,6 +676,10 @@ test "others' backlogs make no command fail, and keep no client from leaving" wi
       ("ann", "restore middle 100", "ok middle 100 working calls 0 moved 0 dropped 0"),
       ("ann", "fail middle 0", "ok middle 0 failed calls 0 moved 5 dropped 0"),
       ("ann", "fail exit 4", "ok exit 4 failed calls 0 moved 0 dropped 64"),
+      ("ann", "place 4010 4011", "ok call 204 middle 2 moved 0"),
+      ("ann", "place 4012 4013 via 9", "ok call 205 middle 9 moved 0"),
+      ("ann", "clear 204", "ok clear 1"),
+      ("ann", "clear all", "ok clear 1"),
       ("ann", "stats", "ok stats"),
       ("ann", "compare 10 50 1", "ok compare"),
     ] {
@@ -887,5 +896,142 @@ test "a place makes the moves that explain gave, within one unit too" with scena
     ]
     expect send("ann", "matrix\n").lines()
       == ["row 0: 1 - 0 -", "row 1: 0 1 - -", "row 2: - - 1 0", "row 3: - - - -", "ok matrix"]
+  })
+}
+
+test "any instructor can clear a practice call, once" with scenarios {
+  with_switch(middles: 4, units: 2, ports_per_unit: 4, () => {
+    sign_in()
+    _ = send("ann", "place 0 4 via 3\nplace 1 5 via 1\n")
+    expect send("ann", "matrix\n") == "row 0: - 1,3\nrow 1: - -\nok matrix\n"
+    expect send("ann", "explain 2 6\n")
+      == "entry 0 free 0 2\nexit 1 free 0 2\nok explain middle 0 moved 0\n"
+    expect send("ann", "clear 1\nclear 1\n") == "ok clear 1\nerror no_such_call\n"
+    register([0, 4])
+    expect send("bob", "instructor {token}\nclear 2\nclear all\n")
+      == "ok instructor\nok clear 1\nok clear 0\n"
+  })
+}
+
+// If calls left between one ending and the next, call 2 would move before it was cleared.
+test "calls leave a retiring unit only once all practice calls are cleared" with scenarios {
+  with_switch(ports_per_unit: 4, () => {
+    sign_in()
+    _ = send("ann", "place 0 4 via 0\nplace 1 8 via 1\nretire middle 1\nretire exit 1\nwatch on\n")
+    expect send("ann", "clear all\n").lines() == [
+      "event ended 1 cleared",
+      "event ended 2 cleared",
+      "event unit middle 1 retired calls 0",
+      "event unit exit 1 retired calls 0",
+      "ok clear 2",
+    ]
+  })
+}
+
+// Sends a line, and expects these lines back. " / " separates them.
+fn expect_reply(connection: Str, line: Str, reply: Str) {
+  expect send(connection, "{line}\n") == "{reply.replace(" / ", "\n")}\n"
+}
+
+test "a whole lesson is set up, explained and cleared" with scenarios {
+  with_switch(() => {
+    sign_in()
+    expect_reply("ann", "place 0 4", "ok call 1 middle 0 moved 0")
+    expect_reply("ann", "place 6 2 via 1", "ok call 2 middle 1 moved 0")
+    expect send("ann", "show\n").lines().has("call 2 from 6 to 2 entry 3 middle 1 exit 1 practice")
+    expect_reply(
+      "ann",
+      "matrix",
+      "row 0: - - 0 - / row 1: - - - - / row 2: - - - - / row 3: - 1 - - / ok matrix",
+    )
+
+    links = "entry 0 free 1 / exit 1 free 0"
+    expect_reply("ann", "rearrange off", "ok rearrange off")
+    expect_reply("ann", "explain 1 3", "{links} / ok explain blocked rearrange_off")
+    expect_reply("ann", "place 1 3", "error blocked")
+    expect_reply("ann", "rearrange on", "ok rearrange on")
+    expect_reply("ann", "place 1 3 via 0", "error link_busy")
+    expect_reply(
+      "guest",
+      "explain 1 3",
+      "{links} / move 2 middle 1 to 0 / ok explain middle 1 moved 1",
+    )
+
+    register([1, 3])
+    expect_reply("ann", "watch on", "ok watch on")
+    expect_reply("p1", "dial 3", "ok call 3 middle 1 moved 1")
+    expect send("ann", "stats\n").lines() == [
+      "event moved 2 middle 1 to 0",
+      "event call 3 from 1 to 3 entry 0 middle 1 exit 1",
+      "tally off dials 0 blocked 0 (0.00%) rearranged 0 moves 0 longest_chain 0",
+      "tally on dials 1 blocked 0 (0.00%) rearranged 1 moves 1 longest_chain 1",
+      "ok stats",
+    ]
+
+    expect_reply("p5", "register 4", "error port_taken")
+    register([5])
+    expect_reply("p5", "dial 4", "error busy")
+    expect_reply("p5", "hangup 1", "error no_such_call")
+    expect_reply("p5", "clear all", "error not_instructor")
+    expect_reply("ann", "place 7 5", "error port_taken")
+    expect_reply("ann", "place 7 0", "error busy")
+    expect_reply("ann", "clear 3", "error not_practice")
+    expect_reply("ann", "clear 9", "error no_such_call")
+
+    expect_reply(
+      "ann",
+      "retire middle 1",
+      "event unit middle 1 retiring calls 1 / ok middle 1 retiring calls 1 moved 0 dropped 0",
+    )
+    expect_reply(
+      "ann",
+      "explain 7 5",
+      "entry 3 free none / exit 2 free none / ok explain blocked entry_full",
+    )
+    expect send("ann", "clear all\n").lines() == [
+      "event ended 1 cleared",
+      "event ended 2 cleared",
+      "event moved 3 middle 1 to 0",
+      "event unit middle 1 retired calls 0",
+      "ok clear 2",
+    ]
+    expect_reply("p1", "send 3 hello", "ok sent 3")
+    expect receive("p3") == "incoming 3 from 1\ndata 3 hello\n"
+
+    _ = send("ann", "watch off\nrestore middle 1\n")
+    expect_last("ann", "place 0 4\nquit\n", "ok call 4 middle 1 moved 0\nok quit\n")
+    expect_reply("ann-again", "instructor {token}", "ok instructor")
+    expect_reply("ann-again", "fail middle 1", "ok middle 1 failed calls 0 moved 0 dropped 1")
+    register([4])
+    expect_reply("ann-again", "place 6 7 via 1", "error out_of_service")
+    expect_reply("ann-again", "place 6 7 via 2", "error no_such_unit")
+    expect_reply(
+      "ann-again",
+      "explain 6 2",
+      "entry 3 free 0 / exit 1 free none / ok explain blocked exit_full",
+    )
+  })
+}
+
+test "data stays whole and in order while a place and a clear move its call" with scenarios {
+  with_switch(() => {
+    sign_in()
+    register([2, 6])
+    _ = send("ann", "place 0 4\nplace 7 1 via 0\n")
+    expect_reply("p6", "dial 2", "ok call 3 middle 1 moved 0")
+    _ = send("ann", "clear 2\n")
+    lines = List.filled_by(4, i => "3 line {i}\n")
+    (sent, instructed) = simulate(
+      only: [],
+      () => tasks.all(
+        () => send("p6", lines.map(line => "send {line}").join("")),
+        () => send("ann", "place 1 3\nretire middle 0\nclear all\n"),
+      ),
+    )
+    expect sent == "ok sent 3\n".repeat(4)
+    expect instructed.starts_with("ok call 4 middle 1 moved 1\n")
+    expect send("ann", "show\n")
+      .ends_with("\nports 2 6\ncall 3 from 6 to 2 entry 3 middle 1 exit 1\nok show\n")
+    expect receive("p2") == "incoming 3 from 6\n" + lines.map(line => "data {line}").join("")
   })
 }

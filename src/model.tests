@@ -6,7 +6,7 @@ import ./fabric { Condition, Fabric }
 import ./rearrange { Move, Room }
 import ./shape { Shape, Stage, Unit }
 
-data Route { from: Int, to: Int, middle: Int }
+data Route { from: Int, to: Int, middle: Int, is_practice: Bool = false }
 
 type Model {
   shape: Shape,
@@ -142,7 +142,7 @@ fn Model.dial(edit self, edit switch: Fabric, from: Size, to: Size) {
 }
 
 fn Model.place_via(edit self, edit switch: Fabric, from: Size, to: Size, middle: Int) {
-  route = Route { from, to, middle }
+  route = Route { from, to, middle, is_practice: true }
   units = @units_of(route)
   if from == to {
     expect switch.connect_via(from, to, middle) fails :own_port
@@ -168,6 +168,11 @@ fn Model.hang_up(edit self, edit switch: Fabric, id: Int) {
   @evacuate(switch.release(id))
 }
 
+fn Model.clear_all(edit self, edit switch: Fabric) {
+  @routes.retain((_, route) => not route.is_practice)
+  @evacuate(switch.release_practice())
+}
+
 fn Model.set_condition(edit self, edit switch: Fabric, unit: Unit, condition: Condition) {
   @conditions[unit] = condition
   fallout = switch.set_condition(unit, condition)
@@ -185,7 +190,10 @@ fn Model.set_condition(edit self, edit switch: Fabric, unit: Unit, condition: Co
 fn Model.check(self, switch: Fabric) {
   expect @routes == Map.of(
     switch.calls,
-    call => (call.id, Route { from: call.from, to: call.to, middle: call.middle }),
+    call => (
+      call.id,
+      Route { from: call.from, to: call.to, middle: call.middle, is_practice: call.is_practice },
+    ),
   )
 
   var links = Set<(Unit, Int)>()
@@ -226,6 +234,8 @@ fn walk(
 }
 
 fn practice(edit model: Model, edit switch: Fabric, edit rng: random.Rng) {
+  if rng.below(20) == 0 { return model.clear_all(edit switch) }
+
   (from, to) = (rng.below(model.shape.port_count()), rng.below(model.shape.port_count()))
   model.place_via(edit switch, from, to, rng.below(model.shape.middles + 1))
 }

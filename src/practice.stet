@@ -21,3 +21,32 @@ fn Exchange.place(edit self, edit tx: Tx, from: Int, to: Int, via: Int?) -> Text
   @announce_connected(edit tx, connected)
   report.connected_reply(connected)
 }
+
+fn Exchange.clear(edit self, edit tx: Tx, id: Int) -> Text {
+  call = @fabric.calls.first_where(call => call.id == id) else fail Refusal.no_such_call
+  if not call.is_practice { fail Refusal.not_practice }
+
+  before = @fabric
+  moves = @fabric.edit_value(switch => switch.release(id))
+  @report_cleared(edit tx, [call], moves, before.value)
+}
+
+fn Exchange.clear_all(edit self, edit tx: Tx) -> Text {
+  before = @fabric
+  moves = @fabric.edit_value(switch => switch.release_practice())
+  @report_cleared(edit tx, before.calls.filter(call => call.is_practice), moves, before.value)
+}
+
+// Tells the watchers what was cleared and what followed, and returns the reply.
+fn Exchange.report_cleared(
+  edit self,
+  edit tx: Tx,
+  cleared: [Call],
+  moves: [Move],
+  before: Fabric,
+) -> Text {
+  for call in cleared { @announce(edit tx, "ended {call.id} cleared") }
+  @announce_moves(edit tx, moves)
+  @announce_units(edit tx, before)
+  "ok clear {cleared.size}"
+}

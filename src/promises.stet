@@ -59,6 +59,10 @@ spec fn Exchange.works(self, stage: Stage, number: Int) -> Bool {
   @fabric.condition(Unit { stage, number }) is :working
 }
 
+spec fn clears(instruction: Instruction, call: Call) -> Bool {
+  call.is_practice and (instruction is :clear_all or instruction == :clear(call.id))
+}
+
 // Whether the newest call is from this client to this port, whose owner has just been told of it.
 spec fn Exchange.has_rung(self, client: ClientId, to: Int) -> Bool {
   call = @fabric.calls.last() else return false

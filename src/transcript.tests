@@ -222,6 +222,21 @@ fn Model.instruct(edit self, client: ClientId, instruction: Instruction) -> Text
       "ok {@describe(unit)} moved {fallout.moves.size} dropped {fallout.dropped.size}"
     }
     :place(from, to, via) => @place(from, to, via)
+    :clear(id) => {
+      if not before.calls.any(call => call.id == id) { return "error no_such_call" }
+      if not @placed.has(id) { return "error not_practice" }
+      @announce("ended {id} cleared")
+      moves = @switch.release(id)
+      @announce_changes(before, moves)
+      "ok clear 1"
+    }
+    :clear_all => {
+      ids = before.calls.map(call => call.id).filter(id => @placed.has(id)).sorted()
+      for id in ids { @announce("ended {id} cleared") }
+      moves = @switch.release_practice()
+      @announce_changes(before, moves)
+      "ok clear {ids.size}"
+    }
     :watch(is_on) => {
       @people[client].is_watching = is_on
       if is_on { "ok watch on" } else { "ok watch off" }
@@ -442,6 +457,11 @@ fn random_lesson_command(edit rng: random.Rng, switch: Fabric, person: Person) -
     return random_command(edit rng, switch, person)
   }
 
+  if rng.below(40) == 0 { return :instruct(:clear_all) }
+  if rng.below(5) == 0 {
+    return :instruct(:clear((rng.choice(switch.calls)?.id else 0) + rng.below(2)))
+  }
+
   via: Int? = if rng.below(2) == 0 { rng.below(switch.shape.middles + 1) } else { none }
   :instruct(:place(random_port(edit rng, switch), random_port(edit rng, switch), via))
 }
@@ -452,7 +472,10 @@ test "every client is sent just what it should be, among practice calls" (seed: 
 
 test "every client is sent just what it should be, in a long lesson" {
   both = lesson(Shape { units: 8, ports_per_unit: 4, middles: 3 }, seed: 1, steps: 20_000)
-  for part in [" practice", "data ", " unit_failed", "event moved ", "event blocked "] {
+  for part in [
+    " practice", " cleared", "ok clear 0", "ok clear 5", "data ", " unit_failed", "event moved ",
+    "event blocked ",
+  ] {
     expect both.transcript.any(line => line.contains(part))
   }
 }
