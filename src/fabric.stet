@@ -177,7 +177,9 @@ pub fn Fabric.connect(edit self, from: Size, to: Size, is_practice: Bool = false
   }
 
   room = rearrange.make_room(edit @calls, middles, ends, @rearranges) else fail Refusal.blocked
-  Connected { call: @add_call(from, to, room.middle, is_practice), moves: room.moves }
+  call = Call { id: @take_id(), from, to, ends, middle: room.middle, is_practice }
+  @calls.push(call)
+  Connected { call, moves: room.moves }
 }
 
 // Sets up a practice call through the given middle unit, and moves nothing.
@@ -190,8 +192,11 @@ pub fn Fabric.connect_via(edit self, from: Size, to: Size, middle: Int) -> Conne
     fail Refusal.out_of_service
   }
 
-  if paths.find_open(@calls, [middle], ends_of(@shape, from, to)) is none { fail Refusal.link_busy }
-  Connected { call: @add_call(from, to, middle, is_practice: true), moves: [] }
+  ends = ends_of(@shape, from, to)
+  if paths.find_open(@calls, [middle], ends) is none { fail Refusal.link_busy }
+  call = Call { id: @take_id(), from, to, ends, middle, is_practice: true }
+  @calls.push(call)
+  Connected { call, moves: [] }
 }
 
 fn Fabric.require_idle(self, from: Size, to: Size) {
@@ -200,17 +205,10 @@ fn Fabric.require_idle(self, from: Size, to: Size) {
   if not @is_idle(to) { fail Refusal.busy }
 }
 
-inline fn Fabric.add_call(
-  edit self,
-  from: Size,
-  to: Size,
-  middle: Size,
-  is_practice: Bool,
-) -> Call {
-  call = Call { id: @next_id, from, to, ends: ends_of(@shape, from, to), middle, is_practice }
-  @next_id = @next_id.checked_add(1) else out_of_call_ids()
-  @calls.push(call)
-  call
+fn Fabric.take_id(edit self) -> Int {
+  id = @next_id
+  @next_id = id.checked_add(1) else out_of_call_ids()
+  id
 }
 
 fn out_of_call_ids() -> never { panic("2^63 calls have been made") }
