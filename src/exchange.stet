@@ -227,6 +227,24 @@ pub fn Exchange.run(edit self, edit tx: Tx, client: ClientId, request: Command) 
     @has_rung(client, to)
   }
 
+  // Two idle ports that nobody has registered always take a practice call.
+  claim if request is :instruct(:place(from, to, none))
+      and (old self).must_place(client, from, to) {
+    succeeds and result and @has_placed(from, to)
+  }
+
+  // There's no other way to start a practice call.
+  claim request is :instruct(:place(_, _, _)) or adds_no_practice(old @fabric.calls, @fabric.calls)
+
+  // An instructor can clear any practice call, at once.
+  claim every call in old @fabric.calls {
+    if request is :instruct(instruction)
+        and clears(instruction, call)
+        and (old self).is_instructor(client) {
+      succeeds and result and not has_call(@fabric.calls, call)
+    }
+  }
+
   // Only an instructor can change the units and settings.
   claim (old self).is_instructor(client) or @fabric.is_set_like((old @fabric).value)
   claim if request is :instruct(_) and not (old self).is_instructor(client) {
@@ -319,6 +337,7 @@ fn Exchange.dial(edit self, edit tx: Tx, client: ClientId, to: Int) -> Text {
 
   claim @fabric.is_set_like((old @fabric).value)
   claim every call in old @fabric.calls { has_call(@fabric.calls, call) }
+  claim adds_no_practice(old @fabric.calls, @fabric.calls)
 
   from = @port_of(client)
   if not @fabric.shape.has_port(to) { fail Refusal.no_such_port }
@@ -381,6 +400,7 @@ fn Exchange.send(edit self, edit tx: Tx, client: ClientId, id: Int, payload: [u8
 
 fn Exchange.hang_up(edit self, edit tx: Tx, client: ClientId, id: Int) -> Text {
   claim @fabric.is_set_like((old @fabric).value)
+  claim adds_no_practice(old @fabric.calls, @fabric.calls)
   claim every call in old @fabric.calls {
     has_call(@fabric.calls, call) or (call.id == id and (old self).is_party(client, call))
   }

@@ -185,6 +185,26 @@ pub fn Fabric.connect(edit self, from: Size, to: Size, is_practice: Bool = false
 // Sets up a practice call through the given middle unit, and moves nothing.
 pub fn Fabric.connect_via(edit self, from: Size, to: Size, middle: Int) -> Connected fails Refusal {
   require @shape.has_port(from) and @shape.has_port(to)
+  claim if fails { identical(self, old self) }
+  claim identical(self, Fabric { ..old self, calls: @calls, next_id: @next_id })
+  claim if succeeds {
+    @calls == old @calls + [result.call]
+      and result.moves.is_empty()
+      and result.call.from == from
+      and result.call.to == to
+      and result.call.middle == middle
+      and result.call.is_practice
+  }
+
+  // It's refused only if a port, a unit or a link isn't to be had.
+  claim succeeds
+    == (from != to
+      and (old self).is_idle(from)
+      and (old self).is_idle(to)
+      and (old self).is_in_service(from, to)
+      and 0 <= middle < @shape.middles
+      and @is_working(:middle, middle)
+      and is_open(old @calls, ends_of(old @shape, from, to), middle))
 
   @require_idle(from, to)
   if not @shape.has_unit(Unit { stage: :middle, number: middle }) { fail Refusal.no_such_unit }

@@ -30,6 +30,17 @@ fn Exchange.instruct(edit self, edit tx: Tx, client: ClientId, instruction: Inst
       or clears(instruction, call)
   }
 
+  claim if instruction is :place(from, to, none) and (old self).must_place(client, from, to) {
+    succeeds and @has_placed(from, to)
+  }
+
+  claim instruction is :place(_, _, _) or adds_no_practice(old @fabric.calls, @fabric.calls)
+  claim every call in old @fabric.calls {
+    if clears(instruction, call) and (old self).is_instructor(client) {
+      succeeds and not has_call(@fabric.calls, call)
+    }
+  }
+
   @require_instructor(client)
   match instruction {
     :rearrange(is_on) => @set_rearranging(edit tx, is_on)

@@ -4,6 +4,17 @@ part of exchange
 fn Exchange.place(edit self, edit tx: Tx, from: Int, to: Int, via: Int?) -> Text {
   claim every call in old @fabric.calls { has_call(@fabric.calls, call) }
 
+  // It adds the call that was asked for, or else leaves the switch as it was.
+  claim if succeeds and result.starts_with("ok ") {
+    @has_placed(from, to)
+  } else {
+    identical(@fabric, old @fabric)
+  }
+
+  claim if via is none and (old self).are_unregistered(from, to) and (old self).must_fit(from, to) {
+    succeeds and @has_placed(from, to)
+  }
+
   if not @fabric.shape.has_port(from) or not @fabric.shape.has_port(to) {
     fail Refusal.no_such_port
   }
@@ -23,6 +34,16 @@ fn Exchange.place(edit self, edit tx: Tx, from: Int, to: Int, via: Int?) -> Text
 }
 
 fn Exchange.clear(edit self, edit tx: Tx, id: Int) -> Text {
+  claim every call in old @fabric.calls {
+    if call.is_practice and call.id == id {
+      succeeds and not has_call(@fabric.calls, call)
+    } else {
+      has_call(@fabric.calls, call)
+    }
+  }
+
+  claim adds_no_practice(old @fabric.calls, @fabric.calls)
+
   call = @fabric.calls.first_where(call => call.id == id) else fail Refusal.no_such_call
   if not call.is_practice { fail Refusal.not_practice }
 
@@ -32,6 +53,9 @@ fn Exchange.clear(edit self, edit tx: Tx, id: Int) -> Text {
 }
 
 fn Exchange.clear_all(edit self, edit tx: Tx) -> Text {
+  claim every call in @fabric.calls { not call.is_practice }
+  claim every call in old @fabric.calls { call.is_practice or has_call(@fabric.calls, call) }
+
   before = @fabric
   moves = @fabric.edit_value(switch => switch.release_practice())
   @report_cleared(edit tx, before.calls.filter(call => call.is_practice), moves, before.value)

@@ -40,9 +40,26 @@ spec fn Exchange.must_connect(self, client: ClientId, to: Int) -> Bool {
   opaque
 
   from = @clients.get(client)?.port else return false
+  @owners.has(to) and @must_fit(from, to)
+}
+
+// Whether it promises that this plain `place` connects.
+spec fn Exchange.must_place(self, client: ClientId, from: Int, to: Int) -> Bool {
+  opaque
+
+  @is_instructor(client) and @are_unregistered(from, to) and @must_fit(from, to)
+}
+
+spec fn Exchange.are_unregistered(self, from: Int, to: Int) -> Bool {
+  @fabric.shape.has_port(from)
+    and @fabric.shape.has_port(to)
+    and not @owners.has(from)
+    and not @owners.has(to)
+}
+
+spec fn Exchange.must_fit(self, from: Int, to: Int) -> Bool {
   Shape { ports_per_unit, middles, .. } = @fabric.shape
   from != to
-    and @owners.has(to)
     and @is_idle(from)
     and @is_idle(to)
     and @fabric.rearranges
@@ -57,6 +74,16 @@ spec fn Exchange.is_idle(self, port: Int) -> Bool {
 
 spec fn Exchange.works(self, stage: Stage, number: Int) -> Bool {
   @fabric.condition(Unit { stage, number }) is :working
+}
+
+// Whether the newest call is a practice call between these ports.
+spec fn Exchange.has_placed(self, from: Int, to: Int) -> Bool {
+  @fabric.calls.last() is some(call) and call.is_practice and call.from == from and call.to == to
+}
+
+// Whether each practice call in `after` was there before.
+spec fn adds_no_practice(before: [Call], after: [Call]) -> Bool {
+  every call in after { not call.is_practice or has_call(before, call) }
 }
 
 spec fn clears(instruction: Instruction, call: Call) -> Bool {
