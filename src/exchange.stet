@@ -267,6 +267,13 @@ pub fn Exchange.run(edit self, edit tx: Tx, client: ClientId, request: Command) 
     }
   }
 
+  // Asking about the switch changes nothing, and tells nobody else anything.
+  claim if request is :explain(_, _) | :matrix {
+    identical(self, Exchange { ..old self, clients: @clients }) and every other: ClientId {
+      other == client or @output(other) == (old self).output(other)
+    }
+  }
+
   // A command that's held up tells nobody anything, and leaves the switch alone.
   claim if succeeds and not result {
     identical(@fabric, old @fabric)

@@ -237,6 +237,9 @@ fn out_of_call_ids() -> never { panic("2^63 calls have been made") }
 pub fn Fabric.forecast(self, from: Size, to: Size) -> Forecast fails Refusal {
   require @shape.has_port(from) and @shape.has_port(to)
 
+  // It never blames the setting while rearrangement is on.
+  claim if succeeds and result.outcome is :blocked(:rearrange_off) { not @rearranges }
+
   ends = ends_of(@shape, from, to)
   middles = @working_middles()
   free_at_entry = paths.free_middles(@calls, middles, :entry, ends.entry)

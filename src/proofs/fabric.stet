@@ -1,4 +1,4 @@
-// Why a switch with enough middle units never runs out of links.
+// Why a switch with enough middle units never runs out of links, and why a forecast is right.
 part of fabric
 
 spec fn port_on(call: Call, side: Side) -> Int {
@@ -49,4 +49,24 @@ proof fn same_working_middles(a: Fabric, b: Fabric) {
     middle => a.is_working(:middle, middle),
     middle => b.is_working(:middle, middle),
   )
+}
+
+// A forecast comes true, for a dial and for a practice call. Nothing calls this.
+pub fn forecast_comes_true(take switch: Fabric, from: Size, to: Size, is_practice: Bool) -> Bool {
+  require switch.shape.has_port(from) and switch.shape.has_port(to)
+  claim result
+
+  forecast = switch.forecast(from, to) catch foreseen {
+    _ = switch.connect(from, to, is_practice) catch refusal {
+      return refusal == foreseen and refusal is not :blocked
+    }
+
+    return false
+  }
+
+  Connected { call, moves } = switch.connect(from, to, is_practice) catch refusal {
+    return refusal is :blocked and forecast.outcome is :blocked(_)
+  }
+
+  forecast.ends == call.ends and forecast.outcome == :fits(Room { middle: call.middle, moves })
 }
