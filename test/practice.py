@@ -1,0 +1,92 @@
+#!/usr/bin/env python3
+"""Fills the largest switch with practice calls, through the built server, and clears them."""
+import os
+import random
+import socket
+import subprocess
+import time
+
+TOKEN = "a-token-for-this-script"
+PORT = int(os.environ["PORT"])
+UNITS = PORTS_PER_UNIT = 64
+MIDDLES = 128
+CALLS = UNITS * PORTS_PER_UNIT // 2
+
+
+class Instructor:
+    def __init__(self):
+        self.socket = socket.create_connection(("127.0.0.1", PORT), timeout=120)
+        self.lines, self.slowest = self.socket.makefile(), {}
+        self.ask(f"instructor {TOKEN}")
+        self.ask("watch on")
+
+    def ask(self, command):
+        """Returns the lines that came before the reply's last, and that one, all split into words."""
+        started, body = time.monotonic(), []
+        self.socket.sendall(f"{command}\n".encode())
+        while (words := self.lines.readline().split())[0] not in ("ok", "error"):
+            body.append(words)
+        assert words[0] == "ok", (command, words)
+        verb = command.split()[0]
+        self.slowest[verb] = max(self.slowest.get(verb, 0), time.monotonic() - started)
+        return body, words
+
+    def place_as_explained(self, caller, callee):
+        """Returns how many calls moved."""
+        (_, _, *moves), forecast = self.ask(f"explain {caller} {callee}")
+        (*moved, call), reply = self.ask(f"place {caller} {callee}")
+        assert reply[3:] == forecast[2:] and call[-1] == "practice"
+        assert [event[2:] for event in moved] == [move[1:] for move in moves]
+        return len(moves)
+
+    def check_matrix(self, count):
+        body, _ = self.ask("show")
+        calls = [dict(zip(words[::2], map(int, words[1::2]))) for words in body if words[0] == "call"]
+        for side in ("entry", "exit"):
+            assert len({(call[side], call["middle"]) for call in calls}) == len(calls) == count
+        cells = [[[] for _ in range(UNITS)] for _ in range(UNITS)]
+        for call in calls:
+            cells[call["entry"]][call["exit"]].append(call["middle"])
+        assert self.ask("matrix")[0] == [
+            ["row", f"{entry}:", *(",".join(map(str, sorted(cell))) or "-" for cell in row)]
+            for entry, row in enumerate(cells)
+        ]
+
+
+def run(ann):
+    # The lower half of the ports calls the upper half, through just enough middle units.
+    rng = random.Random(1)
+    pairs = list(zip(rng.sample(range(CALLS), CALLS), rng.sample(range(CALLS, 2 * CALLS), CALLS)))
+    for middle in range(PORTS_PER_UNIT, MIDDLES):
+        ann.ask(f"retire middle {middle}")
+    assert sum(ann.place_as_explained(*pair) for pair in pairs) > 0
+    ann.check_matrix(CALLS)
+
+    # The slowest state: every call is on a retiring unit, and has nowhere to go.
+    for middle in range(PORTS_PER_UNIT):
+        ann.ask(f"retire middle {middle}")
+    assert ann.ask("clear 1")[1] == ["ok", "clear", "1"]
+    ann.ask(f"restore middle {MIDDLES - 1}")
+    ann.check_matrix(CALLS - 1)
+
+    events, reply = ann.ask("clear all")
+    assert reply == ["ok", "clear", f"{CALLS - 1}"]
+    assert events[: CALLS - 1] == [f"event ended {call} cleared".split() for call in range(2, CALLS + 1)]
+    assert [event[4] for event in events[CALLS - 1 :]] == ["retired"] * PORTS_PER_UNIT
+    ann.ask(f"place 0 {2 * CALLS - 1} via {MIDDLES - 1}")
+    ann.check_matrix(1)
+    for verb in ("place", "explain", "matrix", "clear"):
+        print(f"the slowest {verb} took {ann.slowest[verb]:.3f} s")
+
+
+options = f"--units {UNITS} --ports-per-unit {PORTS_PER_UNIT} --middles {MIDDLES}".split()
+with subprocess.Popen(
+    [os.environ["PROGRAM"], "--listen", f"127.0.0.1:{PORT}", *options],
+    env={**os.environ, "INSTRUCTORS": f"ann:{TOKEN}"},
+    stdout=subprocess.PIPE,
+) as server:
+    try:
+        assert server.stdout.readline().startswith(b"listening on ")
+        run(Instructor())
+    finally:
+        server.kill()
