@@ -17,7 +17,7 @@ None.
 
 ## Other rules
 - A unit of any stage can fail or retire. A port can't dial while its entry unit is out, or be dialed while its exit unit is out.
-- A call takes the lowest-numbered middle unit that's free at both ends. If there's none, the relay takes each end's lowest free middle unit, and moves the shorter of the two chains between those. On a tie, that's the one that starts at the exit unit.
+- Unless it's placed with `via`, a call takes the lowest-numbered middle unit that's free at both ends. If there's none, the relay takes each end's lowest free middle unit, and moves the shorter of the two chains between those. On a tie, that's the one that starts at the exit unit.
 - Data goes both ways along a call's one path, and takes no time to cross. So a move always falls between two lines, and the callers aren't told of it.
 - `ok sent` means that the data is in line for the other end, which gets it before that call's `ended`. It's lost only if that end's connection ends or the relay stops.
 - Call numbers start at 1, and aren't used again. Practice calls take theirs from the same count.

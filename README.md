@@ -1,6 +1,6 @@
 # Three Stage Telephone Switch
 
-A TCP relay that carries each call through a modeled three-stage (Clos) switch. A call crosses an entry unit, one middle unit and an exit unit, and each link between two units carries one call. When no path is free, the relay moves a chain of calls between two middle units to make one. An instructor can fail and retire units, watch calls move, and compare blocking with rearrangement on and off.
+A TCP relay that carries each call through a modeled three-stage (Clos) switch. A call crosses an entry unit, one middle unit and an exit unit, and each link between two units carries one call. When no path is free, the relay moves a chain of calls between two middle units to make one. An instructor can lay out practice calls, fail and retire units, watch calls move, and compare blocking with rearrangement on and off.
 
 ## Running it
 
@@ -19,35 +19,57 @@ Everything is numbered from 0. Port P dials out through entry unit P / ports-per
 
 ## A first lesson
 
-Start the relay as above. Open a connection for each of the ports 0, 1, 2, 3, 4, 6 and 7, as with `nc 127.0.0.1 9000`, and type `register 0` and so on. Open one more for Ann. This shows who types what, the reply, and Ann's events:
+Start the relay as above, and open a connection for Ann, as with `nc 127.0.0.1 9000`. She lays out two practice calls, which need nobody on their ports. This shows who types what, and what comes back:
 
     ann> instructor change-this-token-before-class
          ok instructor
-    0>   dial 4
+    ann> place 0 4
          ok call 1 middle 0 moved 0
-    7>   dial 1
-         ok call 2 middle 0 moved 0
-    6>   dial 2
-         ok call 3 middle 1 moved 0
-    7>   hangup 2
-         ok hangup 2
+    ann> place 6 2 via 1
+         ok call 2 middle 1 moved 0
+    ann> matrix
+         row 0: - - 0 -
+         row 1: - - - -
+         row 2: - - - -
+         row 3: - 1 - -
+         ok matrix
 
-Port 1's entry unit can now reach only middle unit 1, and port 3's exit unit only middle unit 0.
+Port 1's entry unit can now reach only middle unit 1, and port 3's exit unit only middle unit 0. So a call between them is blocked, unless another moves:
 
     ann> rearrange off
          ok rearrange off
-    1>   dial 3
-         error blocked
+    ann> explain 1 3
+         entry 0 free 1
+         exit 1 free 0
+         ok explain blocked rearrange_off
     ann> rearrange on
          ok rearrange on
+    ann> explain 1 3
+         entry 0 free 1
+         exit 1 free 0
+         move 2 middle 1 to 0
+         ok explain middle 1 moved 1
+
+Ann could make that call with `place 1 3`. To have it carry data, open two more connections, for ports 1 and 3:
+
+    1>   register 1
+         ok port 1
+    3>   register 3
+         ok port 3
     ann> watch on
          ok watch on
     1>   dial 3
-         ok call 4 middle 1 moved 1
-    ann  event moved 3 middle 1 to 0
-    ann  event call 4 from 1 to 3 entry 0 middle 1 exit 1
-    6>   send 3 still here
+         ok call 3 middle 1 moved 1
+    3    incoming 3 from 1
+    ann  event moved 2 middle 1 to 0
+    ann  event call 3 from 1 to 3 entry 0 middle 1 exit 1
+    ann> clear all
+         event ended 1 cleared
+         event ended 2 cleared
+         ok clear 2
+    1>   send 3 still here
          ok sent 3
+    3    data 3 still here
     ann> compare 10000 100 1
          tally off dials 10000 blocked 308 (3.08%) rearranged 0 moves 0 longest_chain 0
          tally on dials 10000 blocked 0 (0.00%) rearranged 235 moves 235 longest_chain 1
@@ -64,6 +86,8 @@ A command is a line of up to 8,192 bytes, ending in LF or CR LF. Each gets one r
 | `send CALL DATA` | sends any bytes but CR and LF to the other end | `not_registered` `no_such_call` |
 | `hangup CALL` | ends the call, from either end | `not_registered` `no_such_call` |
 | `show` | lists the units, ports and calls. `guarantee on` means that no dial can be blocked | |
+| `explain FROM TO` | says what a call between two idle ports, registered or not, would do now | `no_such_port` `own_port` `in_call` `busy` `out_of_service` |
+| `matrix` | prints Paull's matrix: a row for each entry unit, and in it a cell for each exit unit, with the middle units of the calls between them, as in `1,3`, or `-` | |
 | `instructor TOKEN` | signs in | `wrong_token` `try_later` |
 | `help`, `quit` | | |
 
@@ -73,9 +97,16 @@ A command is a line of up to 8,192 bytes, ending in LF or CR LF. Each gets one r
 | `retire STAGE N` | gives the unit no new calls, and moves its calls off as room appears. STAGE is `entry`, `middle` or `exit` | `no_such_unit` |
 | `fail STAGE N` | moves the calls that can be moved now, and drops the rest | `no_such_unit` |
 | `restore STAGE N` | puts the unit back to work | `no_such_unit` |
+| `place FROM TO` | makes a practice call between two unregistered ports, by the path and moves that a dial would take | `no_such_port` `port_taken` `own_port` `in_call` `busy` `out_of_service` `blocked` |
+| `place FROM TO via M` | makes one through middle unit M, and moves nothing | `no_such_port` `port_taken` `own_port` `in_call` `busy` `no_such_unit` `out_of_service` `link_busy` |
+| `clear CALL`, `clear all` | ends practice calls, whoever placed them, and says how many | `no_such_call` `not_practice` |
 | `watch on`, `watch off` | starts or stops `event` lines | |
 | `stats`, `stats reset` | shows or clears the counts of real dials, with rearrangement off and on | |
 | `compare DIALS LOAD SEED` | offers the same random dials (up to 100,000) to two empty copies of the switch, one of which rearranges. At the peak, LOAD percent of the ports are in calls | `too_few_ports` `try_later` |
+
+`explain` lists the working middle units to which each end has a free link, or `none`, and then the calls that would move. A call would be blocked as `entry_full` if the first list is `none`, or else as `exit_full` if the second is, or else as `rearrange_off`.
+
+A practice call holds links, moves and is dropped like any other, and outlasts its instructor's connection. Nobody can register its ports, send on it or hang it up. Its `call` line, in `show` and in events, ends with `practice`, and watchers get `event ended CALL cleared` when it's cleared.
 
 Any other line gets `error bad_command`. These lines can arrive between replies:
 
@@ -85,15 +116,19 @@ Any other line gets `error bad_command`. These lines can arrive between replies:
 - `event` and then `call`, `blocked`, `moved`, `ended`, `unit`, `rearrange` or `missed`, for a watcher
 - `bye REASON` before the relay closes the connection, where the reason is `shutting_down`, `idle`, `line_too_long` or `full`
 
-A client has to keep reading while it sends. NOTES.md has the finer rules.
+A client has to keep reading while it sends, and **one that has a backlog should read at least 32 KB a second.** It's disconnected, and loses what was waiting, after a minute in which it seems to have read nothing. TCP reports reading in steps that grow with the client's receive buffer, so a slow reader can look stopped. At about 1 KB a second or less, expect to be disconnected. Between those two rates, it depends on the buffer. In trials of some minutes on Linux's loopback, 4 KB a second was enough for a client that had been slow from the start, but not for one that had first read 500 MB at full speed. With an 8 MB buffer, 32 KB a second was enough and 20 KB wasn't. A larger buffer may need more.
+
+NOTES.md has the finer rules.
 
 ## What's proved, and what's tested
 
-Proved of the switch (src/fabric.stet), for every size and every order of events:
+Proved of the switch (src/fabric.stet), for every size and every order of events, with or without practice calls:
 
 - No internal link carries two calls, no port is in two calls, and no call crosses a failed unit.
 - With rearrangement on and at least as many working middle units as ports per unit, two idle ports connect, provided that the caller's entry unit and the other's exit unit work. The search always ends, and can't crash before call numbers run out at 2^63.
 - A dial moves nothing if there's a free path, or if rearrangement is off. A refused dial changes nothing, a new call crosses only working units, and the moves that a dial reports are the ones that it made.
+- A plain `place` keeps all of those rules. One with `via` takes that middle unit and moves nothing. It succeeds exactly when its ports are different and idle, its three units work, and both its links are free.
+- The forecast behind `explain` comes true. On the same switch, a dial or a plain `place` takes that path with those moves in that order, and is blocked exactly when the forecast says so.
 - A move changes nothing about a call but its middle unit, and always takes it to a working one.
 - A dial, a retirement or a restoration drops no call, and a hangup ends only its own. A middle unit's failure drops none if rearrangement is on and enough others work.
 
@@ -101,11 +136,14 @@ Proved of the exchange (src/exchange.stet, in the terms of src/promises.stet), f
 
 - Data that gets `ok sent` is added, whole and once, to the output that's waiting for the other end of the sender's call, and to nobody else's. A `send` on one's own call is never refused, and waits only while the other end has 64 KB waiting.
 - Waiting output is never lost or reordered, by a move or by anything else, until its client takes all of it or leaves.
-- A call joins the same two clients, however often it moves, until one of them hangs up or leaves, or an instructor fails one of its units.
+- A callers' call joins the same two clients, however often it moves, until one of them hangs up or leaves, or an instructor fails one of its units.
 - A `hangup` of one's own call ends it. A client that leaves ends its call and frees its port.
 - Under the conditions above, a caller's `dial` to another idle, registered port connects, and that port is told. It waits only while that port has 64 KB waiting.
-- Only an instructor changes a unit's condition or the rearrangement setting, or watches. Anyone else's `rearrange`, `fail`, `retire`, `restore`, `watch` or `stats` is refused.
-- A port has at most one client, a client has at most one port, and both ports of a call have a client.
+- Under the same conditions, an instructor's plain `place` between two idle, unregistered ports connects. A `place` that's refused leaves the switch as it was, and no other command starts a practice call.
+- An instructor's `clear` ends the practice calls that it names. Neither `place` nor `clear` ends any other call.
+- `explain` and `matrix` change no call, unit, port or count, and send nobody else anything.
+- Only an instructor changes a unit's condition or the rearrangement setting, or watches. Anyone else's `rearrange`, `fail`, `retire`, `restore`, `place`, `clear`, `watch` or `stats` is refused.
+- A port has at most one client, a client has at most one port, and both ports of a callers' call have a client. No port is both registered and in a practice call.
 
 Proved of a connection (src/talk.stet and src/command.stet):
 
@@ -125,7 +163,8 @@ Only tested:
 - That commands work, and clients can leave, while 200 others are behind in their reading.
 - Which middle unit and which chain a call takes, that calls leave a retiring unit as soon as they can and oldest first, that a failure drops only the calls that can't move, and the moves that are reported for anything but a dial. src/model.tests checks long random runs against a plain model.
 - That a registration or an instruction takes effect, the other replies and notices, a watcher's events, and the counts in `stats`. src/transcript.tests checks every byte that each client is sent against a plain model.
-- Reading the rest of a command, `show`, the limits and timeouts, and `compare`'s figures.
+- That the replies to `explain` and `place` say what the switch forecast and did, `explain`'s lists and reasons, `matrix`, and which error comes first. test/practice.py fills the largest switch with practice calls, and checks each against its `explain`.
+- Reading the rest of a command, `show`, the limits and timeouts, and `compare`'s figures. The reading rates above were measured by hand.
 
 ## The files
 
@@ -133,6 +172,6 @@ Only tested:
 |-|-|
 | shape, paths, rearrange, fabric | the switch: its size, its links, the chains of moves, and its calls and units |
 | tally, traffic | counting dials, and `compare` |
-| exchange, with instructing and watching | the state that connections share, and what each command does to it |
+| exchange, with instructing, practice and watching | the state that connections share, and what each command does to it |
 | outbox, promises | a client's waiting output, and the terms that the exchange's claims use |
 | command, report, talk, main | reading commands, wording replies, running a connection, and starting up |
