@@ -1,23 +1,27 @@
 # Notes
 
 ## Open questions
-None.
+- **Should pins be able to block a call while `show` says `guarantee on`?** The ticket for `pin` says that a call for which the pins leave no room is blocked. But SPEC.md and rule 2 promise that it connects, and the ticket doesn't withdraw that. So the promise is kept, and a pinned call moves (rule 12). To see it, with 2 ports per unit and 2 middle units, send `place 0 4`, `place 6 2 via 1`, `pin 1`, `pin 2` and `explain 1 3`. If pins should win, SPEC.md's promise and the meaning of `guarantee on` have to change too.
 
 ## Rules that must always hold
 1. No internal link ever carries two calls, and no port is in two calls. Practice calls count like any other.
-2. With rearrangement on, and at least as many working middle units as a unit has ports, two idle ports always connect, by a dial or a plain `place`, if the entry and exit units that they need are working.
+2. With rearrangement on, and at least as many working middle units as a unit has ports, two idle ports always connect, by a dial or a plain `place`, if the entry and exit units that they need are working. That holds whatever is pinned.
 3. What I send reaches the other end of my call and nobody else, once and in order, however often the call is moved.
 4. A dial or a `place` moves other calls only if rearrangement is on and that's the only way to fit it, and a `place` with `via` moves none. Neither ever drops one.
 5. No call crosses a failed unit. A retiring unit takes no new call, and drops none.
-6. Only an instructor can change the switch, or place or clear a practice call.
+6. Only an instructor can change the switch, place or clear a practice call, or pin or unpin a call.
 7. A port has at most one client, and both ports of a callers' call have one. Nobody else can end that call, except an instructor who fails one of its units.
 8. A client's backlog never disconnects anyone else. A client that keeps reading, no more slowly than README.md allows, gets its output, even while its own command waits.
 9. No port is ever both registered and in a practice call. Neither `place` nor `clear` ends a callers' call or disturbs its data.
-10. `explain` changes nothing. If nothing happens in between, a dial or a plain `place` that connects those ports takes exactly that path with those moves, and is blocked exactly when `explain` says so.
+10. `explain` changes nothing. If nothing happens in between, a dial or a plain `place` that connects those ports takes exactly that path with those moves, and is blocked exactly when `explain` says so. That holds with calls pinned too.
+11. `pin` and `unpin` move no call, end none and disturb no data. A new call isn't pinned, and a pin lasts until an instructor unpins it or its call ends.
+12. A dial or a `place` moves no pinned call, unless both chains hold one and rule 2 promises that it connects.
 
 ## Other rules
 - A unit of any stage can fail or retire. A port can't dial while its entry unit is out, or be dialed while its exit unit is out.
 - Unless it's placed with `via`, a call takes the lowest-numbered middle unit that's free at both ends. If there's none, the relay takes each end's lowest free middle unit, and moves the shorter of the two chains between those. On a tie, that's the one that starts at the exit unit.
+- If just one of those two chains holds a pinned call, a new call moves the other, even if it's longer. If both do, the call is blocked, and no other chain is tried. But where rule 2 applies, the chain is then chosen as if nothing were pinned, and its calls keep their pins.
+- Pins count only against new calls. Calls that leave a retiring or failing unit, and their chains, move as if nothing were pinned, and keep their pins.
 - Data goes both ways along a call's one path, and takes no time to cross. So a move always falls between two lines, and the callers aren't told of it.
 - `ok sent` means that the data is in line for the other end, which gets it before that call's `ended`. It's lost only if that end's connection ends or the relay stops.
 - Call numbers start at 1, and aren't used again. Practice calls take theirs from the same count.
