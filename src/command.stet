@@ -23,6 +23,7 @@ pub type Instruction =
   | place(from: Int, to: Int, via: Int?)
   | clear(call: Int)
   | clear_all
+  | set_pinned(call: Int, is_pinned: Bool)
   | watch(Bool)
   | stats
   | reset_stats
@@ -47,7 +48,7 @@ pub const help = """
   help for anyone: explain FROM TO, matrix
   help for instructors: instructor TOKEN, rearrange on|off, watch on|off, stats [reset]
   help for instructors: fail|retire|restore entry|middle|exit NUMBER, compare DIALS LOAD SEED
-  help for instructors: place FROM TO [via MIDDLE], clear CALL|all
+  help for instructors: place FROM TO [via MIDDLE], clear CALL|all, pin CALL, unpin CALL
   """
 
 pub fn parse(line: [u8]) -> Request? {
@@ -100,6 +101,8 @@ fn parse_instruction(words: [Str]) -> Instruction? {
       :place(try parse_number(from), try parse_number(to), try parse_number(middle))
     ["clear", "all"] => :clear_all
     ["clear", call] => :clear(try parse_number(call))
+    ["pin", call] => :set_pinned(try parse_number(call), true)
+    ["unpin", call] => :set_pinned(try parse_number(call), false)
     ["watch", "on"] => :watch(true)
     ["watch", "off"] => :watch(false)
     ["stats"] => :stats
@@ -145,6 +148,7 @@ expect parse(each("place 1", "place 1 2 3", "place 1 2 via", "place 1 2 via x", 
   is none
 
 expect parse(each("clear", "clear -1", "clear some", "clear all 1")) is none
+expect parse(each("pin", "pin all", "pin -1", "pin 1 2", "unpin", "unpin all")) is none
 expect parse("compare 7 8 9") == :compare(Trial { dials: 7, load: 8, seed: 9 })
 expect parse("register 9223372036854775808") is none
 

@@ -282,6 +282,12 @@ pub fn Fabric.release_practice(edit self) -> List<Move> {
   @evacuate()
 }
 
+// Pins or unpins the call with this id, if there is one.
+pub fn Fabric.set_pinned(edit self, id: Int, is_pinned: Bool) {
+  at = @calls.find_where(call => call.id == id) else return
+  @calls[at].is_pinned = is_pinned
+}
+
 pub fn Fabric.set_rearranging(edit self, is_on: Bool) -> List<Move> {
   claim @rearranges == is_on and only_moved(old @calls, @calls, @working_middles())
 

@@ -48,6 +48,7 @@ fn Exchange.instruct(edit self, edit tx: Tx, client: ClientId, instruction: Inst
     :place(from, to, via) => @place(edit tx, from, to, via)
     :clear(call) => @clear(edit tx, call)
     :clear_all => @clear_all(edit tx)
+    :set_pinned(call, is_pinned) => @set_pinned(call, is_pinned)
     :watch(is_on) => {
       @set_watching(client, is_on)
       "ok watch {report.on_or_off(is_on)}"
@@ -58,6 +59,12 @@ fn Exchange.instruct(edit self, edit tx: Tx, client: ClientId, instruction: Inst
       "ok stats reset"
     }
   }
+}
+
+fn Exchange.set_pinned(edit self, id: Int, is_pinned: Bool) -> Text {
+  if not @fabric.calls.any(call => call.id == id) { fail Refusal.no_such_call }
+  @fabric.edit_value(switch => switch.set_pinned(id, is_pinned))
+  if is_pinned { "ok pin {id}" } else { "ok unpin {id}" }
 }
 
 fn Exchange.set_rearranging(edit self, edit tx: Tx, is_on: Bool) -> Text {

@@ -403,7 +403,7 @@ test "only an instructor can give instructions" with scenarios {
     for instruction in [
       "rearrange off", "fail entry 0", "retire middle 0", "restore exit 0", "watch on",
       "compare 10 50 1", "stats", "stats reset", "place 2 4", "place 0 8", "place 2 4 via 0",
-      "clear 1", "clear all",
+      "clear 1", "clear all", "pin 1", "unpin 1",
     ] {
       expect send("p0", "{instruction}\n") == "error not_instructor\n"
       expect send("guest", "{instruction}\n") == "error not_instructor\n"
@@ -586,7 +586,14 @@ test "a newcomer can ask for help" with scenarios {
   with_switch(() => {
     reply = send("guest", "help\nregister 0\n")
     expect reply.starts_with("help for callers: register PORT, ")
-    for usage in ["place FROM TO [via MIDDLE]", "clear CALL|all", "explain FROM TO", "matrix"] {
+    for usage in [
+      "place FROM TO [via MIDDLE]",
+      "clear CALL|all",
+      "explain FROM TO",
+      "matrix",
+      " pin CALL",
+      "unpin CALL",
+    ] {
       expect reply.contains(usage)
     }
 
@@ -1033,5 +1040,70 @@ test "data stays whole and in order while a place and a clear move its call" wit
     expect send("ann", "show\n")
       .ends_with("\nports 2 6\ncall 3 from 6 to 2 entry 3 middle 1 exit 1\nok show\n")
     expect receive("p2") == "incoming 3 from 6\n" + lines.map(line => "data {line}").join("")
+  })
+}
+
+fn shown_calls(connection: Str) -> List<Text> {
+  shown = send(connection, "show\n")
+  shown.lines().filter(line => line.starts_with("call ")).map(line => "{line}")
+}
+
+test "a pin lasts until any instructor unpins it, or its call ends" with scenarios {
+  with_switch(() => {
+    sign_in()
+    line = "call 1 from 0 to 4 entry 0 middle 0 exit 2 practice"
+    expect_reply("ann", "place 0 4", "ok call 1 middle 0 moved 0")
+    expect_last("ann", "unpin 1\npin 1\npin 1\nquit\n", "ok unpin 1\nok pin 1\nok pin 1\nok quit\n")
+    expect_reply("bob", "unpin 1", "error not_instructor")
+    expect shown_calls("bob") == ["{line} pinned"]
+
+    expect_reply("bob", "instructor {token}", "ok instructor")
+    expect_reply("bob", "unpin 1", "ok unpin 1")
+    expect shown_calls("bob") == [line]
+
+    expect send("bob", "pin 1\nclear 1\npin 1\nplace 0 4\n")
+      == "ok pin 1\nok clear 1\nerror no_such_call\nok call 2 middle 0 moved 0\n"
+    expect shown_calls("bob") == ["call 2 from 0 to 4 entry 0 middle 0 exit 2 practice"]
+  })
+}
+
+test "pinned calls move off a retiring or failing unit, and keep their pins" with scenarios {
+  with_switch(middles: 3, () => {
+    sign_in()
+    _ = send("ann", "place 0 4 via 0\nplace 6 2 via 1\nplace 1 3 via 2\n")
+    _ = send("ann", "pin 1\npin 2\npin 3\nwatch on\n")
+    (verb, state) = each(("retire", "retired"), ("fail", "failed"))
+    expect send("ann", "{verb} middle 2\n").lines() == [
+      "event moved 2 middle 1 to 0",
+      "event moved 3 middle 2 to 1",
+      "event unit middle 2 {state} calls 0",
+      "ok middle 2 {state} calls 0 moved 2 dropped 0",
+    ]
+    expect shown_calls("ann") == [
+      "call 1 from 0 to 4 entry 0 middle 0 exit 2 practice pinned",
+      "call 2 from 6 to 2 entry 3 middle 0 exit 1 practice pinned",
+      "call 3 from 1 to 3 entry 0 middle 1 exit 1 practice pinned",
+    ]
+  })
+}
+
+test "data stays whole and in order while instructors pin and unpin its call" with scenarios {
+  with_switch(() => {
+    sign_in()
+    expect_reply("bob", "instructor {token}", "ok instructor")
+    register([0, 2])
+    expect_reply("p0", "dial 2", "ok call 1 middle 0 moved 0")
+    lines = List.filled_by(3, i => "1 line {i}\n")
+    replies = simulate(
+      only: [],
+      () => tasks.all(
+        () => send("p0", lines.map(line => "send {line}").join("")),
+        () => send("ann", "pin 1\n"),
+        () => send("bob", "unpin 1\npin 1\n"),
+      ),
+    )
+    expect replies == ("ok sent 1\n".repeat(3), "ok pin 1\n", "ok unpin 1\nok pin 1\n")
+    expect shown_calls("ann") == ["call 1 from 0 to 2 entry 0 middle 0 exit 1 pinned"]
+    expect receive("p2") == "incoming 1 from 0\n" + lines.map(line => "data {line}").join("")
   })
 }

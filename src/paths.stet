@@ -12,7 +12,16 @@ pub type Side = entry | exit
 pub data Ends { entry: Size, exit: Size }
 
 // An instructor places a practice call, and nobody is on its ports. It's routed like any other.
-pub data Call { id: Int, from: Size, to: Size, ends: Ends, middle: Size, is_practice: Bool = false }
+// A pinned call is one that an instructor has marked as not to be moved for new calls.
+pub data Call {
+  id: Int,
+  from: Size,
+  to: Size,
+  ends: Ends,
+  middle: Size,
+  is_practice: Bool = false,
+  is_pinned: Bool = false,
+}
 
 pub fn Side.other(self) -> Side {
   match self {

@@ -25,7 +25,8 @@ pub fn unit_line(switch: Fabric, unit: Unit) -> Text {
 pub fn call_line(call: Call) -> Text {
   "call {call.id} from {call.from} to {call.to}"
     + " entry {call.ends.entry} middle {call.middle} exit {call.ends.exit}"
-    + if call.is_practice { " practice" } else { "" }
+    + (if call.is_practice { " practice" } else { "" })
+    + (if call.is_pinned { " pinned" } else { "" })
 }
 
 pub fn connected_reply(connected: Connected) -> Text {

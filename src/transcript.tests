@@ -237,6 +237,11 @@ fn Model.instruct(edit self, client: ClientId, instruction: Instruction) -> Text
       @announce_changes(before, moves)
       "ok clear {ids.size}"
     }
+    :set_pinned(id, is_pinned) => {
+      if not before.calls.any(call => call.id == id) { return "error no_such_call" }
+      @switch.set_pinned(id, is_pinned)
+      "ok {if is_pinned { "pin" } else { "unpin" }} {id}"
+    }
     :watch(is_on) => {
       @people[client].is_watching = is_on
       if is_on { "ok watch on" } else { "ok watch off" }
@@ -444,11 +449,16 @@ test "every client is sent just what it should be, in a long run with every kind
 }
 
 // Most ports are left unregistered, so that practice calls can crowd the switch.
-fn lesson(shape: Shape, seed: Int, steps: Int) -> Both {
+fn lesson(
+  shape: Shape,
+  seed: Int,
+  steps: Int,
+  choose: fn(edit random.Rng, Fabric, Person) -> Command,
+) -> Both {
   var both = Both { real: Exchange(shape), model: Model { switch: Fabric(shape) } }
   var rng = random.new(seed)
   for i in 0..shape.port_count() / 3 + 1 { _ = both.join(is_instructor: i % 2 == 0) }
-  both.take_turns(edit rng, steps, random_lesson_command)
+  both.take_turns(edit rng, steps, choose)
   both
 }
 
@@ -467,15 +477,42 @@ fn random_lesson_command(edit rng: random.Rng, switch: Fabric, person: Person) -
 }
 
 test "every client is sent just what it should be, among practice calls" (seed: Int) {
-  _ = lesson(Shape { units: 3, ports_per_unit: 3, middles: 3 }, seed, steps: 300)
+  _ = lesson(
+    Shape { units: 3, ports_per_unit: 3, middles: 3 },
+    seed,
+    steps: 300,
+    random_lesson_command,
+  )
 }
 
 test "every client is sent just what it should be, in a long lesson" {
-  both = lesson(Shape { units: 8, ports_per_unit: 4, middles: 3 }, seed: 1, steps: 20_000)
+  both = lesson(
+    Shape { units: 8, ports_per_unit: 4, middles: 3 },
+    seed: 1,
+    steps: 20_000,
+    random_lesson_command,
+  )
   for part in [
     " practice", " cleared", "ok clear 0", "ok clear 5", "data ", " unit_failed", "event moved ",
     "event blocked ",
   ] {
+    expect both.transcript.any(line => line.contains(part))
+  }
+}
+
+fn random_pinning_command(edit rng: random.Rng, switch: Fabric, person: Person) -> Command {
+  if rng.below(if person.is_instructor { 4 } else { 40 }) != 0 {
+    return random_lesson_command(edit rng, switch, person)
+  }
+
+  id = (rng.choice(switch.calls)?.id else 0) + rng.below(2)
+  :instruct(:set_pinned(id, rng.below(4) != 0))
+}
+
+test "every client is sent just what it should be, among pinned calls" {
+  shape = Shape { units: 8, ports_per_unit: each(3, 4), middles: 3 }
+  both = lesson(shape, seed: 1, steps: 20_000, random_pinning_command)
+  for part in ["ok pin ", "ok unpin ", "data ", "event moved "] {
     expect both.transcript.any(line => line.contains(part))
   }
 }
