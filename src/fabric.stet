@@ -2,7 +2,7 @@
 part proofs/fabric
 
 import ./paths { Call, Ends, Side, is_open, no_link_is_shared }
-import ./rearrange { Move, Room, are_the_moves, has_free_link, only_moved }
+import ./rearrange { Movable, Move, Room, are_the_moves, has_free_link, only_moved }
 import ./shape { Shape, Stage, Unit }
 
 // A retiring unit takes no new calls, and keeps its old ones until they end or can be moved.
@@ -176,7 +176,8 @@ pub fn Fabric.connect(edit self, from: Size, to: Size, is_practice: Bool = false
     unit_has_a_spare_link(self, middles, :exit, to)
   }
 
-  room = rearrange.make_room(edit @calls, middles, ends, @rearranges) else fail Refusal.blocked
+  movable: Movable = if @rearranges { :unpinned_first } else { :no_calls }
+  room = rearrange.make_room(edit @calls, middles, ends, movable) else fail Refusal.blocked
   call = Call { id: @take_id(), from, to, ends, middle: room.middle, is_practice }
   @calls.push(call)
   Connected { call, moves: room.moves }
@@ -359,6 +360,7 @@ fn Fabric.evacuate(edit self, freed: Ends? = none) -> List<Move> {
   }
 
   middles = @working_middles()
+  movable: Movable = if @rearranges { :all_calls } else { :no_calls }  // Pins don't count here.
   var moves = List<Move>()
   for i in 0..@calls.size {
     invariant only_moved(old @calls, @calls, middles) and no_link_is_shared(@calls)
@@ -374,7 +376,7 @@ fn Fabric.evacuate(edit self, freed: Ends? = none) -> List<Move> {
       unit_has_a_spare_link(self, middles, :exit, call.to)
     }
 
-    room = rearrange.make_room(edit @calls, middles, call.ends, @rearranges) else continue
+    room = rearrange.make_room(edit @calls, middles, call.ends, movable) else continue
     @calls[i].middle = room.middle
     moves.extend(room.moves)
     moves.push(Move { call: call.id, from: call.middle, to: room.middle })

@@ -1107,3 +1107,70 @@ test "data stays whole and in order while instructors pin and unpin its call" wi
     expect receive("p2") == "incoming 1 from 0\n" + lines.map(line => "data {line}").join("")
   })
 }
+
+test "a dial moves the chain that holds no pinned call" with scenarios {
+  with_switch(() => {
+    sign_in()
+    _ = send("ann", "place 0 4\nplace 6 2 via 1\n")
+    links = "entry 0 free 1 / exit 1 free 0"
+    expect_reply(
+      "ann",
+      "explain 1 3",
+      "{links} / move 2 middle 1 to 0 / ok explain middle 1 moved 1",
+    )
+    expect send("ann", "pin 2\npin 2\n") == "ok pin 2\n".repeat(2)
+    expect shown_calls("ann").has("call 2 from 6 to 2 entry 3 middle 1 exit 1 practice pinned")
+    expect_reply(
+      "ann",
+      "explain 1 3",
+      "{links} / move 1 middle 0 to 1 / ok explain middle 0 moved 1",
+    )
+
+    expect_last("ann", "quit\n", "ok quit\n")
+    expect send("ann-again", "instructor {token}\nwatch on\n") == "ok instructor\nok watch on\n"
+    register([1, 3])
+    expect_reply("p1", "dial 3", "ok call 3 middle 0 moved 1")
+    expect receive("ann-again").lines()
+      == ["event moved 1 middle 0 to 1", "event call 3 from 1 to 3 entry 0 middle 0 exit 1"]
+    expect receive("p3") == "incoming 3 from 1\n"
+
+    expect send("p1", "pin 3\nunpin 9\n") == "error not_instructor\n".repeat(2)
+    expect_reply("ann-again", "pin 9", "error no_such_call")
+    expect_reply("ann-again", "unpin 1", "ok unpin 1")
+    expect_reply("ann-again", "pin 3", "ok pin 3")
+    expect receive("p1") == "" and receive("p3") == ""
+    expect shown_calls("ann-again").has("call 3 from 1 to 3 entry 0 middle 0 exit 1 pinned")
+    expect_reply("p1", "send 3 hello", "ok sent 3")
+    expect_reply("p3", "hangup 3", "data 3 hello / ok hangup 3")
+    expect_reply("ann-again", "unpin 3", "event ended 3 hangup / error no_such_call")
+    expect_reply(
+      "ann-again",
+      "clear all",
+      "event ended 1 cleared / event ended 2 cleared / ok clear 2",
+    )
+  })
+}
+
+// For a call from port 2 to 3, one chain is calls 1 and 2, and the other is calls 3, 4 and 5.
+fn place_two_chains() {
+  for (from, to, via) in [(4, 0, 1), (5, 6, 0), (1, 8, 0), (9, 10, 1), (11, 12, 0)] {
+    expect send("ann", "place {from} {to} via {via}\n").starts_with("ok call ")
+  }
+}
+
+test "a pin at the far end of the shorter chain makes the longer one move" with scenarios {
+  with_switch(ports_per_unit: 4, () => {
+    sign_in()
+    place_two_chains()
+    expect_reply("ann", "pin 2", "ok pin 2")
+    expect send("ann", "explain 2 3\n").lines() == [
+      "entry 0 free 1",
+      "exit 0 free 0",
+      "move 3 middle 0 to 1",
+      "move 4 middle 1 to 0",
+      "move 5 middle 0 to 1",
+      "ok explain middle 0 moved 3",
+    ]
+    expect_reply("ann", "place 2 3", "ok call 6 middle 0 moved 3")
+  })
+}

@@ -12,8 +12,10 @@ type Model {
   shape: Shape,
   routes: Map<Int, Route> = Map(),  // by call id
   conditions: Map<Unit, Condition> = Map(),
+  pinned: Set<Int> = Set(),  // by call id
   rearranges: Bool = true,
   longest_chain: Int = 0,
+  detours: Int = 0,  // how often a pin changed which chain moved
 }
 
 fn Model.units_of(self, route: Route) -> List<Unit> {
@@ -61,8 +63,10 @@ fn Model.chain_from(self, unit: Unit, a: Int, b: Int) -> List<Int> {
   }
 }
 
+fn Model.holds_a_pin(self, chain: [Int]) -> Bool { chain.any(id => @pinned.has(id)) }
+
 // Puts a call that fits on the middle unit that it should get, and moves the calls that should
-// move.
+// move. Pins count only against a new call.
 fn Model.place(edit self, id: Int, route: Route) {
   (entry, exit) = (@units_of(route)[0], @units_of(route)[2])
   (at_entry, at_exit) = (@free_links(entry), @free_links(exit))
@@ -73,7 +77,13 @@ fn Model.place(edit self, id: Int, route: Route) {
 
   (some(a), some(b)) = (at_entry.min(), at_exit.min()) else panic("the call doesn't fit")
   (from_entry, from_exit) = (@chain_from(entry, a, b), @chain_from(exit, a, b))
-  (chain, middle) = if from_entry.size < from_exit.size { (from_entry, b) } else { (from_exit, a) }
+  var takes_entry = from_entry.size < from_exit.size
+  if not @routes.has(id) and @holds_a_pin(from_entry) != @holds_a_pin(from_exit) {
+    if takes_entry != @holds_a_pin(from_exit) { @detours += 1 }
+    takes_entry = @holds_a_pin(from_exit)
+  }
+
+  (chain, middle) = if takes_entry { (from_entry, b) } else { (from_exit, a) }
   for member in chain { @routes[member].middle = a + b - @routes[member].middle }
   @routes[id] = Route { ..route, middle }
 }
@@ -136,6 +146,7 @@ fn Model.dial(edit self, edit switch: Fabric, from: Size, to: Size) {
   @longest_chain = max(@longest_chain, connected.moves.size)
   var expected = copy self
   expected.place(connected.call.id, wanted)
+  @detours = expected.detours
   @apply(connected.moves)
   @routes[connected.call.id] = Route { from, to, middle: connected.call.middle }
   expect @routes == expected.routes
@@ -168,6 +179,11 @@ fn Model.hang_up(edit self, edit switch: Fabric, id: Int) {
   @evacuate(switch.release(id))
 }
 
+fn Model.set_pinned(edit self, edit switch: Fabric, id: Int, is_pinned: Bool) {
+  if is_pinned { @pinned.add(id) } else { @pinned.swap_remove(id) }
+  switch.set_pinned(id, is_pinned)
+}
+
 fn Model.clear_all(edit self, edit switch: Fabric) {
   @routes.retain((_, route) => not route.is_practice)
   @evacuate(switch.release_practice())
@@ -196,6 +212,8 @@ fn Model.check(self, switch: Fabric) {
     ),
   )
 
+  expect switch.calls.all(call => call.is_pinned == @pinned.has(call.id))
+
   var links = Set<(Unit, Int)>()
   for _, route in @routes {
     units = @units_of(route)
@@ -214,11 +232,14 @@ fn walk(
   steps: Int,
   percent_instructed: Int,
   has_practice: Bool = false,
+  has_pins: Bool = false,
 ) -> Model {
   var switch = Fabric(shape), model = Model { shape }, rng = random.new(seed)
   for _ in 0..steps {
     if rng.below(100) < percent_instructed {
       instruct(edit model, edit switch, edit rng)
+    } else if has_pins and rng.below(6) == 0 and rng.choice(model.routes.keys()) is some(id) {
+      model.set_pinned(edit switch, id, rng.below(2) == 0)
     } else if has_practice and rng.below(2) == 0 {
       practice(edit model, edit switch, edit rng)
     } else if rng.below(12) == 0 and rng.choice(model.routes.keys()) is some(id) {
@@ -286,4 +307,15 @@ test "a chain starts from the lowest of several free middle units" {
 test "the fabric follows the rules among practice calls" (seed: Int) {
   shape = Shape { units: 4, ports_per_unit: 4, middles: 4 }
   _ = walk(shape, seed, steps: 400, percent_instructed: 15, has_practice: true)
+}
+
+test "the fabric follows the rules among pinned calls" (seed: Int) {
+  shape = Shape { units: 6, ports_per_unit: 3, middles: 4 }
+  _ = walk(shape, seed, steps: 400, percent_instructed: 15, has_practice: true, has_pins: true)
+}
+
+test "a crowded switch works around its pins" {
+  shape = Shape { units: 12, ports_per_unit: each(3, 6), middles: 3 }
+  model = walk(shape, seed: 1, steps: 20_000, percent_instructed: 0, has_pins: true)
+  expect model.detours > 0
 }

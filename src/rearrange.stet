@@ -6,13 +6,20 @@
 // can it reach the blocked call's entry unit, since it only gets to an entry unit by a call on A.
 // So once its calls have swapped A and B, A is free at both ends.
 //
-// A second chain starts at the entry unit and frees B, and the shorter of the two is used.
+// A second chain starts at the entry unit and frees B, and the shorter of the two is used,
+// unless a pinned call rules it out.
 import ./paths { Call, Ends, Side, is_free, is_open, no_link_is_shared }
 
 pub data Move { call: Int, from: Size, to: Size }  // from one middle unit to another
 
 // A middle unit that's now free at both ends, and the moves that it took.
 pub data Room { middle: Size, moves: List<Move> }
+
+// Which calls may be moved to make room.
+pub type Movable =
+  | no_calls
+  | unpinned_first  // Pinned calls move only if both chains hold one.
+  | all_calls
 
 // Calls, by index, that are in turn on `wanted` and on `spare`. Swapping them frees `wanted`.
 data Chain { wanted: Size, spare: Size, members: List<Size> }
@@ -46,7 +53,7 @@ pub spec fn has_free_link(calls: [Call], middles: [Size], side: Side, unit: Int)
 }
 
 // Finds one of `middles` for a call between `ends`, and moves other calls if it must and may.
-pub fn make_room(edit calls: List<Call>, middles: [Size], ends: Ends, may_move: Bool) -> Room? {
+pub fn make_room(edit calls: List<Call>, middles: [Size], ends: Ends, movable: Movable) -> Room? {
   proved require no_link_is_shared(calls)
   claim no_link_is_shared(calls) and only_moved(old calls, calls, middles)
   claim if result is some(room) {
@@ -58,17 +65,17 @@ pub fn make_room(edit calls: List<Call>, middles: [Size], ends: Ends, may_move: 
   spec is_direct = any middle in middles { is_open(old calls, ends, middle) }
   spec is_possible = has_free_link(old calls, middles, :entry, ends.entry)
     and has_free_link(old calls, middles, :exit, ends.exit)
-  claim (result is not none) == (is_direct or (may_move and is_possible))
+  claim (result is not none) == (is_direct or (movable is not :no_calls and is_possible))
   claim if is_direct or result is none { calls == old calls }
 
   if paths.find_open(calls, middles, ends) is some(middle) { return Room { middle, moves: [] } }
-  if not may_move { return none }
+  if movable is :no_calls { return none }
 
   at_entry = try paths.free_middles(calls, middles, :entry, ends.entry).first()
   at_exit = try paths.free_middles(calls, middles, :exit, ends.exit).first()
   from_exit = find_chain(calls, ends, :exit, at_entry, at_exit)
   from_entry = find_chain(calls, ends, :entry, at_exit, at_entry)
-  chain = if from_entry.members.size < from_exit.members.size { from_entry } else { from_exit }
+  chain = choose_chain(calls, from_exit, from_entry, movable)
 
   moves = chain.members.map(i => Move {
     call: calls[i].id,
@@ -79,6 +86,25 @@ pub fn make_room(edit calls: List<Call>, middles: [Size], ends: Ends, may_move: 
   calls = swapped(calls, chain)
   Room { middle: chain.wanted, moves }
 }
+
+fn choose_chain(
+  calls: [Call],
+  take from_exit: Chain,
+  take from_entry: Chain,
+  movable: Movable,
+) -> Chain {
+  (shorter, longer) = if from_entry.members.size < from_exit.members.size {
+    (from_entry, from_exit)
+  } else {
+    (from_exit, from_entry)
+  }
+
+  if movable is :all_calls or not shorter.holds_a_pin(calls) { return shorter }
+  if not longer.holds_a_pin(calls) { return longer }
+  shorter
+}
+
+fn Chain.holds_a_pin(self, calls: [Call]) -> Bool { @members.any(i => calls[i].is_pinned) }
 
 fn Chain.opposite(self, middle: Size) -> Size {
   if middle == @wanted { @spare } else { @wanted }

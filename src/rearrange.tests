@@ -21,7 +21,7 @@ const two_chains: List<(Size, Size, Size)> = [
 
 test "each call in a chain displaces the next" {
   var calls = calls_on(two_chains)
-  room = make_room(edit calls, [0, 1], wanted, true) else panic("no room")
+  room = make_room(edit calls, [0, 1], wanted, :all_calls) else panic("no room")
   expect room.middle == 0
   expect room.moves.map(move => (move.call, move.from, move.to))
     == [(0, 0, 1), (1, 1, 0), (2, 0, 1)]
@@ -30,24 +30,32 @@ test "each call in a chain displaces the next" {
 
 test "the shorter chain is the one that moves" {
   var calls = calls_on(two_chains[..5])
-  room = make_room(edit calls, [0, 1], wanted, true) else panic("no room")
+  room = make_room(edit calls, [0, 1], wanted, :all_calls) else panic("no room")
   expect room.middle == 1
   expect room.moves.map(move => move.call) == [3, 4]
 }
 
 test "nothing moves if there's a free path" {
   var calls = calls_on(two_chains)
-  expect make_room(edit calls, [0, 1, 2], wanted, true) == Room { middle: 2, moves: [] }
+  expect make_room(edit calls, [0, 1, 2], wanted, :all_calls) == Room { middle: 2, moves: [] }
 }
 
 test "no chain helps a unit whose links are all busy" {
   var calls = calls_on([(0, 0, 1), (0, 1, 2)])
-  expect make_room(edit calls, [0, 1], wanted, true) is none
+  expect make_room(edit calls, [0, 1], wanted, :all_calls) is none
 }
 
 test "a chain runs between each end's lowest free middle unit" {
   // Entry unit 0 has free links to middle units 0 and 1, and exit unit 0 to 2 and 3.
   var calls = calls_on([(1, 0, 0), (2, 1, 0), (0, 2, 1), (0, 3, 2)])
-  expect make_room(edit calls, [0, 1, 2, 3], wanted, true)
+  expect make_room(edit calls, [0, 1, 2, 3], wanted, :all_calls)
     == Room { middle: 0, moves: [Move { call: 0, from: 0, to: 2 }] }
+}
+
+test "a pin anywhere along a chain makes the other one move" {
+  var calls = calls_on(two_chains)
+  pinned = each(0..7)
+  calls[pinned].is_pinned = true
+  room = make_room(edit calls, [0, 1], wanted, :unpinned_first) else panic("no room")
+  expect room.moves.map(move => move.call) == if pinned < 3 { [3, 4, 5, 6] } else { [0, 1, 2] }
 }
