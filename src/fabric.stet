@@ -52,7 +52,7 @@ pub data Forecast {
 }
 
 pub type Outcome = fits(Room) | blocked(Obstacle)
-pub type Obstacle = entry_full | exit_full | rearrange_off
+pub type Obstacle = entry_full | exit_full | rearrange_off | pinned
 
 // What a change in a unit's condition did to the calls.
 pub data Fallout { moves: List<Move>, dropped: List<Call> = [] }
@@ -176,11 +176,18 @@ pub fn Fabric.connect(edit self, from: Size, to: Size, is_practice: Bool = false
     unit_has_a_spare_link(self, middles, :exit, to)
   }
 
-  movable: Movable = if @rearranges { :unpinned_first } else { :no_calls }
+  movable = movable_for_new_call(@rearranges, middles.size >= @shape.ports_per_unit)
   room = rearrange.make_room(edit @calls, middles, ends, movable) else fail Refusal.blocked
   call = Call { id: @take_id(), from, to, ends, middle: room.middle, is_practice }
   @calls.push(call)
   Connected { call, moves: room.moves }
+}
+
+// With enough middle units, two idle ports always connect, and that promise outranks a pin.
+table movable_for_new_call(rearranges: Bool, has_enough_middles: Bool) -> Movable {
+  false | _     => :no_calls
+  true  | false => :unpinned
+  true  | true  => :unpinned_first
 }
 
 // Sets up a practice call through the given middle unit, and moves nothing.
@@ -248,7 +255,8 @@ pub fn Fabric.forecast(self, from: Size, to: Size) -> Forecast fails Refusal {
 
   var trial = copy self
   Connected { call, moves } = trial.connect(from, to) catch :blocked {
-    outcome = Outcome.blocked(obstacle(free_at_entry.is_empty(), free_at_exit.is_empty()))
+    outcome =
+      Outcome.blocked(obstacle(free_at_entry.is_empty(), free_at_exit.is_empty(), @rearranges))
     return Forecast { ends, free_at_entry, free_at_exit, outcome }
   }
 
@@ -260,10 +268,11 @@ pub fn Fabric.forecast(self, from: Size, to: Size) -> Forecast fails Refusal {
   }
 }
 
-table obstacle(is_entry_full: Bool, is_exit_full: Bool) -> Obstacle {
-  true  | _     => :entry_full
-  false | true  => :exit_full
-  false | false => :rearrange_off
+table obstacle(is_entry_full: Bool, is_exit_full: Bool, rearranges: Bool) -> Obstacle {
+  true  | _     | _     => :entry_full
+  false | true  | _     => :exit_full
+  false | false | false => :rearrange_off
+  false | false | true  => :pinned
 }
 
 // Ends the call with this id, if there is one. Calls on retiring units may then move to its links.

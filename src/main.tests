@@ -1174,3 +1174,60 @@ test "a pin at the far end of the shorter chain makes the longer one move" with 
     expect_reply("ann", "place 2 3", "ok call 6 middle 0 moved 3")
   })
 }
+
+test "a call is blocked if both chains hold a pinned call" with scenarios {
+  with_switch(ports_per_unit: 4, () => {
+    sign_in()
+    place_two_chains()
+    expect send("ann", "pin 2\npin 5\nwatch on\n") == "ok pin 2\nok pin 5\nok watch on\n"
+    links = "entry 0 free 1 / exit 0 free 0"
+    expect_reply("ann", "explain 2 3", "{links} / ok explain blocked pinned")
+    expect_reply("ann", "place 2 3", "event blocked from 2 to 3 / error blocked")
+    register([2, 3])
+    expect_reply("p2", "dial 3", "error blocked")
+    expect_reply("ann", "watch off", "event blocked from 2 to 3 / ok watch off")
+
+    expect_reply("ann", "rearrange off", "ok rearrange off")
+    expect_reply("ann", "explain 2 3", "{links} / ok explain blocked rearrange_off")
+    expect send("ann", "rearrange on\nunpin 2\n") == "ok rearrange on\nok unpin 2\n"
+    expect_reply("p2", "dial 3", "ok call 6 middle 1 moved 2")
+    expect send("ann", "stats\n").lines() == [
+      "tally off dials 0 blocked 0 (0.00%) rearranged 0 moves 0 longest_chain 0",
+      "tally on dials 2 blocked 1 (50.00%) rearranged 1 moves 2 longest_chain 2",
+      "ok stats",
+    ]
+  })
+}
+
+test "while the guarantee is on, a pinned call moves if both chains hold one" with scenarios {
+  with_switch(() => {
+    sign_in()
+    _ = send("ann", "place 0 4\nplace 6 2 via 1\n")
+    before = send("ann", "matrix\ncompare 500 100 1\n")
+    expect send("ann", "pin 1\npin 2\n") == "ok pin 1\nok pin 2\n"
+    expect send("ann", "matrix\ncompare 500 100 1\n") == before
+    expect send("ann", "show\n").contains(" guarantee on\n")
+    expect_reply(
+      "ann",
+      "explain 1 3",
+      "entry 0 free 1 / exit 1 free 0 / move 2 middle 1 to 0 / ok explain middle 1 moved 1",
+    )
+    register([1, 3])
+    expect_reply("p1", "dial 3", "ok call 3 middle 1 moved 1")
+    expect shown_calls("ann") == [
+      "call 1 from 0 to 4 entry 0 middle 0 exit 2 practice pinned",
+      "call 2 from 6 to 2 entry 3 middle 0 exit 1 practice pinned",
+      "call 3 from 1 to 3 entry 0 middle 1 exit 1",
+    ]
+  })
+}
+
+test "pins block a call only while too few middle units work" with scenarios {
+  with_switch(middles: 3, ports_per_unit: 3, () => {
+    sign_in()
+    _ = send("ann", "place 0 6 via 0\nplace 9 3 via 1\npin 1\npin 2\nretire middle 2\n")
+    expect send("ann", "explain 2 5\n").ends_with("\nok explain blocked pinned\n")
+    _ = send("ann", "restore middle 2\nplace 10 4 via 2\nplace 1 7 via 2\n")
+    expect send("ann", "explain 2 5\n").ends_with("\nok explain middle 1 moved 1\n")
+  })
+}

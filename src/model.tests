@@ -15,7 +15,8 @@ type Model {
   pinned: Set<Int> = Set(),  // by call id
   rearranges: Bool = true,
   longest_chain: Int = 0,
-  detours: Int = 0,  // how often a pin changed which chain moved
+  detours: Int = 0,    // how often a pin changed which chain moved
+  pinned_in: Int = 0,  // how often both chains held a pin
 }
 
 fn Model.units_of(self, route: Route) -> List<Unit> {
@@ -64,6 +65,17 @@ fn Model.chain_from(self, unit: Unit, a: Int, b: Int) -> List<Int> {
 }
 
 fn Model.holds_a_pin(self, chain: [Int]) -> Bool { chain.any(id => @pinned.has(id)) }
+
+// Whether both of the chains that could make room for a call hold a pinned one.
+fn Model.is_pinned_in(self, route: Route) -> Bool {
+  ends = [@units_of(route)[0], @units_of(route)[2]]
+  (a, b) = (@free_links(ends[0])[0], @free_links(ends[1])[0])
+  ends.all(unit => @holds_a_pin(@chain_from(unit, a, b)))
+}
+
+fn Model.has_enough_middles(self) -> Bool {
+  @shape.all_units().count(unit => unit.stage is :middle and @works(unit)) >= @shape.ports_per_unit
+}
 
 // Puts a call that fits on the middle unit that it should get, and moves the calls that should
 // move. Pins count only against a new call.
@@ -135,9 +147,18 @@ fn Model.dial(edit self, edit switch: Fabric, from: Size, to: Size) {
   expect forecast.free_at_entry == @free_links(@units_of(wanted)[0])
   expect forecast.free_at_exit == @free_links(@units_of(wanted)[2])
   if fit is :blocked {
-    expect forecast.outcome is :blocked(_)
+    expect forecast.outcome is :blocked(:entry_full | :exit_full | :rearrange_off)
     expect switch.connect(from, to) fails :blocked
     return
+  }
+
+  if fit is :by_moving and @is_pinned_in(wanted) {
+    @pinned_in += 1
+    if not @has_enough_middles() {
+      expect forecast.outcome is :blocked(:pinned)
+      expect switch.connect(from, to) fails :blocked
+      return
+    }
   }
 
   connected = switch.connect(from, to)
@@ -317,5 +338,5 @@ test "the fabric follows the rules among pinned calls" (seed: Int) {
 test "a crowded switch works around its pins" {
   shape = Shape { units: 12, ports_per_unit: each(3, 6), middles: 3 }
   model = walk(shape, seed: 1, steps: 20_000, percent_instructed: 0, has_pins: true)
-  expect model.detours > 0
+  expect model.detours > 0 and model.pinned_in > 0
 }

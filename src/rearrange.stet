@@ -18,6 +18,7 @@ pub data Room { middle: Size, moves: List<Move> }
 // Which calls may be moved to make room.
 pub type Movable =
   | no_calls
+  | unpinned
   | unpinned_first  // Pinned calls move only if both chains hold one.
   | all_calls
 
@@ -75,7 +76,7 @@ pub fn make_room(edit calls: List<Call>, middles: [Size], ends: Ends, movable: M
   at_exit = try paths.free_middles(calls, middles, :exit, ends.exit).first()
   from_exit = find_chain(calls, ends, :exit, at_entry, at_exit)
   from_entry = find_chain(calls, ends, :entry, at_exit, at_entry)
-  chain = choose_chain(calls, from_exit, from_entry, movable)
+  chain = try choose_chain(calls, from_exit, from_entry, movable)
 
   moves = chain.members.map(i => Move {
     call: calls[i].id,
@@ -92,7 +93,7 @@ fn choose_chain(
   take from_exit: Chain,
   take from_entry: Chain,
   movable: Movable,
-) -> Chain {
+) -> Chain? {
   (shorter, longer) = if from_entry.members.size < from_exit.members.size {
     (from_entry, from_exit)
   } else {
@@ -101,7 +102,7 @@ fn choose_chain(
 
   if movable is :all_calls or not shorter.holds_a_pin(calls) { return shorter }
   if not longer.holds_a_pin(calls) { return longer }
-  shorter
+  if movable is :unpinned_first { shorter } else { none }
 }
 
 fn Chain.holds_a_pin(self, calls: [Call]) -> Bool { @members.any(i => calls[i].is_pinned) }

@@ -56,6 +56,24 @@ test "a pin anywhere along a chain makes the other one move" {
   var calls = calls_on(two_chains)
   pinned = each(0..7)
   calls[pinned].is_pinned = true
-  room = make_room(edit calls, [0, 1], wanted, :unpinned_first) else panic("no room")
+  room =
+    make_room(edit calls, [0, 1], wanted, each(:unpinned, :unpinned_first)) else panic("no room")
   expect room.moves.map(move => move.call) == if pinned < 3 { [3, 4, 5, 6] } else { [0, 1, 2] }
+}
+
+test "a pin along each chain leaves no room, unless pinned calls may move" {
+  var calls = calls_on(two_chains)
+  calls[each(0..3)].is_pinned = true
+  calls[each(3..7)].is_pinned = true
+  before = copy calls
+  expect make_room(edit calls, [0, 1], wanted, :unpinned) is none and calls == before
+  room =
+    make_room(edit calls, [0, 1], wanted, each(:unpinned_first, :all_calls)) else panic("no room")
+  expect room.moves.map(move => move.call) == [0, 1, 2]
+}
+
+test "pins block a call even if a third chain holds none" {
+  var calls = calls_on([(1, 0, 0), (2, 1, 0), (0, 2, 1), (0, 3, 2)])
+  for i in [0, 2] { calls[i].is_pinned = true }
+  expect make_room(edit calls, [0, 1, 2, 3], wanted, :unpinned) is none
 }

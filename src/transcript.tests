@@ -165,8 +165,9 @@ fn Model.explain(self, from: Int, to: Int) -> Text {
     start = "{at_entry}{at_exit}ok explain blocked"
     if at_entry.contains("none") { return "{start} entry_full" }
     if at_exit.contains("none") { return "{start} exit_full" }
-    expect not @switch.rearranges
-    return "{start} rearrange_off"
+    if not @switch.rearranges { return "{start} rearrange_off" }
+    expect @switch.calls.count(call => call.is_pinned) >= 2 and not @switch.is_nonblocking()
+    return "{start} pinned"
   }
 
   moves = connected.moves.map(move => "move {move.call} middle {move.from} to {move.to}\n")
@@ -512,7 +513,7 @@ fn random_pinning_command(edit rng: random.Rng, switch: Fabric, person: Person) 
 test "every client is sent just what it should be, among pinned calls" {
   shape = Shape { units: 8, ports_per_unit: each(3, 4), middles: 3 }
   both = lesson(shape, seed: 1, steps: 20_000, random_pinning_command)
-  for part in ["ok pin ", "ok unpin ", "data ", "event moved "] {
+  for part in ["ok pin ", "ok unpin ", "data ", "event moved ", "ok explain blocked pinned"] {
     expect both.transcript.any(line => line.contains(part))
   }
 }
