@@ -1,5 +1,5 @@
 #!/usr/bin/env python3
-"""Fills the largest switch with practice calls, through the built server, and clears them."""
+"""Fills the largest switch with practice calls, through the built server, pins them and clears them."""
 import os
 import random
 import socket
@@ -20,13 +20,13 @@ class Instructor:
         self.ask(f"instructor {TOKEN}")
         self.ask("watch on")
 
-    def ask(self, command):
+    def ask(self, command, status="ok"):
         """Returns the lines that came before the reply's last, and that one, all split into words."""
         started, body = time.monotonic(), []
         self.socket.sendall(f"{command}\n".encode())
         while (words := self.lines.readline().split())[0] not in ("ok", "error"):
             body.append(words)
-        assert words[0] == "ok", (command, words)
+        assert words[0] == status, (command, words)
         verb = command.split()[0]
         self.slowest[verb] = max(self.slowest.get(verb, 0), time.monotonic() - started)
         return body, words
@@ -37,7 +37,11 @@ class Instructor:
         (*moved, call), reply = self.ask(f"place {caller} {callee}")
         assert reply[3:] == forecast[2:] and call[-1] == "practice"
         assert [event[2:] for event in moved] == [move[1:] for move in moves]
+        self.newest = reply[2]
         return len(moves)
+
+    def pin_newest(self):
+        assert self.ask(f"pin {self.newest}") == ([], ["ok", "pin", self.newest])
 
     def check_matrix(self, count):
         body, _ = self.ask("show")
@@ -75,8 +79,41 @@ def run(ann):
     assert [event[4] for event in events[CALLS - 1 :]] == ["retired"] * PORTS_PER_UNIT
     ann.ask(f"place 0 {2 * CALLS - 1} via {MIDDLES - 1}")
     ann.check_matrix(1)
-    for verb in ("place", "explain", "matrix", "clear"):
+    ann.ask("clear all")
+    pin_every_call(ann, pairs)
+    for verb in ("place", "explain", "matrix", "clear", "pin", "unpin"):
         print(f"the slowest {verb} took {ann.slowest[verb]:.3f} s")
+
+
+def pin_every_call(ann, pairs):
+    # With one middle unit too few, no pinned call moves, and so some calls are blocked.
+    for middle in range(1, PORTS_PER_UNIT - 1):
+        ann.ask(f"restore middle {middle}")
+    blocked, reasons = [], set()
+    for caller, callee in pairs:
+        _, forecast = ann.ask(f"explain {caller} {callee}")
+        if forecast[2] == "blocked":
+            assert ann.ask(f"place {caller} {callee}", status="error")[1] == ["error", "blocked"]
+            blocked.append((caller, callee))
+            reasons.add(forecast[3])
+        else:
+            assert ann.place_as_explained(caller, callee) == 0
+            ann.pin_newest()
+    assert "pinned" in reasons
+
+    # One more middle unit brings back the guarantee, and they all connect.
+    ann.ask("restore middle 0")
+    moved = 0
+    for pair in blocked:
+        moved += ann.place_as_explained(*pair)
+        ann.pin_newest()
+    assert moved > 0
+
+    calls = [words for words in ann.ask("show")[0] if words[0] == "call"]
+    assert [words[-1] for words in calls] == ["pinned"] * CALLS
+    for words in calls:
+        assert ann.ask(f"unpin {words[1]}") == ([], ["ok", "unpin", words[1]])
+    assert [words for words in ann.ask("show")[0] if words[0] == "call"] == [words[:-1] for words in calls]
 
 
 options = f"--units {UNITS} --ports-per-unit {PORTS_PER_UNIT} --middles {MIDDLES}".split()
