@@ -8,7 +8,7 @@ part instructing, practice, promises, watching
 import shared_state { SharedState, Table, Tx, Visitor }
 import tasks
 import ./command { Command, Instruction, Refusal }
-import ./fabric { Condition, Connected, Fabric, Fallout, has_call }
+import ./fabric { Condition, Connected, Fabric, Fallout, has_call, only_set_pin }
 import ./outbox { Outbox }
 import ./paths { Call }
 import ./rearrange { Move }
@@ -234,14 +234,22 @@ pub fn Exchange.run(edit self, edit tx: Tx, client: ClientId, request: Command) 
   }
 
   // There's no other way to start a practice call.
-  claim request is :instruct(:place(_, _, _)) or adds_no_practice(old @fabric.calls, @fabric.calls)
+  claim request is :instruct(:place(_, _, _) | :set_pinned(_, _))
+    or adds_no_practice(old @fabric.calls, @fabric.calls)
+
+  // An instructor can pin or unpin any call, at once. That changes nothing but the call's mark.
+  claim if request is :instruct(:set_pinned(id, is_pinned)) and (old self).is_instructor(client) {
+    only_set_pin(old @fabric.calls, @fabric.calls, id, is_pinned)
+      and @fabric.is_set_like((old @fabric).value)
+      and (succeeds and result) == any call in old @fabric.calls { call.id == id }
+  }
 
   // An instructor can clear any practice call, at once.
   claim every call in old @fabric.calls {
     if request is :instruct(instruction)
         and clears(instruction, call)
         and (old self).is_instructor(client) {
-      succeeds and result and not has_call(@fabric.calls, call)
+      succeeds and result and @has_ended(call)
     }
   }
 
@@ -252,18 +260,21 @@ pub fn Exchange.run(edit self, edit tx: Tx, client: ClientId, request: Command) 
   }
 
   // A call may move, but it lasts until one of its ends hangs up or one of its units is failed.
-  // Only a practice call can be cleared.
+  // Only a practice call can be cleared, and only a `pin` or an `unpin` changes a call's mark.
   claim every call in old @fabric.calls {
     has_call(@fabric.calls, call)
       or (request == :hang_up(call.id) and (old self).is_party(client, call))
       or (request is :instruct(:set_condition(unit, :failed)) and call.crosses(unit))
       or (request is :instruct(instruction) and clears(instruction, call))
+      or (request is :instruct(:set_pinned(id, _))
+        and id == call.id
+        and (old self).is_instructor(client))
   }
 
   // Either end can hang up, at once.
   claim every call in old @fabric.calls {
     if request == :hang_up(call.id) and (old self).is_party(client, call) {
-      succeeds and result and not has_call(@fabric.calls, call)
+      succeeds and result and @has_ended(call)
     }
   }
 
@@ -413,9 +424,7 @@ fn Exchange.hang_up(edit self, edit tx: Tx, client: ClientId, id: Int) -> Text {
   }
 
   claim every call in old @fabric.calls {
-    if call.id == id and (old self).is_party(client, call) {
-      succeeds and not has_call(@fabric.calls, call)
-    }
+    if call.id == id and (old self).is_party(client, call) { succeeds and @has_ended(call) }
   }
 
   port = @port_of(client)

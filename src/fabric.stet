@@ -294,8 +294,18 @@ pub fn Fabric.release_practice(edit self) -> List<Move> {
 
 // Pins or unpins the call with this id, if there is one.
 pub fn Fabric.set_pinned(edit self, id: Int, is_pinned: Bool) {
+  claim identical(self, Fabric { ..old self, calls: @calls })
+  claim only_set_pin(old @calls, @calls, id, is_pinned)
+
   at = @calls.find_where(call => call.id == id) else return
   @calls[at].is_pinned = is_pinned
+}
+
+// Whether the call with this id now has this mark, and nothing else about any call has changed.
+pub spec fn only_set_pin(before: [Call], after: [Call], id: Int, is_pinned: Bool) -> Bool {
+  after.size == before.size and every i, call in before {
+    after[i] == if call.id == id { Call { ..call, is_pinned } } else { call }
+  }
 }
 
 pub fn Fabric.set_rearranging(edit self, is_on: Bool) -> List<Move> {
@@ -351,7 +361,7 @@ pub fn Fabric.set_condition(edit self, unit: Unit, condition: Condition) -> Fall
   Fallout { moves, dropped }
 }
 
-// Whether this call is among `calls`, on any middle unit.
+// Whether this call is among `calls`, on any middle unit, and is pinned just as it was.
 pub spec fn has_call(calls: [Call], call: Call) -> Bool {
   any other in calls { other == Call { ..call, middle: other.middle } }
 }

@@ -28,16 +28,24 @@ fn Exchange.instruct(edit self, edit tx: Tx, client: ClientId, instruction: Inst
     has_call(@fabric.calls, call)
       or (instruction is :set_condition(unit, :failed) and call.crosses(unit))
       or clears(instruction, call)
+      or (instruction is :set_pinned(id, _) and id == call.id)
+  }
+
+  claim if instruction is :set_pinned(id, is_pinned) and (old self).is_instructor(client) {
+    only_set_pin(old @fabric.calls, @fabric.calls, id, is_pinned)
+      and @fabric.is_set_like((old @fabric).value)
+      and succeeds == any call in old @fabric.calls { call.id == id }
   }
 
   claim if instruction is :place(from, to, none) and (old self).must_place(client, from, to) {
     succeeds and @has_placed(from, to)
   }
 
-  claim instruction is :place(_, _, _) or adds_no_practice(old @fabric.calls, @fabric.calls)
+  claim instruction is :place(_, _, _) | :set_pinned(_, _)
+    or adds_no_practice(old @fabric.calls, @fabric.calls)
   claim every call in old @fabric.calls {
     if clears(instruction, call) and (old self).is_instructor(client) {
-      succeeds and not has_call(@fabric.calls, call)
+      succeeds and @has_ended(call)
     }
   }
 

@@ -36,7 +36,7 @@ fn Exchange.place(edit self, edit tx: Tx, from: Int, to: Int, via: Int?) -> Text
 fn Exchange.clear(edit self, edit tx: Tx, id: Int) -> Text {
   claim every call in old @fabric.calls {
     if call.is_practice and call.id == id {
-      succeeds and not has_call(@fabric.calls, call)
+      succeeds and @has_ended(call)
     } else {
       has_call(@fabric.calls, call)
     }

@@ -81,6 +81,10 @@ spec fn Exchange.has_placed(self, from: Int, to: Int) -> Bool {
   @fabric.calls.last() is some(call) and call.is_practice and call.from == from and call.to == to
 }
 
+spec fn Exchange.has_ended(self, call: Call) -> Bool {
+  every other in @fabric.calls { other.id != call.id }
+}
+
 // Whether each practice call in `after` was there before.
 spec fn adds_no_practice(before: [Call], after: [Call]) -> Bool {
   every call in after { not call.is_practice or has_call(before, call) }

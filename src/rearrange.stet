@@ -66,7 +66,10 @@ pub fn make_room(edit calls: List<Call>, middles: [Size], ends: Ends, movable: M
   spec is_direct = any middle in middles { is_open(old calls, ends, middle) }
   spec is_possible = has_free_link(old calls, middles, :entry, ends.entry)
     and has_free_link(old calls, middles, :exit, ends.exit)
-  claim (result is not none) == (is_direct or (movable is not :no_calls and is_possible))
+  spec may_move_any = movable is :unpinned_first | :all_calls
+    or (movable is :unpinned and every call in old calls { not call.is_pinned })
+  claim if result is not none { is_direct or (movable is not :no_calls and is_possible) }
+  claim if is_direct or (may_move_any and is_possible) { result is not none }
   claim if is_direct or result is none { calls == old calls }
 
   if paths.find_open(calls, middles, ends) is some(middle) { return Room { middle, moves: [] } }
