@@ -11,7 +11,7 @@ import ./command { Command, Instruction, Refusal }
 import ./fabric { Condition, Connected, Fabric, Fallout, has_call, only_set_pin }
 import ./outbox { Outbox }
 import ./paths { Call }
-import ./rearrange { Move }
+import ./rearrange { Move, pinned_calls_stayed }
 import ./report
 import ./shape { Shape, Stage, Unit }
 import ./tally { Comparison }
@@ -244,6 +244,18 @@ pub fn Exchange.run(edit self, edit tx: Tx, client: ClientId, request: Command) 
       and (succeeds and result) == any call in old @fabric.calls { call.id == id }
   }
 
+  // It tells nobody else anything, and leaves their data alone.
+  claim if request is :instruct(:set_pinned(_, _)) {
+    every other: ClientId {
+      other == client or @output(other) == (old self).output(other)
+    }
+  }
+
+  // A new call moves no pinned call, unless the switch guarantees that it connects.
+  claim if request is :dial(_) | :instruct(:place(_, _, _)) {
+    (old self).has_guarantee() or pinned_calls_stayed(old @fabric.calls, @fabric.calls)
+  }
+
   // An instructor can clear any practice call, at once.
   claim every call in old @fabric.calls {
     if request is :instruct(instruction)
@@ -356,6 +368,7 @@ fn Exchange.dial(edit self, edit tx: Tx, client: ClientId, to: Int) -> Text {
   claim @fabric.is_set_like((old @fabric).value)
   claim every call in old @fabric.calls { has_call(@fabric.calls, call) }
   claim adds_no_practice(old @fabric.calls, @fabric.calls)
+  claim (old self).has_guarantee() or pinned_calls_stayed(old @fabric.calls, @fabric.calls)
 
   from = @port_of(client)
   if not @fabric.shape.has_port(to) { fail Refusal.no_such_port }

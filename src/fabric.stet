@@ -2,7 +2,9 @@
 part proofs/fabric
 
 import ./paths { Call, Ends, Side, is_open, no_link_is_shared }
-import ./rearrange { Movable, Move, Room, are_the_moves, has_free_link, only_moved }
+import ./rearrange {
+  Movable, Move, Room, are_the_moves, has_free_link, only_moved, pinned_calls_stayed,
+}
 import ./shape { Shape, Stage, Unit }
 
 // A retiring unit takes no new calls, and keeps its old ones until they end or can be moved.
@@ -138,6 +140,7 @@ pub fn Fabric.connect(edit self, from: Size, to: Size, is_practice: Bool = false
       and result.call.from == from
       and result.call.to == to
       and result.call.is_practice == is_practice
+      and not result.call.is_pinned
       and only_moved(old @calls, @calls[..@calls.size - 1], @working_middles())
   }
 
@@ -161,6 +164,9 @@ pub fn Fabric.connect(edit self, from: Size, to: Size, is_practice: Bool = false
 
   // Two idle ports always connect, given rearrangement and enough working middle units.
   claim if are_idle and @is_nonblocking() { succeeds }
+
+  // Only that promise can move a pinned call.
+  claim @is_nonblocking() or pinned_calls_stayed(old @calls, @calls)
 
   // Calls are moved only if rearrangement is on, and there's no other way.
   claim if are_idle and has_free_path { succeeds and @calls[..@calls.size - 1] == old @calls }
@@ -202,6 +208,7 @@ pub fn Fabric.connect_via(edit self, from: Size, to: Size, middle: Int) -> Conne
       and result.call.to == to
       and result.call.middle == middle
       and result.call.is_practice
+      and not result.call.is_pinned
   }
 
   // It's refused only if a port, a unit or a link isn't to be had.
@@ -247,6 +254,11 @@ pub fn Fabric.forecast(self, from: Size, to: Size) -> Forecast fails Refusal {
 
   // It never blames the setting while rearrangement is on.
   claim if succeeds and result.outcome is :blocked(:rearrange_off) { not @rearranges }
+
+  // It blames the pins only if there are some, and they can block a call.
+  claim if succeeds and result.outcome is :blocked(:pinned) {
+    @rearranges and not @is_nonblocking() and any call in @calls { call.is_pinned }
+  }
 
   ends = ends_of(@shape, from, to)
   middles = @working_middles()

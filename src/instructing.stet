@@ -41,6 +41,11 @@ fn Exchange.instruct(edit self, edit tx: Tx, client: ClientId, instruction: Inst
     succeeds and @has_placed(from, to)
   }
 
+  claim if instruction is :set_pinned(_, _) { identical(@clients, old @clients) }
+  claim if instruction is :place(_, _, _) {
+    (old self).has_guarantee() or pinned_calls_stayed(old @fabric.calls, @fabric.calls)
+  }
+
   claim instruction is :place(_, _, _) | :set_pinned(_, _)
     or adds_no_practice(old @fabric.calls, @fabric.calls)
   claim every call in old @fabric.calls {

@@ -3,6 +3,7 @@ part of exchange
 
 fn Exchange.place(edit self, edit tx: Tx, from: Int, to: Int, via: Int?) -> Text {
   claim every call in old @fabric.calls { has_call(@fabric.calls, call) }
+  claim (old self).has_guarantee() or pinned_calls_stayed(old @fabric.calls, @fabric.calls)
 
   // It adds the call that was asked for, or else leaves the switch as it was.
   claim if succeeds and result.starts_with("ok ") {

@@ -58,13 +58,18 @@ spec fn Exchange.are_unregistered(self, from: Int, to: Int) -> Bool {
 }
 
 spec fn Exchange.must_fit(self, from: Int, to: Int) -> Bool {
-  Shape { ports_per_unit, middles, .. } = @fabric.shape
+  ports_per_unit = @fabric.shape.ports_per_unit
   from != to
     and @is_idle(from)
     and @is_idle(to)
-    and @fabric.rearranges
     and @works(:entry, from / ports_per_unit)
     and @works(:exit, to / ports_per_unit)
+    and @has_guarantee()
+}
+
+spec fn Exchange.has_guarantee(self) -> Bool {
+  Shape { ports_per_unit, middles, .. } = @fabric.shape
+  @fabric.rearranges
     and range_list(0, middles).filter(middle => @works(:middle, middle)).size >= ports_per_unit
 }
 

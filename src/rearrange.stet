@@ -33,6 +33,11 @@ pub spec fn only_moved(before: [Call], after: [Call], middles: [Size]) -> Bool {
   }
 }
 
+// Whether each call that was pinned is still just as it was, on the same middle unit.
+pub spec fn pinned_calls_stayed(before: [Call], after: [Call]) -> Bool {
+  every call in before { not call.is_pinned or after.has(call) }
+}
+
 // Whether `moves` names each call whose middle unit has changed, and no other.
 pub spec fn are_the_moves(moves: [Move], before: [Call], after: [Call]) -> Bool {
   after.size == before.size
@@ -71,6 +76,7 @@ pub fn make_room(edit calls: List<Call>, middles: [Size], ends: Ends, movable: M
   claim if result is not none { is_direct or (movable is not :no_calls and is_possible) }
   claim if is_direct or (may_move_any and is_possible) { result is not none }
   claim if is_direct or result is none { calls == old calls }
+  claim if movable is :no_calls | :unpinned { pinned_calls_stayed(old calls, calls) }
 
   if paths.find_open(calls, middles, ends) is some(middle) { return Room { middle, moves: [] } }
   if movable is :no_calls { return none }
