@@ -1,6 +1,6 @@
 # Three Stage Telephone Switch
 
-A TCP relay that carries each call through a modeled three-stage (Clos) switch. A call crosses an entry unit, one middle unit and an exit unit, and each link between two units carries one call. When no path is free, the relay moves a chain of calls between two middle units to make one. An instructor can lay out practice calls, fail and retire units, watch calls move, and compare blocking with rearrangement on and off.
+A TCP relay that carries each call through a modeled three-stage (Clos) switch. A call crosses an entry unit, one middle unit and an exit unit, and each link between two units carries one call. When no path is free, the relay moves a chain of calls between two middle units to make one. An instructor can lay out practice calls, pin calls in place, fail and retire units, watch calls move, and compare blocking with rearrangement on and off.
 
 ## Running it
 
@@ -100,13 +100,16 @@ A command is a line of up to 8,192 bytes, ending in LF or CR LF. Each gets one r
 | `place FROM TO` | makes a practice call between two unregistered ports, by the path and moves that a dial would take | `no_such_port` `port_taken` `own_port` `in_call` `busy` `out_of_service` `blocked` |
 | `place FROM TO via M` | makes one through middle unit M, and moves nothing | `no_such_port` `port_taken` `own_port` `in_call` `busy` `no_such_unit` `out_of_service` `link_busy` |
 | `clear CALL`, `clear all` | ends practice calls, whoever placed them, and says how many | `no_such_call` `not_practice` |
+| `pin CALL`, `unpin CALL` | marks any call as not to be moved for new calls, or removes the mark | `no_such_call` |
 | `watch on`, `watch off` | starts or stops `event` lines | |
 | `stats`, `stats reset` | shows or clears the counts of real dials, with rearrangement off and on | |
 | `compare DIALS LOAD SEED` | offers the same random dials (up to 100,000) to two empty copies of the switch, one of which rearranges. At the peak, LOAD percent of the ports are in calls | `too_few_ports` `try_later` |
 
-`explain` lists the working middle units to which each end has a free link, or `none`, and then the calls that would move. A call would be blocked as `entry_full` if the first list is `none`, or else as `exit_full` if the second is, or else as `rearrange_off`.
+`explain` lists the working middle units to which each end has a free link, or `none`, and then the calls that would move. A call would be blocked as `entry_full` if the first list is `none`, or else as `exit_full` if the second is, or else as `rearrange_off` if that's so, or else as `pinned`.
 
-A practice call holds links, moves and is dropped like any other, and outlasts its instructor's connection. Nobody can register its ports, send on it or hang it up. Its `call` line, in `show` and in events, ends with `practice`, and watchers get `event ended CALL cleared` when it's cleared.
+A practice call holds links, moves and is dropped like any other, and outlasts its instructor's connection. Nobody can register its ports, send on it or hang it up. Its `call` line, in `show` and in events, has `practice` after its path, and watchers get `event ended CALL cleared` when it's cleared.
+
+A pinned call's line in `show` ends with `pinned`. The relay has two chains to choose from when it makes room for a new call. If one holds a pinned call it moves the other, and if both do, the new call is blocked. **But while `show` says `guarantee on`, pins never block a call.** If both chains hold one, the usual chain moves, pinned calls and all. So to show a call that's blocked by pins, have fewer working middle units than ports per unit. Pins don't count when calls leave a retiring or failing unit. A pin stays with its call through every move, and outlasts its instructor's connection.
 
 Any other line gets `error bad_command`. These lines can arrive between replies:
 
@@ -122,13 +125,14 @@ NOTES.md has the finer rules.
 
 ## What's proved, and what's tested
 
-Proved of the switch (src/fabric.stet), for every size and every order of events, with or without practice calls:
+Proved of the switch (src/fabric.stet), for every size and every order of events, with or without practice calls and pins:
 
 - No internal link carries two calls, no port is in two calls, and no call crosses a failed unit.
 - With rearrangement on and at least as many working middle units as ports per unit, two idle ports connect, provided that the caller's entry unit and the other's exit unit work. The search always ends, and can't crash before call numbers run out at 2^63.
 - A dial moves nothing if there's a free path, or if rearrangement is off. A refused dial changes nothing, a new call crosses only working units, and the moves that a dial reports are the ones that it made.
 - A plain `place` keeps all of those rules. One with `via` takes that middle unit and moves nothing. It succeeds exactly when its ports are different and idle, its three units work, and both its links are free.
 - The forecast behind `explain` comes true. On the same switch, a dial or a plain `place` takes that path with those moves in that order, and is blocked exactly when the forecast says so.
+- A new call isn't pinned, and moves no pinned call unless the guarantee is on. `explain`'s forecast blames the pins only if there are some, rearrangement is on and the guarantee is off.
 - A move changes nothing about a call but its middle unit, and always takes it to a working one.
 - A dial, a retirement or a restoration drops no call, and a hangup ends only its own. A middle unit's failure drops none if rearrangement is on and enough others work.
 
@@ -141,8 +145,10 @@ Proved of the exchange (src/exchange.stet, in the terms of src/promises.stet), f
 - Under the conditions above, a caller's `dial` to another idle, registered port connects, and that port is told. It waits only while that port has 64 KB waiting.
 - Under the same conditions, an instructor's plain `place` between two idle, unregistered ports connects. A `place` that's refused leaves the switch as it was, and no other command starts a practice call.
 - An instructor's `clear` ends the practice calls that it names. Neither `place` nor `clear` ends any other call.
+- An instructor's `pin` or `unpin` of a call succeeds, and sets that call's mark. It moves no call, ends none and sends nobody else anything. Nothing else changes a call's mark.
+- Unless the guarantee is on, no `dial` or `place` moves a pinned call.
 - `explain` and `matrix` change no call, unit, port or count, and send nobody else anything.
-- Only an instructor changes a unit's condition or the rearrangement setting, or watches. Anyone else's `rearrange`, `fail`, `retire`, `restore`, `place`, `clear`, `watch` or `stats` is refused.
+- Only an instructor changes a unit's condition or the rearrangement setting, or watches. Anyone else's `rearrange`, `fail`, `retire`, `restore`, `place`, `clear`, `pin`, `unpin`, `watch` or `stats` is refused.
 - A port has at most one client, a client has at most one port, and both ports of a callers' call have a client. No port is both registered and in a practice call.
 
 Proved of a connection (src/talk.stet and src/command.stet):
@@ -162,6 +168,7 @@ Only tested:
 - That waiting output and held commands get their turn, and so that data really arrives. src/main.tests does this on a simulated network, and test/load.py with 4,096 real connections. test/notices.py checks that output flows during a `compare`.
 - That commands work, and clients can leave, while 200 others are behind in their reading.
 - Which middle unit and which chain a call takes, that calls leave a retiring unit as soon as they can and oldest first, that a failure drops only the calls that can't move, and the moves that are reported for anything but a dial. src/model.tests checks long random runs against a plain model.
+- That a new call avoids the chain that holds a pinned call even while the guarantee is on, that pins block it only if both chains hold one, and that calls leaving a unit ignore pins. src/model.tests checks these too, and test/practice.py pins every call on the largest switch.
 - That a registration or an instruction takes effect, the other replies and notices, a watcher's events, and the counts in `stats`. src/transcript.tests checks every byte that each client is sent against a plain model.
 - That the replies to `explain` and `place` say what the switch forecast and did, `explain`'s lists and reasons, `matrix`, and which error comes first. test/practice.py fills the largest switch with practice calls, and checks each against its `explain`.
 - Reading the rest of a command, `show`, the limits and timeouts, and `compare`'s figures. The reading rates above were measured by hand.
