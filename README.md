@@ -125,28 +125,34 @@ NOTES.md has the finer rules.
 
 ## What's proved, and what's tested
 
+"The guarantee is on" means that rearrangement is on, and at least as many middle units work as a unit has ports. That's so with the default options.
+
+The rules below say what a command does once the relay has read it and understood it. That every line is read, and taken for the right command, is only tested. **Nothing is proved about how soon a command runs.** It waits behind its client's earlier ones, and while that client's own output is being written. So a caller that's receiving data faster than it reads can take minutes to get many lines sent, or a `hangup` that follows them (see REVIEWS.md).
+
 Proved of the switch (src/fabric.stet), for every size and every order of events, with or without practice calls and pins:
 
 - No internal link carries two calls, no port is in two calls, and no call crosses a failed unit.
-- With rearrangement on and at least as many working middle units as ports per unit, two idle ports connect, provided that the caller's entry unit and the other's exit unit work. The search always ends, and can't crash before call numbers run out at 2^63.
+- While the guarantee is on, two idle ports connect, provided that the caller's entry unit and the other's exit unit work. The search for a path always ends, and can't crash before call numbers run out at 2^63.
 - A dial moves nothing if there's a free path, or if rearrangement is off. A refused dial changes nothing, a new call crosses only working units, and the moves that a dial reports are the ones that it made.
 - A plain `place` keeps all of those rules. One with `via` takes that middle unit and moves nothing. It succeeds exactly when its ports are different and idle, its three units work, and both its links are free.
 - The forecast behind `explain` comes true. On the same switch, a dial or a plain `place` takes that path with those moves in that order, and is blocked exactly when the forecast says so.
-- A new call isn't pinned, and moves no pinned call unless the guarantee is on. `explain`'s forecast blames the pins only if there are some, rearrangement is on and the guarantee is off.
+- A new call isn't pinned. While the guarantee is off, it moves no pinned call. **While it's on, a pinned call can move.**
+- `explain`'s forecast blames the pins only if there are some, rearrangement is on and the guarantee is off.
 - A move changes nothing about a call but its middle unit, and always takes it to a working one.
-- A dial, a retirement or a restoration drops no call, and a hangup ends only its own. A middle unit's failure drops none if rearrangement is on and enough others work.
+- A dial, a retirement or a restoration drops no call, and a hangup ends only its own. A middle unit's failure drops none if the guarantee is still on without that unit.
 
-Proved of the exchange (src/exchange.stet, in the terms of src/promises.stet), for every command from every client:
+Proved of the exchange, which carries out the commands (src/exchange.stet and src/promises.stet), for every command from every client:
 
-- Data that gets `ok sent` is added, whole and once, to the output that's waiting for the other end of the sender's call, and to nobody else's. A `send` on one's own call is never refused, and waits only while the other end has 64 KB waiting.
-- Waiting output is never lost or reordered, by a move or by anything else, until its client takes all of it or leaves.
+- Data that gets `ok sent` is added, whole and once, to the output that's waiting for the other end of the sender's call, and to nobody else's. A `send` on one's own call is never refused. Once its turn has come, it waits only while the other end has 64 KB waiting.
+- Waiting output is never lost or reordered, by a move or by anything else, until its connection takes it to send, or ends. So `ok sent` doesn't mean that the data has arrived.
 - A callers' call joins the same two clients, however often it moves, until one of them hangs up or leaves, or an instructor fails one of its units.
 - A `hangup` of one's own call ends it. A client that leaves ends its call and frees its port.
-- Under the conditions above, a caller's `dial` to another idle, registered port connects, and that port is told. It waits only while that port has 64 KB waiting.
-- Under the same conditions, an instructor's plain `place` between two idle, unregistered ports connects. A `place` that's refused leaves the switch as it was, and no other command starts a practice call.
+- While the guarantee is on and the entry and exit units work, an idle caller's `dial` to another idle, registered port connects, and that port is told. Once its turn has come, it waits only while that port has 64 KB waiting.
+- Under the same conditions, an instructor's plain `place` between two idle, unregistered ports connects.
+- A `place` that's refused leaves the switch as it was, and no other command starts a practice call.
 - An instructor's `clear` ends the practice calls that it names. Neither `place` nor `clear` ends any other call.
 - An instructor's `pin` or `unpin` of a call succeeds, and sets that call's mark. It moves no call, ends none and sends nobody else anything. Nothing else changes a call's mark.
-- Unless the guarantee is on, no `dial` or `place` moves a pinned call.
+- While the guarantee is off, no `dial` or `place` moves a pinned call.
 - `explain` and `matrix` change no call, unit, port or count, and send nobody else anything.
 - Only an instructor changes a unit's condition or the rearrangement setting, or watches. Anyone else's `rearrange`, `fail`, `retire`, `restore`, `place`, `clear`, `pin`, `unpin`, `watch` or `stats` is refused.
 - A port has at most one client, a client has at most one port, and both ports of a callers' call have a client. No port is both registered and in a practice call.
@@ -156,22 +162,22 @@ Proved of a connection (src/talk.stet and src/command.stet):
 - It runs commands, signs in, replies and takes output only as its own client. What it takes is handed to the listener to send, once and unchanged.
 - It answers only the line that it has just read, and at most once. A command that's held up is tried again, and never after it has been carried out.
 - The payload of a `send` is the rest of its line, byte for byte, and no byte but CR gets it refused.
-- When it ends, unless by a panic or a limit, its own client leaves, and no other.
+- When it ends, its own client leaves, and no other. That isn't proved if it crashes, or is stopped for using too much processor time or memory.
 - A client becomes an instructor only after the token that it gave has been accepted. Only an instructor's `compare` is run.
 
 The compiler also checks that no other code takes output, runs a command or a comparison, makes a client leave or makes an instructor (src/main.stet). An outbox's bytes are private, so no reply or event can quote somebody's waiting data. Others can still tell that it's full, since they have to wait.
 
-The proofs stop at the libraries. They trust those to split lines, check tokens, write to sockets, and commit each change whole, and they assume that memory doesn't run out. Apart from the fabric's search, they don't show that the code ends without a panic. That a client or a port is there is checked at run time on each lookup, and a failed check would end just that connection.
+The proofs stop at the libraries. They trust those to split lines, check tokens, write to sockets, and commit each change whole, and they assume that memory doesn't run out. Apart from the search for a new call's path, they don't show that the code finishes without a crash. That a client or a port is there is checked at run time on each lookup, and a failed check would end just that connection.
 
 Only tested:
 
 - That waiting output and held commands get their turn, and so that data really arrives. src/main.tests does this on a simulated network, and test/load.py with 4,096 real connections. test/notices.py checks that output flows during a `compare`.
 - That commands work, and clients can leave, while 200 others are behind in their reading.
-- Which middle unit and which chain a call takes, that calls leave a retiring unit as soon as they can and oldest first, that a failure drops only the calls that can't move, and the moves that are reported for anything but a dial. src/model.tests checks long random runs against a plain model.
-- That a new call avoids the chain that holds a pinned call even while the guarantee is on, that pins block it only if both chains hold one, and that calls leaving a unit ignore pins. src/model.tests checks these too, and test/practice.py pins every call on the largest switch.
-- That a registration or an instruction takes effect, the other replies and notices, a watcher's events, and the counts in `stats`. src/transcript.tests checks every byte that each client is sent against a plain model.
+- Which middle unit and which chain a call takes, that rearrangement still makes room when too few middle units work for the guarantee, that calls leave a retiring unit as soon as they can and oldest first, that a failure drops only the calls that can't move, and the moves that are reported for anything but a dial. src/model.tests checks long random runs against a plain model.
+- That while the guarantee is on, a new call moves a pinned one only if both chains hold one. That while it's off, pins block a call only if both chains hold one. That calls leaving a unit ignore pins. src/model.tests checks these too, and test/practice.py pins every call on the largest switch.
+- That `register`, `rearrange`, `fail`, `retire`, `restore` and `watch` take effect, the other replies and notices, a watcher's events, and the counts in `stats`. src/transcript.tests checks every byte that each client is sent against a plain model.
 - That the replies to `explain` and `place` say what the switch forecast and did, `explain`'s lists and reasons, `matrix`, and which error comes first. test/practice.py fills the largest switch with practice calls, and checks each against its `explain`.
-- Reading the rest of a command, `show`, the limits and timeouts, and `compare`'s figures. The reading rates above were measured by hand.
+- `show`, the limits and timeouts, and `compare`'s figures. The reading rates above were measured by hand.
 
 ## The files
 
