@@ -39,3 +39,29 @@ README.md or NOTES.md names each of these gaps. Each was tried, and could hurt a
 - The largest switch with 2,048 pinned calls, and 33, 64 or 128 middle units. Retiring and restoring them all took under a second, and the longest `compare` under 3 s. Twelve of those at once didn't hold up a call. The smallest switch worked too.
 - Payloads that are empty, binary, of the greatest length, or like HTTP or a notice. Numbers at and over 2^63 - 1, odd tokens, and a stranger's instructions.
 - A last line cut short, which isn't run, and a line finished after five minutes. A half close or a `quit` with 850 KB of replies owed, and a shutdown with a backlog, which cut no line in two.
+
+## 2027-01-08, a second look at the same code
+
+No new bug was found. The one above is still open, and item 1 below shows that a caller in its situation can lose data too.
+
+### For the owner to decide
+
+README.md or NOTES.md allows each of these, or it's the server library's way. Each was tried, and could hurt a user.
+
+1. **A simple echo caller stalls, and is disconnected.** A registers port 0 and dials B on port 5. A sends 5,000 lines of 8,000 bytes, and reads all of its own output at once. B has one thread, which reads a `data` line and writes it back with `send`, at 1 MB a second. After 25 s B's write blocked, though A had no backlog, and a minute later A got `ended 1 disconnected`. Of 3,149 lines that got `ok sent`, B echoed 3,091, and only 2,308 came back. A second run did the same, as did 10,000 lines of 1,000 bytes at 100 KB a second. With 2,000 lines of 8,000 bytes, all came back. B breaks README.md's rule that a client keeps reading while it sends, but only once the relay has fallen behind in reading it. Whoever fixes the bug above should try this too.
+2. **A short `compare` on a large switch never reaches LOAD, and doesn't say so.** With 64 units, 64 ports per unit and 28 middle units, `compare 1000 100 3` reports no blocking at all, just as LOAD 50 does. `compare 10000 100 3` reports 23.68% with rearrangement off, and 18.10% with it on. The copies start empty, and 1,000 dials fill only half of the ports, though README.md says that LOAD percent are in calls at the peak.
+3. **A limit on open files that matches the number of clients isn't enough,** though README.md reads that way. On the largest switch, a hard limit of 4,200 let 3,086 callers in, and 5,000 let in 3,686. The rest got `bye full`, and so did the instructor. 5,600 was enough for all 4,096. The relay's log does say to raise the limit.
+4. **A receiver that closes only its sending side loses data that got `ok sent`,** even if it reads to the end. With a sender ahead of it, and reading 33 KB a second, it got 51 of 60 such lines and no `bye`. With `quit` or `hangup` in place of the half close, it got them all.
+5. **A `compare` goes on after its instructor has closed the connection.** With 64 units, 64 ports per unit and 56 middle units, 100 connections each registered, sent `compare 100000 100 1` and closed. Another instructor's `compare 100 50 1` then took 78 s, and 31 of their ports were still taken after that.
+6. **A stalled port holds up whoever dials it, even after its call has been dropped.** The `dial` got no reply for 58 s, and then `nobody_there`.
+
+### What else was tried, and held
+
+- `compare`'s blocking rates on ten switches, against a simulation written for this review. All were within half a percentage point. The figures in README.md's lesson came out exactly.
+- 60,000 connections that each dialed, sent and then quit or were reset, and then 300,000 calls. Memory stayed under 4 MB, and no port or file descriptor was left taken.
+- 4,096 callers leaving at once, with 56 of 64 middle units retiring and 20 watchers. It took under a second.
+- A watcher that didn't read during 100,000 events. Those that it got and the count in `event missed` added up exactly. One that kept reading missed none of a `clear all` of 2,048 calls.
+- A sender that's held by a stalled receiver. Failing its entry unit freed it at once.
+- 300 strangers repeating `show` on the largest switch, when full. A line still crossed in 0.06 s, though 10,000 took 13 s in place of 0.1 s.
+- SIGTERM and SIGINT during a call and a `compare`, after which every client got its `bye`. A restart on the same port straight after those or a SIGKILL, and a second relay on a port that's in use.
+- Replies that are owed before a bad or overlong line, commands after `quit`, a line of the greatest length with its CR and LF sent apart, malformed `INSTRUCTORS` settings, and five silent minutes for guests, a caller and an instructor.
