@@ -1,0 +1,130 @@
+#!/usr/bin/env python3
+"""Has one caller, A, stream to another, B, that reads more slowly, through the built server.
+
+src/main.tests draws many such cases, but only real sockets have the system's buffers and resets.
+"""
+import concurrent.futures
+import contextlib
+import itertools
+import os
+import socket
+import subprocess
+import threading
+import time
+
+
+def payload(number):
+    return b"%08d" % number * 1000
+
+
+def in_background(work):
+    threading.Thread(target=work, daemon=True).start()
+
+
+class Caller:
+    def __init__(self, address, port):
+        self.socket = socket.create_connection(address, timeout=30)
+        self.lines = self.socket.makefile("rb")
+        self.socket.sendall(b"register %d\n" % port)
+        assert self.lines.readline() == b"ok port %d\n" % port
+
+    def read(self, rate):
+        """Yields each line until the relay closes the connection, at `rate` bytes a second."""
+        due = time.monotonic()
+        for line in self.lines:
+            yield line
+            due += len(line) / rate
+            time.sleep(max(0, due - time.monotonic()))
+
+
+class Streamer(Caller):
+    """Sends until its call ends, and reads all of its own output at once."""
+
+    def start(self, payloads):
+        self.sent, self.data, self.ending = 0, [], None
+        in_background(lambda: self.send_all(payloads))
+        in_background(self.read_all)
+
+    def send_all(self, payloads):
+        with contextlib.suppress(OSError):  # The server is killed when a trial is over.
+            for data in itertools.takewhile(lambda _: not self.ending, payloads):
+                self.socket.sendall(b"send 1 %s\n" % data)
+
+    def read_all(self):
+        with contextlib.suppress(OSError):
+            for line in self.lines:
+                if line == b"ok sent 1\n":
+                    self.sent += 1
+                elif line.startswith(b"data 1 "):
+                    self.data.append(line[7:-1])
+                else:
+                    self.ending = line
+                    return
+
+
+@contextlib.contextmanager
+def stream(payloads):
+    command = [os.environ["PROGRAM"], "--listen", "127.0.0.1:0"]
+    with subprocess.Popen(command, stdout=subprocess.PIPE) as server:
+        try:
+            address = "127.0.0.1", int(server.stdout.readline().split(b":")[-1])
+            a, b = Streamer(address, 0), Caller(address, 5)
+            a.socket.sendall(b"dial 5\n")
+            assert a.lines.readline() == b"ok call 1 middle 0 moved 0\n"
+            assert b.lines.readline() == b"incoming 1 from 0\n"
+            a.start(payloads)
+            yield server, a, b
+        finally:
+            server.kill()
+
+
+def endless_stream():
+    return stream(map(payload, itertools.count()))
+
+
+def read_for(seconds, lines):
+    end = time.monotonic() + seconds
+    while time.monotonic() < end:
+        yield next(lines)
+
+
+def wait_until(is_done):
+    end = time.monotonic() + 10
+    while not is_done():
+        assert time.monotonic() < end, "A is still waiting after 10 s"
+        time.sleep(0.01)
+
+
+def sends_and_hangs_up(rate, count):
+    with endless_stream() as (_, a, b):
+        lines, sent = b.read(rate), [b"line %d" % number for number in range(count)]
+        list(read_for(3, lines))
+        b.socket.sendall(b"".join(b"send 1 %s\n" % data for data in sent) + b"hangup 1\n")
+        assert any(a.ending for _ in read_for(10, lines)), f"A got {len(a.data)} lines in 10 s"
+        assert a.data == sent and a.ending == b"ended 1 hangup\n"
+
+
+def echoes(count, size):
+    sent = [payload(number)[:size] for number in range(count)]
+    with stream(sent) as (_, a, b):
+        data = (line for line in b.read(1_000_000) if line != b"ok sent 1\n")
+        for line in itertools.islice(data, count):
+            b.socket.sendall(b"send" + line.removeprefix(b"data"))
+        wait_until(lambda: len(a.data) == count)
+        assert a.data == sent and a.ending is None
+
+
+TRIALS = [
+    (sends_and_hangs_up, 100_000, 1000),
+    (sends_and_hangs_up, 32_000, 200),
+    (echoes, 5000, 8000),
+]
+
+with concurrent.futures.ThreadPoolExecutor(len(TRIALS)) as pool:
+    runs = [pool.submit(*trial) for trial in TRIALS]
+failures = [
+    f"{trial.__name__}{tuple(arguments)}: {run.exception()!r}"
+    for (trial, *arguments), run in zip(TRIALS, runs)
+    if run.exception()
+]
+assert not failures, "\n".join(failures)
