@@ -1231,3 +1231,102 @@ test "pins block a call only while too few middle units work" with scenarios {
     expect send("ann", "explain 2 5\n").ends_with("\nok explain middle 1 moved 1\n")
   })
 }
+
+// Reads at README.md's 32 KB a second, for this long or until the relay closes the connection.
+fn read_slowly(socket: net.Conn, time: Duration) -> Text {
+  var bytes = List<u8>()
+  tasks.limit_waits(time, () => {
+    while Net.read(socket, edit bytes, 8000) is :ok(size) { _ = tasks.sleep(1s * size / 32_000) }
+  })
+
+  bytes.utf8_lossy()
+}
+
+// Has port 0 call port 2 and stream 1.2 MB to it, while `callee` plays port 2. Port 0 reads all of
+// its own output at once, and this returns that.
+fn with_stream(callee: fn(net.Conn)) -> Text {
+  (a, b) = (net.connect("127.0.0.1", 8090), net.connect("127.0.0.1", 8090))
+  expect_ok(a, "register 0")
+  expect_ok(b, "register 2")
+  expect_ok(b, "instructor {token}")
+  expect_ok(a, "dial 2")
+  expect b.next() == "incoming 1 from 0\n".bytes
+  (_, heard, _) = tasks.race(
+    () => callee(b),
+    () => {
+      var bytes = List<u8>()
+      while Net.read(a, edit bytes, 65_536) is :ok(_) {}
+      bytes.utf8_lossy()
+    },
+    () => {
+      for number in 0..150 { _ = Net.write(a, numbered_line("send", number)) }
+      _ = tasks.sleep(forever)
+    },
+  )
+  heard
+}
+
+// Every way in which a connection deals with a line, but for a `compare`.
+table Chatter | line: Str        | last_reply: Str {
+  send        | "send 1 hello\n" | "ok sent 1\n"
+  matrix      | "matrix\n"       | "ok matrix\n"
+  pin         | "pin 1\n"        | "ok pin 1\n"
+  help        | "help\n"         | "ok help\n"
+  refused     | "dial 7\n"       | "error nobody_there\n"
+  typo        | "hello\n"        | "error bad_command\n"
+  blank       | "\n"             | ""
+}
+
+fn last_replies(output: Str) -> Text {
+  replies = output.lines().filter(line => line.starts_with("ok ") or line.starts_with("error "))
+  replies.map(line => "{line}\n").join("")
+}
+
+type Repeats = Int where 1 <= it <= 50
+
+test "a slow reader's commands run at once, however much it's being sent" (
+  chatter: [Chatter; 4],
+  repeats: Repeats,
+) with scenarios {
+  with_switch(() => {
+    heard = with_stream(b => {
+      var output = read_slowly(b, 3s)
+      _ = Net.write(b, chatter.map(kind => kind.line).join("").repeat(repeats) + "hangup 1\n")
+      output.add(read_slowly(b, 1s))
+      expect shown_calls("guest") == []
+
+      output.add(read_slowly(b, 20s))
+      expect last_replies(output)
+        == chatter.map(kind => kind.last_reply).join("").repeat(repeats) + "ok hangup 1\n"
+    })
+
+    data = "data 1 hello\n".repeat(repeats * chatter.count(kind => kind is :send))
+    expect heard.replace("ok sent 1\n", "").replace("error no_such_call\n", "")
+      == "{data}ended 1 hangup\n"
+  })
+}
+
+test "a watcher's commands run at once, though it's behind on its events" with scenarios {
+  with_switch(() => {
+    register([0])
+    sign_in()
+    watcher = net.connect("127.0.0.1", 8090)
+    for line in ["register 2", "instructor {token}", "watch on"] { expect_ok(watcher, line) }
+    for _ in 0..10 { _ = send("ann", "rearrange on\n".repeat(1000)) }
+    watcher.add("dial 0\nsend 1 hello\nhangup 1\n")
+    expect receive("p0") == "incoming 1 from 2\ndata 1 hello\nended 1 hangup\n"
+    expect read_slowly(watcher, 20s).contains("\nevent missed ")
+  })
+}
+
+test "a client that never reads is owed only so much, and is then disconnected" with scenarios {
+  with_switch(() => {
+    socket = net.connect("127.0.0.1", 8090)
+    expect_ok(socket, "register 0")
+    lines = each("help\n", "show\n", "oops\n").repeat(100_000)
+    expect tasks.limit_waits(30s, () => Net.write(socket, lines)) is :timed_out
+    expect_reply("next", "register 0", "error port_taken")
+    wait(35s)
+    expect_reply("next", "register 0", "ok port 0")
+  })
+}
