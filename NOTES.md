@@ -2,6 +2,7 @@
 
 ## Open questions
 - **Should pins be able to block a call while `show` says `guarantee on`?** The ticket for `pin` says that a call for which the pins leave no room is blocked. But SPEC.md and rule 2 promise that it connects, and the ticket doesn't withdraw that. So the promise is kept, and a pinned call moves (rule 12). To see it, with 2 ports per unit and 2 middle units, send `place 0 4`, `place 6 2 via 1`, `pin 1`, `pin 2` and `explain 1 3`. If pins should win, SPEC.md's promise and the meaning of `guarantee on` have to change too.
+- **May a client's commands wait for it to read their own replies?** Rule 13 makes no exception for that, but a client can ask for replies faster than it reads them, and rule 14 forbids keeping them all. So its commands wait while it has 192 KB waiting. Others can fill only about 72 KB of that, which leaves room for some 12,000 `ok sent` lines.
 
 ## Rules that must always hold
 1. No internal link ever carries two calls, and no port is in two calls. Practice calls count like any other.
@@ -16,6 +17,8 @@
 10. `explain` changes nothing. If nothing happens in between, a dial or a plain `place` that connects those ports takes exactly that path with those moves, and is blocked exactly when `explain` says so. That holds with calls pinned too.
 11. `pin` and `unpin` move no call, end none and disturb no data. A new call isn't pinned, and a pin lasts until an instructor unpins it or its call ends.
 12. A dial or a `place` moves no pinned call, unless both chains hold one and rule 2 promises that it connects.
+13. A client that reads as fast as README.md asks has its commands carried out in order, within seconds, however much its peer is sending it, unless they wait for another client's backlog or its own `compare`.
+14. A client that never reads can't make the relay's memory grow without bound.
 
 ## Other rules
 - A unit of any stage can fail or retire. A port can't dial while its entry unit is out, or be dialed while its exit unit is out.
@@ -26,7 +29,7 @@
 - `ok sent` means that the data is in line for the other end, which gets it before that call's `ended`. It's lost only if that end's connection ends or the relay stops.
 - Call numbers start at 1, and aren't used again. Practice calls take theirs from the same count.
 - Once a client has 64 KB waiting, a `send` or a `dial` to it waits until it reads, and so do the sender's later commands, even `hangup`. Closing the sender's connection may not free its port meanwhile. A client that reads nothing for a minute while output waits is disconnected.
-- A watcher with 64 KB waiting misses events, and is then told how many.
+- A watcher with 64 KB waiting misses events, even those of its own commands, and is then told how many.
 - With rearrangement off, a call still leaves a retiring or failing middle unit if it has a free path, but no other call moves for it. The oldest calls leave first, whether or not they're practice calls.
 - `clear all` ends every practice call, oldest first, before any call leaves a retiring unit.
 - A dial to a port in a practice call gets `busy`, or `in_call` if the caller is in a call itself.

@@ -127,7 +127,7 @@ NOTES.md has the finer rules.
 
 "The guarantee is on" means that rearrangement is on, and at least as many middle units work as a unit has ports. That's so with the default options.
 
-The rules below say what a command does once the relay has read it and understood it. That every line is read, and taken for the right command, is only tested. **Nothing is proved about how soon a command runs.** It waits behind its client's earlier ones, and while that client's own output is being written. So a caller that's receiving data faster than it reads can take minutes to get many lines sent, or a `hangup` that follows them (see REVIEWS.md).
+The rules below say what a command does once the relay has read it and understood it. That every line is read, and taken for the right command, is only tested. **Nothing is proved about how soon a command runs.** It waits behind its client's earlier ones, and while that client has 192 KB waiting, which takes a backlog of its own replies.
 
 Proved of the switch (src/fabric.stet), for every size and every order of events, with or without practice calls and pins:
 
@@ -159,7 +159,7 @@ Proved of the exchange, which carries out the commands (src/exchange.stet and sr
 
 Proved of a connection (src/talk.stet and src/command.stet):
 
-- It runs commands, signs in, replies and takes output only as its own client. What it takes is handed to the listener to send, once and unchanged.
+- It runs commands, signs in, replies and takes output only as its own client. What it takes is handed to the socket to send, once and unchanged.
 - It answers only the line that it has just read, and at most once. A command that's held up is tried again, and never after it has been carried out.
 - The payload of a `send` is the rest of its line, byte for byte, and no byte but CR gets it refused.
 - When it ends, its own client leaves, and no other. That isn't proved if it crashes, or is stopped for using too much processor time or memory.
@@ -172,6 +172,7 @@ The proofs stop at the libraries. They trust those to split lines, check tokens,
 Only tested:
 
 - That waiting output and held commands get their turn, and so that data really arrives. src/main.tests does this on a simulated network, and test/load.py with 4,096 real connections. test/notices.py checks that output flows during a `compare`.
+- That a slow reader's commands run at once, however much it's being sent, and that the relay stops reading a client that never reads. src/main.tests draws such cases, and test/streams.py has some on real sockets.
 - That commands work, and clients can leave, while 200 others are behind in their reading.
 - Which middle unit and which chain a call takes, that rearrangement still makes room when too few middle units work for the guarantee, that calls leave a retiring unit as soon as they can and oldest first, that a failure drops only the calls that can't move, and the moves that are reported for anything but a dial. src/model.tests checks long random runs against a plain model.
 - That while the guarantee is on, a new call moves a pinned one only if both chains hold one. That while it's off, pins block a call only if both chains hold one. That calls leaving a unit ignore pins. src/model.tests checks these too, and test/practice.py pins every call on the largest switch.

@@ -91,7 +91,7 @@ pub fn new(shape: Shape) -> SharedState<Exchange> {
   shared_state.new(Exchange(shape), Exchange.visit_tables)
 }
 
-// Wakes a client's task when it has something to do.
+// Wakes a client's tasks when they have something to do.
 pub fn wake_key(client: ClientId) -> tasks.Notify { client_changed.derive(client) }
 
 pub fn Exchange.join(edit self) -> ClientId {
@@ -135,6 +135,10 @@ pub fn Exchange.has_output(self, client: ClientId) -> Bool {
   not @clients.at(client).outbox.is_empty()
 }
 
+pub fn Exchange.has_room_for_reply(self, client: ClientId) -> Bool {
+  @clients.at(client).outbox.has_room_for_reply()
+}
+
 pub fn Exchange.is_held(self, client: ClientId) -> Bool { @clients.at(client).held_by is not none }
 
 pub fn Exchange.take_output(edit self, edit tx: Tx, client: ClientId) -> List<u8> {
@@ -148,6 +152,7 @@ pub fn Exchange.take_output(edit self, edit tx: Tx, client: ClientId) -> List<u8
 
   @release_held(edit tx, client)
   edit row = @clients.at_to_edit(client)
+  if not row.outbox.has_room_for_reply() { tx.wake_all(wake_key(client)) }
   if row.missed_events > 0 { row.outbox.add_line("event missed {row.missed_events}") }
   row.missed_events = 0
   row.outbox.take_all()

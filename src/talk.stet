@@ -1,11 +1,12 @@
-// Handles one connection: it runs each line as a command, and writes out the client's outbox.
+// Handles one connection, in two tasks. One runs each line as a command, and the other writes out
+// the client's outbox, so that neither a slow reader nor a slow command holds up the other side.
 import cores
 import net
 import shared_state
 import tasks
 import server/auth_throttle
 import server/config
-import server/listener { Connection }
+import server/listener { Connection, EndReason }
 import ./command { Command, Refusal }
 import ./exchange { ClientId, Exchange, Shared }
 import ./traffic { Trial }
@@ -16,7 +17,7 @@ pub const options: listener.Options = listener.Options {
   idle_timeout: 5m,  // This is for guests, who may be people typing.
   shutdown_timeout: 4s,
   files_per_connection: 0,
-  memory_per_connection: 256 << 10,  // a full outbox, and another that's being written
+  memory_per_connection: 256 << 10,  // a full outbox, another that's being written, and replies
 
   // The longest `compare`, on the largest switch, takes about 10 s.
   //
@@ -36,6 +37,25 @@ fn leave(client: ClientId) {
   shared_state.change(Shared, (state, tx) => state.leave(edit tx, client))
 }
 
+// What the task that runs commands shares with the one that writes.
+shared port Writer = WriterState { count_write, writes, stop, is_stopped }
+
+type WriterState { client: ClientId, write_count: Int = 0, should_stop: Bool = false }
+
+fn WriterState.count_write(edit self) {
+  @write_count += 1
+  exchange.wake_key(@client).wake_all()
+}
+
+fn WriterState.writes(self) -> Int { @write_count }
+
+fn WriterState.stop(edit self) {
+  @should_stop = true
+  exchange.wake_key(@client).wake_all()
+}
+
+fn WriterState.is_stopped(self) -> Bool { @should_stop }
+
 pub fn handle_connection(edit connection: Connection, instructors: config.Tokens) {
   // A connection acts only as the client that it joined as, and gets only that client's output.
   claim join.calls.size <= 1
@@ -43,13 +63,32 @@ pub fn handle_connection(edit connection: Connection, instructors: config.Tokens
   claim before sign_in(_, asker, _, _) { join returned asker }
   claim before send_output(_, reader) { join returned reader }
   claim before tell(told, _) { join returned told }
-  claim before compare(_, asker, _) { join returned asker }
+  claim before compare(asker, _) { join returned asker }
 
   // However it ends, its own client leaves, and no other.
   claim if succeeds or fails {
     leave.calls.size == 1 and last join returned joined and leave(joined) called
   }
 
+  session = Session { client: join() }
+  (client, socket) = (session.client, connection.socket)
+  with Writer = WriterState { client } {
+    (failure, _) = tasks.all(
+      () => {
+        var failure: EndReason? = none
+        answer_lines(edit connection, client, instructors) catch reason { failure = reason }
+        Writer.stop()
+        failure
+      },
+      () => keep_sending(socket, client),
+    )
+    connection.mark_idle()
+    if failure is some(reason) { fail reason }
+  }
+}
+
+// Returns once a line calls for the connection to be closed.
+fn answer_lines(edit connection: Connection, client: ClientId, instructors: config.Tokens) {
   // It answers the line that it has just read, unchanged, and only once.
   claim before answer(_, _, answered, _) { last next_line returned answered }
   claim before answer {
@@ -57,8 +96,6 @@ pub fn handle_connection(edit connection: Connection, instructors: config.Tokens
       and after answer failed _ { next_line returned _ }
   }
 
-  session = Session { client: join() }
-  client = session.client
   loop {
     line = next_line(edit connection, client)
     if line.trim().is_empty() { continue }
@@ -68,7 +105,7 @@ pub fn handle_connection(edit connection: Connection, instructors: config.Tokens
       after_refusal(refusal, is_guest(client))
     }
 
-    if next is :close { return send_output(edit connection, session.client) }
+    if next is :close { return }
     if not is_guest(client) { connection.idle_timeout = forever }
   }
 }
@@ -96,7 +133,7 @@ fn answer(
   match request {
     :command(order) => run(edit connection, client, order)
     :sign_in(token) => sign_in(connection.socket, client, token, instructors)
-    :compare(trial) => compare(edit connection, client, trial)
+    :compare(trial) => compare(client, trial)
     :help => tell(client, "{command.help}\nok help")
     :quit => {
       tell(client, "ok quit")
@@ -120,70 +157,75 @@ fn sign_in(socket: net.Conn, client: ClientId, token: Str, instructors: config.T
   }
 }
 
-// Lets the task that runs a trial tell its connection's task that it's over.
-shared port Progress = TrialProgress { finish, is_finished }
-
-type TrialProgress { is_over: Bool = false }
-
-fn TrialProgress.finish(edit self, client: ClientId) {
-  @is_over = true
-  exchange.wake_key(client).wake_all()
-}
-
-fn TrialProgress.is_finished(self) -> Bool { @is_over }
-
-// A trial can take seconds, and the client goes on getting its events and data meanwhile.
-fn compare(edit connection: Connection, client: ClientId, trial: Trial) {
+fn compare(client: ClientId, trial: Trial) {
   claim before traffic.compare { Exchange.switch_for_trial(client: client) returned _ }
 
   switch = shared_state.read(Shared, state => state.switch_for_trial(client))
-  with Progress = TrialProgress {} {
-    (_, outcome) = tasks.all(
-      () => {
-        while not Progress.is_finished() {
-          send_and_wait(edit connection, client, () => Progress.is_finished())
-        }
-      },
-      () => {
-        computed = cores.compute(() => traffic.compare(switch.value, trial))
-        Progress.finish(client)
-        computed else fail Refusal.try_later
-      },
-    )
-    comparison = outcome else fail Refusal.too_few_ports
-    tell(client, "{comparison.lines()}ok compare")
-  }
+  outcome = cores.compute(() => traffic.compare(switch.value, trial)) else fail Refusal.try_later
+  comparison = outcome else fail Refusal.too_few_ports
+  tell(client, "{comparison.lines()}ok compare")
 }
 
-// Waits for the client's next line, and meanwhile sends whatever arrives in its outbox.
+// Waits for the client's next line. Only a backlog of its own replies keeps that from being read.
 fn next_line(edit connection: Connection, client: ClientId) -> List<u8> {
   claim if succeeds {
-    last Connection.read_line_or returned some(read) and read == result
+    (last Connection.read_line returned read and read == result)
+      or (last Connection.read_line_or returned some(read) and read == result)
   }
 
+  wait_until(edit connection, client, () => has_room_for_reply(client))
   loop {
-    send_output(edit connection, client)
+    // A shutdown only ends a read if this has been called since the latest write.
+    connection.mark_idle()
+    writes = Writer.writes()
+
+    // read_line_or has each line's output written before the next, so that watchers keep up. A run
+    // of sends makes no events, and is much faster if it's written in batches.
+    if connection.buffered().starts_with("send ") and connection.buffered().has('\n') {
+      return connection.read_line(max_line_size)
+    }
+
     line = connection.read_line_or(
       max_line_size,
       exchange.wake_key(client),
-      () => has_output(client),
+      () => Writer.writes() != writes,
     ) else continue
 
     return line
   }
 }
 
-fn send_output(edit connection: Connection, client: ClientId) {
-  // Whatever leaves the outbox is sent, once.
-  claim take_output.calls.size <= 1 and Connection.send.calls.size <= 1
-  claim before Connection.send(_, bytes) {
-    last take_output(client) returned taken and taken == bytes
+// This goes on if the client has closed its sending side, since its commands are still owed.
+fn wait_until(
+  edit connection: Connection,
+  client: ClientId,
+  is_ready: concurrent nonblocking fn() -> Bool,
+) {
+  while not is_ready() {
+    _ = connection.wait_for(exchange.wake_key(client), forever, is_ready)
   }
+}
 
-  claim if succeeds { Connection.send returned _ }
+fn keep_sending(socket: net.Conn, client: ClientId) {
+  while exchange.wake_key(client).wait_until(() => Writer.is_stopped() or has_output(client)) {
+    if Writer.is_stopped() { return send_output(socket, client) }
+    send_output(socket, client)
+    Writer.count_write()
+  }
+}
 
-  connection.send(take_output(client))
-  connection.mark_idle()
+fn send_output(socket: net.Conn, client: ClientId) {
+  // Whatever leaves the outbox is sent, once.
+  claim take_output.calls.size <= 1 and write.calls.size <= 1
+  claim before write(_, bytes) { last take_output(client) returned taken and taken == bytes }
+  claim if succeeds { write returned _ }
+
+  write(socket, take_output(client))
+}
+
+fn write(socket: net.Conn, bytes: [u8]) {
+  (outcome, _) = net.write_counted(socket, bytes, options.write_timeout)
+  if outcome is not :sent { fail EndReason.aborted }
 }
 
 fn take_output(client: ClientId) -> List<u8> {
@@ -198,8 +240,8 @@ fn take_output(client: ClientId) -> List<u8> {
   })
 }
 
-// While a command is held up, no more are read, which slows a sender to its receiver's pace. Its
-// own outbox is still written, or two callers that both send could each wait for the other.
+// While a command is held up, no more are read, which slows a sender to its receiver's pace. It's
+// also tried again after each write, since that may have told of a call's start or end.
 fn run(edit connection: Connection, client: ClientId, request: Command) {
   // A command is tried until it has been carried out, and never after that.
   claim before try_to_run(sender, tried) {
@@ -209,25 +251,9 @@ fn run(edit connection: Connection, client: ClientId, request: Command) {
   claim if succeeds { try_to_run returned true }
 
   while not try_to_run(client, request) {
-    send_and_wait(edit connection, client, () => not is_held(client))
+    writes = Writer.writes()
+    wait_until(edit connection, client, () => not is_held(client) or Writer.writes() != writes)
   }
-}
-
-// Sends the client's output, and waits until there's more or `is_ready` is true.
-fn send_and_wait(
-  edit connection: Connection,
-  client: ClientId,
-  is_ready: concurrent nonblocking fn() -> Bool,
-) {
-  send_output(edit connection, client)
-  connection.flush()
-
-  // This goes on if the client has closed its sending side, since its commands are still owed.
-  _ = connection.wait_for(
-    exchange.wake_key(client),
-    forever,
-    () => has_output(client) or is_ready(),
-  )
 }
 
 fn try_to_run(client: ClientId, request: Command) -> Bool {
@@ -250,6 +276,10 @@ fn tell(client: ClientId, line: Str) {
 
 fn has_output(client: ClientId) -> Bool {
   shared_state.read(Shared, state => state.has_output(client))
+}
+
+fn has_room_for_reply(client: ClientId) -> Bool {
+  shared_state.read(Shared, state => state.has_room_for_reply(client))
 }
 
 fn is_held(client: ClientId) -> Bool { shared_state.read(Shared, state => state.is_held(client)) }

@@ -34,7 +34,8 @@ class Caller:
         for line in self.lines:
             yield line
             due += len(line) / rate
-            time.sleep(max(0, due - time.monotonic()))
+            if (early := due - time.monotonic()) > 0:
+                time.sleep(early)
 
 
 class Streamer(Caller):
@@ -117,7 +118,9 @@ def echoes(count, size):
 TRIALS = [
     (sends_and_hangs_up, 100_000, 1000),
     (sends_and_hangs_up, 32_000, 200),
+    (sends_and_hangs_up, 32_000, 10_000),
     (echoes, 5000, 8000),
+    (echoes, 500_000, 0),  # Each reply is longer than the line that was echoed.
 ]
 
 with concurrent.futures.ThreadPoolExecutor(len(TRIALS)) as pool:
