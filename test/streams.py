@@ -115,12 +115,49 @@ def echoes(count, size):
         assert a.data == sent and a.ending is None
 
 
+def reads_to_the_end(rate, end, last_lines):
+    with endless_stream() as (_, a, b):
+        lines = b.read(rate)
+        received = list(read_for(3, lines))
+        end(b.socket)
+        received += lines
+        wait_until(lambda: a.ending)
+        assert a.ending == b"ended 1 disconnected\n"
+        expected = [b"data 1 %s\n" % payload(number) for number in range(a.sent)] + last_lines
+        assert received == expected, f"B got {len(received)} of {len(expected)} lines"
+
+
+def closes_its_sending_side(rate):
+    reads_to_the_end(rate, lambda b: b.shutdown(socket.SHUT_WR), [])
+
+
+def sends_a_long_line(rate, size):
+    reads_to_the_end(rate, lambda b: b.sendall(b"x" * size + b"\n"), [b"bye line_too_long\n"])
+
+
+def talks_on_after_a_long_line(rate):
+    """If the relay closed the connection too soon, the next of these lines would reset it."""
+
+    def talk(b):
+        with contextlib.suppress(OSError):
+            while True:
+                b.sendall(b"x" * 9000 + b"\n")
+                time.sleep(3)
+
+    reads_to_the_end(rate, lambda b: in_background(lambda: talk(b)), [b"bye line_too_long\n"])
+
+
 TRIALS = [
     (sends_and_hangs_up, 100_000, 1000),
     (sends_and_hangs_up, 32_000, 200),
     (sends_and_hangs_up, 32_000, 10_000),
     (echoes, 5000, 8000),
     (echoes, 500_000, 0),  # Each reply is longer than the line that was echoed.
+    (closes_its_sending_side, 100_000),
+    (closes_its_sending_side, 32_000),
+    (sends_a_long_line, 100_000, 9000),
+    (sends_a_long_line, 32_000, 100_000_000),
+    (talks_on_after_a_long_line, 32_000),
 ]
 
 with concurrent.futures.ThreadPoolExecutor(len(TRIALS)) as pool:
