@@ -1330,3 +1330,62 @@ test "a client that never reads is owed only so much, and is then disconnected" 
     expect_reply("next", "register 0", "ok port 0")
   })
 }
+
+// Every way in which a caller that goes on reading can end its connection.
+table Parting | last_line: Str {
+  half_close  | ""
+  quit        | "ok quit\n"
+  wrong_token | "error wrong_token\n"
+  long_line   | "bye line_too_long\n"
+}
+
+fn Parting.begin(self, socket: net.Conn) {
+  match self {
+    :half_close => Net.shutdown(socket)
+    :quit => _ = Net.write(socket, "quit\n")
+    :wrong_token => _ = Net.write(socket, "instructor guess\n")
+    :long_line => _ = Net.write(socket, "x".repeat(9000) + "\n")
+  }
+}
+
+type Milliseconds = Int where 1 <= it <= 5000
+
+test "however and whenever a receiver leaves, it gets every line that got `ok sent`" (
+  after: Milliseconds,
+  sends_on: Bool,
+) with scenarios {
+  parting = each(Parting.all)
+  with_switch(() => {
+    var output = ""
+    heard = with_stream(b => {
+      output.add(read_slowly(b, 1ms * after))
+      parting.begin(b)
+      if sends_on and parting is not :half_close {
+        expect Net.write(b, "send 1 too late\n".repeat(20_000)) is :sent
+      }
+
+      output.add(read_slowly(b, 1m))
+    })
+
+    count = heard.count("ok sent 1\n")
+    expect heard.starts_with("ok sent 1\n".repeat(count) + "ended 1 disconnected\n")
+    expect output.count("data 1 ") == count
+    expect output
+      == List.filled_by(count, number => numbered_line("data", number)).join("") + parting.last_line
+  })
+}
+
+test "a client that leaves with a backlog frees its port at once" with scenarios {
+  with_switch(() => {
+    _ = with_stream(b => {
+      wait(1s)
+      each(Parting.all).begin(b)
+      wait(100ms)
+      expect_reply("next", "register 2", "ok port 2")
+
+      // It still has only a minute to read.
+      wait(65s)
+      expect Net.peek(b) is :broken
+    })
+  })
+}
