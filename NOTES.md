@@ -19,6 +19,7 @@
 12. A dial or a `place` moves no pinned call, unless both chains hold one and rule 2 promises that it connects.
 13. A client that reads as fast as README.md asks has its commands carried out in order, within seconds, however much its peer is sending it, unless they wait for another client's backlog or its own `compare`.
 14. A client that never reads can't make the relay's memory grow without bound.
+15. While the relay runs, a client that reads as fast as README.md asks, until the relay closes its connection, gets every line that got `ok sent`, once and in order.
 
 ## Other rules
 - A unit of any stage can fail or retire. A port can't dial while its entry unit is out, or be dialed while its exit unit is out.
@@ -26,7 +27,7 @@
 - If just one of those two chains holds a pinned call, a new call moves the other, even if it's longer. If both do, the call is blocked, and no other chain is tried. But where rule 2 applies, the chain is then chosen as if nothing were pinned, and its calls keep their pins.
 - Pins count only against new calls. Calls that leave a retiring or failing unit, and their chains, move as if nothing were pinned, and keep their pins.
 - Data goes both ways along a call's one path, and takes no time to cross. So a move always falls between two lines, and the callers aren't told of it.
-- `ok sent` means that the data is in line for the other end, which gets it before that call's `ended`. It's lost only if that end's connection ends or the relay stops.
+- `ok sent` means that the data is in line for the other end, which gets it before that call's `ended`.
 - Call numbers start at 1, and aren't used again. Practice calls take theirs from the same count.
 - Once a client has 64 KB waiting, a `send` or a `dial` to it waits until it reads, and so do the sender's later commands, even `hangup`. Closing the sender's connection may not free its port meanwhile. A client that reads nothing for a minute while output waits is disconnected.
 - A watcher with 64 KB waiting misses events, even those of its own commands, and is then told how many.
@@ -41,3 +42,4 @@
 - Callers don't sign in. Anyone who can connect may register every free port, or use up the relay's connections, and an instructor can't remove them.
 - A client that has neither registered nor signed in is disconnected after a bad command, or five silent minutes. Any client is disconnected after a wrong token or a line that's too long. Blank lines are ignored, and so are extra spaces, except in a `send`.
 - Closing the sending side of a connection ends it, once its commands have been answered.
+- After that, a `quit`, a wrong token or a line that's too long, the client's call ends and its port is freed at once. It's then sent what was waiting, and any more input is ignored.

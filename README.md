@@ -121,6 +121,8 @@ Any other line gets `error bad_command`. These lines can arrive between replies:
 
 A client has to keep reading while it sends, and **one that has a backlog should read at least 32 KB a second.** It's disconnected, and loses what was waiting, after a minute in which it seems to have read nothing. TCP reports reading in steps that grow with the client's receive buffer, so a slow reader can look stopped. At about 1 KB a second or less, expect to be disconnected. Between those two rates, it depends on the buffer. In trials of some minutes on Linux's loopback, 4 KB a second was enough for a client that had been slow from the start, but not for one that had first read 500 MB at full speed. With an 8 MB buffer, 32 KB a second was enough and 20 KB wasn't. A larger buffer may need more.
 
+A receiver that reads until the relay closes the connection gets every line that got `ok sent`. That's so after `quit`, after closing only its sending side, and after a line that's too long, when `bye line_too_long` comes last. **Such data can still be lost if the receiver closes altogether or reads too slowly, or if the relay stops.** The sender isn't told how much.
+
 NOTES.md has the finer rules.
 
 ## What's proved, and what's tested
@@ -159,10 +161,10 @@ Proved of the exchange, which carries out the commands (src/exchange.stet and sr
 
 Proved of a connection (src/talk.stet and src/command.stet):
 
-- It runs commands, signs in, replies and takes output only as its own client. What it takes is handed to the socket to send, once and unchanged.
+- It runs commands, signs in, replies and takes output only as its own client. What it takes before its client leaves is handed over to be written, once and unchanged.
 - It answers only the line that it has just read, and at most once. A command that's held up is tried again, and never after it has been carried out.
 - The payload of a `send` is the rest of its line, byte for byte, and no byte but CR gets it refused.
-- When it ends, its own client leaves, and no other. That isn't proved if it crashes, or is stopped for using too much processor time or memory.
+- When it ends, its own client leaves, and no other. All that was still waiting for that client is passed to the task that writes. That isn't proved if it crashes, or is stopped for using too much processor time or memory.
 - A client becomes an instructor only after the token that it gave has been accepted. Only an instructor's `compare` is run.
 
 The compiler also checks that no other code takes output, runs a command or a comparison, makes a client leave or makes an instructor (src/main.stet). An outbox's bytes are private, so no reply or event can quote somebody's waiting data. Others can still tell that it's full, since they have to wait.
@@ -173,6 +175,7 @@ Only tested:
 
 - That waiting output and held commands get their turn, and so that data really arrives. src/main.tests does this on a simulated network, and test/load.py with 4,096 real connections. test/notices.py checks that output flows during a `compare`.
 - That a slow reader's commands run at once, however much it's being sent, and that the relay stops reading a client that never reads. src/main.tests draws such cases, and test/streams.py has some on real sockets.
+- That a client's last output is written and arrives, however it leaves. The same two files test this.
 - That commands work, and clients can leave, while 200 others are behind in their reading.
 - Which middle unit and which chain a call takes, that rearrangement still makes room when too few middle units work for the guarantee, that calls leave a retiring unit as soon as they can and oldest first, that a failure drops only the calls that can't move, and the moves that are reported for anything but a dial. src/model.tests checks long random runs against a plain model.
 - That while the guarantee is on, a new call moves a pinned one only if both chains hold one. That while it's off, pins block a call only if both chains hold one. That calls leaving a unit ignore pins. src/model.tests checks these too, and test/practice.py pins every call on the largest switch.

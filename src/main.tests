@@ -1252,10 +1252,14 @@ fn with_stream(callee: fn(net.Conn)) -> Text {
   expect_ok(a, "dial 2")
   expect b.next() == "incoming 1 from 0\n".bytes
   (_, heard, _) = tasks.race(
-    () => callee(b),
+    () => {
+      callee(b)
+      wait(1s)  // Port 0's last lines may still be on their way.
+    },
     () => {
       var bytes = List<u8>()
       while Net.read(a, edit bytes, 65_536) is :ok(_) {}
+      _ = tasks.sleep(forever)
       bytes.utf8_lossy()
     },
     () => {
@@ -1387,5 +1391,26 @@ test "a client that leaves with a backlog frees its port at once" with scenarios
       wait(65s)
       expect Net.peek(b) is :broken
     })
+  })
+}
+
+test "a shutdown lets a receiver finish its backlog, though it has just sent a line"
+    with scenarios {
+  with_switch(() => {
+    var output = ""
+    heard = with_stream(b => {
+      wait(1s)
+      _ = Net.write(b, each("", "\n"))
+      wait(1s)
+      (_, rest) = tasks.all(send_sigterm, () => {
+        _ = tasks.sleep(1s)
+        read_to_end(b) catch _ { "" }
+      })
+
+      output = rest
+    })
+
+    lines = List.filled_by(heard.count("ok sent 1\n"), number => numbered_line("data", number))
+    expect output.replace("ended 1 disconnected\n", "") == lines.join("") + "bye shutting_down\n"
   })
 }

@@ -26,21 +26,31 @@ pub const options: listener.Options = listener.Options {
   limits: tasks.Limits { cpu: :per_slice(2m) },
 }
 
-// However a connection ends, its Session is dropped, and that ends its call and frees its port.
+// Even if a connection's task is stopped, its Session ends its call and frees its port.
 unique type Session { client: ClientId } cleanup leave(client)
 
 fn join() -> ClientId { shared_state.change(Shared, (state, _) => state.join()) }
 
-fn leave(client: ClientId) {
+// Returns the last of the client's output. Nothing can be sent to it after that's taken.
+fn leave(client: ClientId) -> List<u8> {
   claim before Exchange.leave(_, _, leaver) { leaver == client }
+  claim before Exchange.take_output(_, _, owner) { owner == client }
+  claim last Exchange.take_output returned taken and taken == result
+  claim shared_state.change.calls.size <= 1
 
-  shared_state.change(Shared, (state, tx) => state.leave(edit tx, client))
+  shared_state.change(Shared, (state, tx) => {
+    claim Exchange.take_output.calls.size <= 1
+
+    output = state.take_output(edit tx, client)
+    state.leave(edit tx, client)
+    output
+  })
 }
 
 // What the task that runs commands shares with the one that writes.
-shared port Writer = WriterState { count_write, writes, stop, is_stopped }
+shared port Writer = WriterState { count_write, writes, end_with, last_output }
 
-type WriterState { client: ClientId, write_count: Int = 0, should_stop: Bool = false }
+type WriterState { client: ClientId, write_count: Int = 0, last: List<u8>? = none }
 
 fn WriterState.count_write(edit self) {
   @write_count += 1
@@ -49,12 +59,13 @@ fn WriterState.count_write(edit self) {
 
 fn WriterState.writes(self) -> Int { @write_count }
 
-fn WriterState.stop(edit self) {
-  @should_stop = true
+fn WriterState.end_with(edit self, take output: List<u8>) {
+  @last = output
   exchange.wake_key(@client).wake_all()
 }
 
-fn WriterState.is_stopped(self) -> Bool { @should_stop }
+// This is none until the client has left.
+fn WriterState.last_output(self) -> List<u8>? { @last }
 
 pub fn handle_connection(edit connection: Connection, instructors: config.Tokens) {
   // A connection acts only as the client that it joined as, and gets only that client's output.
@@ -70,21 +81,38 @@ pub fn handle_connection(edit connection: Connection, instructors: config.Tokens
     leave.calls.size == 1 and last join returned joined and leave(joined) called
   }
 
-  session = Session { client: join() }
-  (client, socket) = (session.client, connection.socket)
+  // All that was still waiting for it then goes to the task that writes.
+  claim before WriterState.end_with(_, output) {
+    last leave returned rest and output.starts_with(rest)
+  }
+
+  claim if succeeds or fails { WriterState.end_with called }
+
+  (client, socket) = (join(), connection.socket)
+  var session: Session? = Session { client }
   with Writer = WriterState { client } {
     (failure, _) = tasks.all(
       () => {
         var failure: EndReason? = none
         answer_lines(edit connection, client, instructors) catch reason { failure = reason }
-        Writer.stop()
+
+        // send_goodbye's line would have only two seconds to reach a slow reader.
+        goodbye = if failure == :too_long { "bye line_too_long\n" } else { "" }
+        if take session.take() is some(ending) { ending.cancel_cleanup() }
+        Writer.end_with(leave(client) + goodbye.bytes)
+        _ = discard_input(socket)
         failure
       },
-      () => keep_sending(socket, client),
+      () => {
+        keep_sending(socket, client)
+        tasks.cancel_siblings()
+      },
     )
     connection.mark_idle()
-    if failure is some(reason) { fail reason }
+    if failure is some(reason) and reason is not :too_long { fail reason }
   }
+
+  wait_for_delivery(socket)
 }
 
 // Returns once a line calls for the connection to be closed.
@@ -206,12 +234,38 @@ fn wait_until(
   }
 }
 
+// Returns once the client has left and its last output is written, or when a shutdown cancels it.
 fn keep_sending(socket: net.Conn, client: ClientId) {
-  while exchange.wake_key(client).wait_until(() => Writer.is_stopped() or has_output(client)) {
-    if Writer.is_stopped() { return send_output(socket, client) }
+  key = exchange.wake_key(client)
+  while key.wait_until(() => Writer.last_output() is not none or has_output(client)) {
+    if Writer.last_output() is some(output) { return write(socket, output) }
     send_output(socket, client)
     Writer.count_write()
   }
+}
+
+// Input to a closed connection resets it, and that loses whatever the system has yet to deliver.
+fn wait_for_delivery(socket: net.Conn) {
+  Net.shutdown(socket)
+  var unacked = Net.unacked_bytes(socket), progressed = Clock.monotonic()
+  while unacked > 0 {
+    if tasks.limit_waits(100ms, () => discard_input(socket)) or tasks.is_canceled() { return }
+    earlier = replace(edit unacked, Net.unacked_bytes(socket))
+    if unacked < earlier { progressed = Clock.monotonic() }
+    if Clock.monotonic() - progressed > options.write_timeout { fail EndReason.aborted }
+  }
+}
+
+// A client that has left may not read again until its writes go through. Returns true if its input
+// came to an end, and false if this was interrupted first.
+fn discard_input(socket: net.Conn) -> Bool {
+  var input = List<u8>()
+  while tasks.yield_now() {
+    input.clear()
+    if Net.read(socket, edit input, max_line_size) is :closed | :malformed { return true }
+  }
+
+  false
 }
 
 fn send_output(socket: net.Conn, client: ClientId) {
@@ -224,6 +278,9 @@ fn send_output(socket: net.Conn, client: ClientId) {
 }
 
 fn write(socket: net.Conn, bytes: [u8]) {
+  claim net.write_counted.calls.size == 1
+  claim before net.write_counted(_, written, _) { written == bytes }
+
   (outcome, _) = net.write_counted(socket, bytes, options.write_timeout)
   if outcome is not :sent { fail EndReason.aborted }
 }
@@ -292,7 +349,7 @@ pub fn send_goodbye(socket: net.Conn, reason: listener.EndReason) {
     :full => "bye full\n"
     :draining => "bye shutting_down\n"
     :idle => "bye idle\n"
-    :too_long => "bye line_too_long\n"
+    :too_long => return  // Its goodbye went with the last output.
     :stopped(_) | :closed | :aborted => return
   })
 }
