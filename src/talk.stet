@@ -74,7 +74,7 @@ pub fn handle_connection(edit connection: Connection, instructors: config.Tokens
   claim before sign_in(_, asker, _, _) { join returned asker }
   claim before send_output(_, reader) { join returned reader }
   claim before tell(told, _) { join returned told }
-  claim before compare(asker, _) { join returned asker }
+  claim before compare(_, asker, _) { join returned asker }
 
   // However it ends, its own client leaves, and no other.
   claim if succeeds or fails {
@@ -161,7 +161,7 @@ fn answer(
   match request {
     :command(order) => run(edit connection, client, order)
     :sign_in(token) => sign_in(connection.socket, client, token, instructors)
-    :compare(trial) => compare(client, trial)
+    :compare(trial) => compare(edit connection, client, trial)
     :help => tell(client, "{command.help}\nok help")
     :quit => {
       tell(client, "ok quit")
@@ -185,13 +185,35 @@ fn sign_in(socket: net.Conn, client: ClientId, token: Str, instructors: config.T
   }
 }
 
-fn compare(client: ClientId, trial: Trial) {
+// Lets the task that runs a trial tell its connection's task that it's over.
+shared port Progress = TrialProgress { finish, is_finished }
+
+type TrialProgress { is_over: Bool = false }
+
+fn TrialProgress.finish(edit self, client: ClientId) {
+  @is_over = true
+  exchange.wake_key(client).wake_all()
+}
+
+fn TrialProgress.is_finished(self) -> Bool { @is_over }
+
+// A trial can take seconds, so it's given up if the connection is reset meanwhile.
+fn compare(edit connection: Connection, client: ClientId, trial: Trial) {
   claim before traffic.compare { Exchange.switch_for_trial(client: client) returned _ }
 
   switch = shared_state.read(Shared, state => state.switch_for_trial(client))
-  outcome = cores.compute(() => traffic.compare(switch.value, trial)) else fail Refusal.try_later
-  comparison = outcome else fail Refusal.too_few_ports
-  tell(client, "{comparison.lines()}ok compare")
+  with Progress = TrialProgress {} {
+    (_, outcome) = tasks.all(
+      () => wait_until(edit connection, client, () => Progress.is_finished()),
+      () => {
+        computed = cores.compute(() => traffic.compare(switch.value, trial))
+        Progress.finish(client)
+        computed else fail Refusal.try_later
+      },
+    )
+    comparison = outcome else fail Refusal.too_few_ports
+    tell(client, "{comparison.lines()}ok compare")
+  }
 }
 
 // Waits for the client's next line. Only a backlog of its own replies keeps that from being read.

@@ -7,6 +7,7 @@ wait for another client are tested in src/main.tests.
 import contextlib
 import os
 import socket
+import struct
 import subprocess
 
 TOKEN = "a-token-for-this-script"
@@ -72,5 +73,18 @@ def every_notice_arrives(unfinished):
         ann.expect("ended 1 hangup", "event ended 1 hangup")
 
 
+def a_reset_ends_the_call_during_a_compare():
+    with large_switch():
+        bob = Client(1)
+        ann = instructor_who_sent(COMPARE)
+        bob.send(f"instructor {TOKEN}\ndial 0\n", "ok instructor", "ok call 1 middle 0 moved 0")
+        ann.expect("event call 1 from 1 to 0 entry 0 middle 0 exit 0", "incoming 1 from 1")
+        ann.socket.setsockopt(socket.SOL_SOCKET, socket.SO_LINGER, struct.pack("ii", 1, 0))
+        ann.lines.close()
+        ann.socket.close()
+        bob.send("compare 20000 100 1\n", "ended 1 disconnected")  # This is the shorter trial.
+
+
+a_reset_ends_the_call_during_a_compare()
 for unfinished in ["", "\n\n", "sho", COMPARE, COMPARE + "sho", COMPARE + "quit\n"]:
     every_notice_arrives(unfinished)
