@@ -1414,3 +1414,21 @@ test "a shutdown lets a receiver finish its backlog, though it has just sent a l
     expect output.replace("ended 1 disconnected\n", "") == lines.join("") + "bye shutting_down\n"
   })
 }
+
+test "a comparison needs enough dials to reach its load" with scenarios {
+  with_switch(middles: 28, units: 64, ports_per_unit: 64, () => {
+    expect_reply("ann", "compare 1000 100 3", "error not_instructor")
+    sign_in()
+    expect_reply("ann", "compare 1000 100 3", "error too_few_dials need 2048")
+    expect_reply("ann", "compare 2047 100 3", "error too_few_dials need 2048")
+    expect_reply("ann", "compare 1000 50 3", "error too_few_dials need 1024")
+    expect write_bytes("ann", "compare 2048 100 3\n", 1m).bytes().utf8_lossy().lines() == [
+      "tally off dials 2048 blocked 368 (17.97%) rearranged 0 moves 0 longest_chain 0",
+      "tally on dials 2048 blocked 322 (15.72%) rearranged 94 moves 649 longest_chain 33",
+      "ok compare",
+    ]
+
+    _ = send("ann", "retire entry 0\n")
+    expect_reply("ann", "compare 1000 100 3", "error too_few_dials need 2016")
+  })
+}
