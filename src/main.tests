@@ -1432,3 +1432,28 @@ test "a comparison needs enough dials to reach its load" with scenarios {
     expect_reply("ann", "compare 1000 100 3", "error too_few_dials need 2016")
   })
 }
+
+type Load = Int where 1 <= it <= 100
+type Ports = Int where 1 <= it <= 20
+
+// With one working unit and one middle unit, a call that's offered during another is blocked. So
+// the figures show how many were offered at once.
+test "the shortest comparison that's allowed just reaches its load" (ports: Ports, load: Load)
+    with scenarios {
+  with_switch(middles: 1, units: 2, ports_per_unit: ports, () => {
+    sign_in()
+    _ = send("ann", each("retire entry 1\n", "fail exit 0\n"))
+    if ports == 1 {
+      return expect_reply("ann", "compare 1 {load} 3", "error too_few_ports")
+    }
+
+    var calls = 1
+    while 2 * (calls + 1) * 100 <= ports * load { calls += 1 }
+    for dials in 1..calls {
+      expect_reply("ann", "compare {dials} {load} 3", "error too_few_dials need {calls}")
+    }
+
+    expect send("ann", "compare {calls} {load} 3\n")
+      .starts_with("tally off dials {calls} blocked {calls - 1} ")
+  })
+}
