@@ -38,7 +38,7 @@
 - A retiring unit is shown as `retired` once it's empty. Restoring a unit doesn't move its old calls back.
 - `stats` counts only dials that connected or were blocked, and only the moves that were made for them. It doesn't count a `place`.
 - A refused `place` changes nothing, and makes an event only if it's `blocked`.
-- `compare` uses the units' present conditions, and only the ports whose entry and exit units both work. LOAD is a share of those, rounded down to whole calls, but at least one. The same seed gives the same traffic.
+- `compare` uses the units' present conditions, and only the ports whose entry and exit units both work. LOAD is a share of those, rounded down to whole calls, but at least one. DIALS has to be at least that many calls, which is checked after `not_instructor` and `too_few_ports`. The same seed gives the same traffic.
 - Callers don't sign in. Anyone who can connect may register every free port, or use up the relay's connections, and an instructor can't remove them.
 - A client that has neither registered nor signed in is disconnected after a bad command, or five silent minutes. Any client is disconnected after a wrong token or a line that's too long. Blank lines are ignored, and so are extra spaces, except in a `send`.
 - Closing the sending side of a connection ends it, once its commands have been answered.

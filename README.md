@@ -103,9 +103,11 @@ A command is a line of up to 8,192 bytes, ending in LF or CR LF. Each gets one r
 | `pin CALL`, `unpin CALL` | marks any call as not to be moved for new calls, or removes the mark | `no_such_call` |
 | `watch on`, `watch off` | starts or stops `event` lines | |
 | `stats`, `stats reset` | shows or clears the counts of real dials, with rearrangement off and on | |
-| `compare DIALS LOAD SEED` | offers the same random dials (up to 100,000) to two empty copies of the switch, one of which rearranges. At the peak, LOAD percent of the ports are in calls | `too_few_ports` `try_later` |
+| `compare DIALS LOAD SEED` | offers the same random dials (up to 100,000) to two empty copies of the switch, one of which rearranges. At the peak, LOAD percent of the ports are in calls | `too_few_ports` `too_few_dials` `try_later` |
 
 `explain` lists the working middle units to which each end has a free link, or `none`, and then the calls that would move. A call would be blocked as `entry_full` if the first list is `none`, or else as `exit_full` if the second is, or else as `rearrange_off` if that's so, or else as `pinned`.
+
+`compare`'s copies start empty. If LOAD comes to N calls, it takes N dials just to reach it, and fewer get `error too_few_dials need N`. The early dials are seldom blocked, so **a fair figure takes several times N dials.**
 
 A practice call holds links, moves and is dropped like any other, and outlasts its instructor's connection. Nobody can register its ports, send on it or hang it up. Its `call` line, in `show` and in events, has `practice` after its path, and watchers get `event ended CALL cleared` when it's cleared.
 

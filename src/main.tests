@@ -688,7 +688,7 @@ test "others' backlogs make no command fail, and keep no client from leaving" wi
       ("ann", "clear 204", "ok clear 1"),
       ("ann", "clear all", "ok clear 1"),
       ("ann", "stats", "ok stats"),
-      ("ann", "compare 10 50 1", "ok compare"),
+      ("ann", "compare 20 1 1", "ok compare"),
     ] {
       expect send(client, "{line}\n").lines().last() == reply
     }
@@ -714,7 +714,7 @@ test "an instructor that closes its sending side still gets its comparison" with
 
 test "instructors that compare at once each get their own figures" with scenarios {
   with_switch(() => {
-    lines = List.filled_by(3, i => "instructor {token}\ncompare {i + 1} 100 1\n")
+    lines = List.filled_by(3, i => "instructor {token}\ncompare {i + 4} 100 1\n")
     alone = List.filled_by(3, i => send("first-{i}", lines[i]))
     expect alone.all(reply => reply.ends_with("\nok compare\n"))
     expect simulate(only: [], () => tasks.map_index(3, i => send("next-{i}", lines[i]))) == alone

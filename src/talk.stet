@@ -9,7 +9,7 @@ import server/config
 import server/listener { Connection, EndReason }
 import ./command { Command, Refusal }
 import ./exchange { ClientId, Exchange, Shared }
-import ./traffic { Trial }
+import ./traffic { TooFewDials, Trial }
 
 const max_line_size = 8192
 
@@ -210,7 +210,10 @@ fn compare(edit connection: Connection, client: ClientId, trial: Trial) {
         Progress.finish(client)
         computed else fail Refusal.try_later
       },
-    )
+    ) catch TooFewDials(short) {
+      return tell(client, "error too_few_dials need {short.need}")
+    }
+
     comparison = outcome else fail Refusal.too_few_ports
     tell(client, "{comparison.lines()}ok compare")
   }

@@ -13,6 +13,9 @@ pub type Percent = Int where 1 <= it <= 100
 
 pub data Trial { dials: DialCount, load: Percent, seed: Int }
 
+// A trial that's too short to reach its load.
+pub data TooFewDials { need: Int }
+
 data Run { switch: Fabric, tally: Tally = Tally() }
 
 fn Run.dial(edit self, from: Size, to: Size) {
@@ -35,6 +38,8 @@ pub fn compare(switch: Fabric, trial: Trial) -> Comparison? {
   if idle.size < 2 { return none }
 
   peak_calls = max(1, idle.size * trial.load / 100 / 2)
+  if trial.dials < peak_calls { fail TooFewDials { need: peak_calls } }
+
   var off = Run { switch: switch.empty_copy(rearranges: false) }
   var on = Run { switch: switch.empty_copy(rearranges: true) }
   var offered = List<(Size, Size)>(), rng = random.new(trial.seed)
