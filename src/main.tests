@@ -1457,3 +1457,49 @@ test "the shortest comparison that's allowed just reaches its load" (ports: Port
       .starts_with("tally off dials {calls} blocked {calls - 1} ")
   })
 }
+
+fn lay_out(calls: [(Int, Int, Int)], pins: [Int]) {
+  sign_in()
+  for i, (from, to, via) in calls {
+    expect_reply("ann", "place {from} {to} via {via}", "ok call {i + 1} middle {via} moved 0")
+  }
+
+  for id in pins { expect_reply("ann", "pin {id}", "ok pin {id}") }
+}
+
+test "a place moves a chain between other middle units, to spare a pinned call" with scenarios {
+  with_switch(middles: 3, ports_per_unit: 3, () => {
+    lay_out([(0, 3, 0), (6, 9, 1), (7, 10, 2)], pins: [1, 2])
+    expect_reply(
+      "ann",
+      "explain 1 11",
+      "entry 0 free 1 2 / exit 3 free 0 / move 3 middle 2 to 0 / ok explain middle 2 moved 1",
+    )
+    expect_reply("ann", "place 1 11", "ok call 4 middle 2 moved 1")
+  })
+}
+
+test "pins block a dial only if they're in the chains of every pair" with scenarios {
+  with_switch(middles: 3, ports_per_unit: 4, () => {
+    lay_out([(0, 4, 0), (8, 12, 1), (9, 13, 2)], pins: [1, 2, 3])
+    expect send("ann", "explain 1 14\n").ends_with("\nok explain blocked pinned\n")
+    expect_reply("ann", "unpin 3", "ok unpin 3")
+    register([1, 14])
+    expect_reply("p1", "dial 14", "ok call 4 middle 2 moved 1")
+    expect shown_calls("ann").has("call 3 from 9 to 13 entry 2 middle 0 exit 3 practice")
+  })
+}
+
+test "pairs are tried in order, and the first one's chain moves if all are pinned" with scenarios {
+  with_switch(middles: 4, ports_per_unit: 4, () => {
+    lay_out([(0, 4, 0), (1, 8, 1), (9, 12, 2), (10, 13, 3)], pins: [1])
+    for (id, moves) in [
+      (3, "move 2 middle 1 to 2 / ok explain middle 1 moved 1"),
+      (2, "move 4 middle 3 to 0 / ok explain middle 3 moved 1"),
+      (4, "move 3 middle 2 to 0 / ok explain middle 2 moved 1"),
+    ] {
+      expect_reply("ann", "pin {id}", "ok pin {id}")
+      expect_reply("ann", "explain 2 14", "entry 0 free 2 3 / exit 3 free 0 1 / {moves}")
+    }
+  })
+}
