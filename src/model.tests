@@ -15,8 +15,9 @@ type Model {
   pinned: Set<Int> = Set(),  // by call id
   rearranges: Bool = true,
   longest_chain: Int = 0,
-  detours: Int = 0,    // how often a pin changed which chain moved
-  pinned_in: Int = 0,  // how often both chains held a pin
+  detours: Int = 0,      // how often a pin changed which chain moved
+  pinned_in: Int = 0,    // how often every chain held a pin
+  later_pairs: Int = 0,  // how often pins ruled out the first pair of middle units, but not all
 }
 
 fn Model.units_of(self, route: Route) -> List<Unit> {
@@ -66,11 +67,11 @@ fn Model.chain_from(self, unit: Unit, a: Int, b: Int) -> List<Int> {
 
 fn Model.holds_a_pin(self, chain: [Int]) -> Bool { chain.any(id => @pinned.has(id)) }
 
-// Whether both of the chains that could make room for a call hold a pinned one.
-fn Model.is_pinned_in(self, route: Route) -> Bool {
+// Returns the lowest pair of middle units with a chain that makes room for a call and holds no pin.
+fn Model.unpinned_pair(self, route: Route) -> (Int, Int)? {
   ends = [@units_of(route)[0], @units_of(route)[2]]
-  (a, b) = (@free_links(ends[0])[0], @free_links(ends[1])[0])
-  ends.all(unit => @holds_a_pin(@chain_from(unit, a, b)))
+  pairs = @free_links(ends[0]).flat_map(a => @free_links(ends[1]).map(b => (a, b)))
+  pairs.filter(((a, b)) => ends.any(unit => not @holds_a_pin(@chain_from(unit, a, b)))).min()
 }
 
 fn Model.has_enough_middles(self) -> Bool {
@@ -87,7 +88,9 @@ fn Model.place(edit self, id: Int, route: Route) {
     return
   }
 
-  (some(a), some(b)) = (at_entry.min(), at_exit.min()) else panic("the call doesn't fit")
+  first_pair = (at_entry[0], at_exit[0])
+  (a, b) = if @routes.has(id) { first_pair } else { @unpinned_pair(route) else first_pair }
+  if (a, b) != first_pair { @later_pairs += 1 }
   (from_entry, from_exit) = (@chain_from(entry, a, b), @chain_from(exit, a, b))
   var takes_entry = from_entry.size < from_exit.size
   if not @routes.has(id) and @holds_a_pin(from_entry) != @holds_a_pin(from_exit) {
@@ -152,7 +155,7 @@ fn Model.dial(edit self, edit switch: Fabric, from: Size, to: Size) {
     return
   }
 
-  if fit is :by_moving and @is_pinned_in(wanted) {
+  if fit is :by_moving and @unpinned_pair(wanted) is none {
     @pinned_in += 1
     if not @has_enough_middles() {
       expect forecast.outcome is :blocked(:pinned)
@@ -167,7 +170,7 @@ fn Model.dial(edit self, edit switch: Fabric, from: Size, to: Size) {
   @longest_chain = max(@longest_chain, connected.moves.size)
   var expected = copy self
   expected.place(connected.call.id, wanted)
-  @detours = expected.detours
+  (@detours, @later_pairs) = (expected.detours, expected.later_pairs)
   @apply(connected.moves)
   @routes[connected.call.id] = Route { from, to, middle: connected.call.middle }
   expect @routes == expected.routes
@@ -338,5 +341,28 @@ test "the fabric follows the rules among pinned calls" (seed: Int) {
 test "a crowded switch works around its pins" {
   shape = Shape { units: 12, ports_per_unit: each(3, 6), middles: 3 }
   model = walk(shape, seed: 1, steps: 20_000, percent_instructed: 0, has_pins: true)
-  expect model.detours > 0 and model.pinned_in > 0
+  expect model.detours > 0 and model.pinned_in > 0 and model.later_pairs > 0
+}
+
+// Entry unit 0 and exit unit 1 each get a call on half of the middle units, so a call between
+// them has nine pairs to choose from. The other calls lengthen the chains.
+test "pins stand in a call's way only if no pair of middle units can avoid them" (seed: Int) {
+  shape = Shape { units: 6, ports_per_unit: each(6, 7), middles: 6 }
+  var switch = Fabric(shape), model = Model { shape }, rng = random.new(seed)
+  var middles: List<Int> = [0, 1, 2, 3, 4, 5]
+  rng.shuffle(edit middles)
+  per_unit = shape.ports_per_unit
+  for i in 1..=3 {
+    model.place_via(edit switch, i, 2 * per_unit + i, middles[i - 1])
+    model.place_via(edit switch, 3 * per_unit + i, per_unit + i, middles[i + 2])
+  }
+
+  for _ in 0..40 {
+    (from, to) = (rng.below(4 * per_unit), rng.below(4 * per_unit))
+    model.place_via(edit switch, 2 * per_unit + from, 2 * per_unit + to, rng.below(6))
+  }
+
+  for id in model.routes.keys() { model.set_pinned(edit switch, id, rng.below(3) != 0) }
+  model.dial(edit switch, 0, per_unit)
+  model.check(switch)
 }
