@@ -1,7 +1,6 @@
 # Notes
 
 ## Open questions
-- **Should pins be able to block a call while `show` says `guarantee on`?** The ticket for `pin` says that a call for which the pins leave no room is blocked. But SPEC.md and rule 2 promise that it connects, and the ticket doesn't withdraw that. So the promise is kept, and a pinned call moves (rule 12). To see it, with 2 ports per unit and 2 middle units, send `place 0 4`, `place 6 2 via 1`, `pin 1`, `pin 2` and `explain 1 3`. If pins should win, SPEC.md's promise and the meaning of `guarantee on` have to change too.
 - **May a client's commands wait for it to read their own replies?** Rule 13 makes no exception for that, but a client can ask for replies faster than it reads them, and rule 14 forbids keeping them all. So its commands wait while it has 192 KB waiting. Others can fill only about 72 KB of that, which leaves room for some 12,000 `ok sent` lines.
 
 ## Rules that must always hold
@@ -16,7 +15,7 @@
 9. No port is ever both registered and in a practice call. Neither `place` nor `clear` ends a callers' call or disturbs its data.
 10. `explain` changes nothing. If nothing happens in between, a dial or a plain `place` that connects those ports takes exactly that path with those moves, and is blocked exactly when `explain` says so. That holds with calls pinned too.
 11. `pin` and `unpin` move no call, end none and disturb no data. A new call isn't pinned, and a pin lasts until an instructor unpins it or its call ends.
-12. A dial or a `place` moves no pinned call, unless both chains hold one and rule 2 promises that it connects.
+12. Pinned calls block a new call, or move for it, only if every pair's two chains each hold a pinned call. They then move only if rule 2 promises that it connects, since that promise outranks a pin.
 13. A client that reads as fast as README.md asks has its commands carried out in order, within seconds, however much its peer is sending it, unless they wait for another client's backlog or its own `compare`.
 14. A client that never reads can't make the relay's memory grow without bound.
 15. While the relay runs, a client that reads as fast as README.md asks, until the relay closes its connection, gets every line that got `ok sent`, once and in order.
@@ -24,7 +23,7 @@
 ## Other rules
 - A unit of any stage can fail or retire. A port can't dial while its entry unit is out, or be dialed while its exit unit is out.
 - Unless it's placed with `via`, a call takes the lowest-numbered middle unit that's free at both ends. If there's none, the relay takes each end's lowest free middle unit, and moves the shorter of the two chains between those. On a tie, that's the one that starts at the exit unit.
-- If just one of those two chains holds a pinned call, a new call moves the other, even if it's longer. If both do, the call is blocked, and no other chain is tried. But where rule 2 applies, the chain is then chosen as if nothing were pinned, and its calls keep their pins.
+- If just one of those two chains holds a pinned call, a new call moves the other, even if it's longer. If both do, it goes on to the other pairs: the entry unit's free working middle units from the lowest up, and for each of them the exit unit's. The first pair that has a chain with no pinned call decides, and its chain is chosen in the same way. If no pair has one, the call is blocked. But where rule 2 applies, the chain is then chosen as if nothing were pinned, and its calls keep their pins.
 - Pins count only against new calls. Calls that leave a retiring or failing unit, and their chains, move as if nothing were pinned, and keep their pins.
 - Data goes both ways along a call's one path, and takes no time to cross. So a move always falls between two lines, and the callers aren't told of it.
 - `ok sent` means that the data is in line for the other end, which gets it before that call's `ended`.

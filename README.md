@@ -111,7 +111,7 @@ A command is a line of up to 8,192 bytes, ending in LF or CR LF. Each gets one r
 
 A practice call holds links, moves and is dropped like any other, and outlasts its instructor's connection. Nobody can register its ports, send on it or hang it up. Its `call` line, in `show` and in events, has `practice` after its path, and watchers get `event ended CALL cleared` when it's cleared.
 
-A pinned call's line in `show` ends with `pinned`. The relay has two chains to choose from when it makes room for a new call. If one holds a pinned call it moves the other, and if both do, the new call is blocked. **But while `show` says `guarantee on`, pins never block a call.** If both chains hold one, the usual chain moves, pinned calls and all. So to show a call that's blocked by pins, have fewer working middle units than ports per unit. Pins don't count when calls leave a retiring or failing unit. A pin stays with its call through every move, and outlasts its instructor's connection.
+A pinned call's line in `show` ends with `pinned`. To make room for a new call, the relay pairs a middle unit that's free at the entry unit with one that's free at the exit unit. Each such pair has two chains. It tries the pairs from the lowest up, until one has a chain with no pinned call, and if none has, the new call is blocked. **Nothing beyond one chain between two middle units is tried,** even where several chains together would make room. **While `show` says `guarantee on`, pins never block a call.** If every chain holds one, the first pair's usual chain moves, pinned calls and all. So to show a call that's blocked by pins, have fewer working middle units than ports per unit. Pins don't count when calls leave a retiring or failing unit. A pin stays with its call through every move, and outlasts its instructor's connection.
 
 Any other line gets `error bad_command`. These lines can arrive between replies:
 
@@ -180,7 +180,7 @@ Only tested:
 - That a client's last output is written and arrives, however it leaves. The same two files test this.
 - That commands work, and clients can leave, while 200 others are behind in their reading.
 - Which middle unit and which chain a call takes, that rearrangement still makes room when too few middle units work for the guarantee, that calls leave a retiring unit as soon as they can and oldest first, that a failure drops only the calls that can't move, and the moves that are reported for anything but a dial. src/model.tests checks long random runs against a plain model.
-- That while the guarantee is on, a new call moves a pinned one only if both chains hold one. That while it's off, pins block a call only if both chains hold one. That calls leaving a unit ignore pins. src/model.tests checks these too, and test/practice.py pins every call on the largest switch.
+- That while the guarantee is on, a new call moves a pinned one only if every pair's chains hold one. That while it's off, pins block a call only if every pair's chains hold one. That calls leaving a unit ignore pins. src/model.tests checks these too, and test/practice.py pins every call on the largest switch.
 - That `register`, `rearrange`, `fail`, `retire`, `restore` and `watch` take effect, the other replies and notices, a watcher's events, and the counts in `stats`. src/transcript.tests checks every byte that each client is sent against a plain model.
 - That the replies to `explain` and `place` say what the switch forecast and did, `explain`'s lists and reasons, `matrix`, and which error comes first. test/practice.py fills the largest switch with practice calls, and checks each against its `explain`.
 - `show`, the limits and timeouts, and `compare`'s figures. The reading rates above were measured by hand.

@@ -7,7 +7,7 @@
 // So once its calls have swapped A and B, A is free at both ends.
 //
 // A second chain starts at the entry unit and frees B, and the shorter of the two is used,
-// unless a pinned call rules it out.
+// unless a pinned call rules it out. If pins rule out both, the other choices of A and B are tried.
 import ./paths { Call, Ends, Side, is_free, is_open, no_link_is_shared }
 
 pub data Move { call: Int, from: Size, to: Size }  // from one middle unit to another
@@ -19,7 +19,7 @@ pub data Room { middle: Size, moves: List<Move> }
 pub type Movable =
   | no_calls
   | unpinned
-  | unpinned_first  // Pinned calls move only if both chains hold one.
+  | unpinned_first  // Pinned calls move only if every chain holds one.
   | all_calls
 
 // Calls, by index, that are in turn on `wanted` and on `spare`. Swapping them frees `wanted`.
@@ -81,11 +81,9 @@ pub fn make_room(edit calls: List<Call>, middles: [Size], ends: Ends, movable: M
   if paths.find_open(calls, middles, ends) is some(middle) { return Room { middle, moves: [] } }
   if movable is :no_calls { return none }
 
-  at_entry = try paths.free_middles(calls, middles, :entry, ends.entry).first()
-  at_exit = try paths.free_middles(calls, middles, :exit, ends.exit).first()
-  from_exit = find_chain(calls, ends, :exit, at_entry, at_exit)
-  from_entry = find_chain(calls, ends, :entry, at_exit, at_entry)
-  chain = try choose_chain(calls, from_exit, from_entry, movable)
+  at_entry = paths.free_middles(calls, middles, :entry, ends.entry)
+  at_exit = paths.free_middles(calls, middles, :exit, ends.exit)
+  chain = try choose_chain(calls, ends, at_entry, at_exit, movable)
 
   moves = chain.members.map(i => Move {
     call: calls[i].id,
@@ -97,21 +95,38 @@ pub fn make_room(edit calls: List<Call>, middles: [Size], ends: Ends, movable: M
   Room { middle: chain.wanted, moves }
 }
 
+// `at_entry` and `at_exit` are the middle units that are free at each end, lowest first.
 fn choose_chain(
   calls: [Call],
-  take from_exit: Chain,
-  take from_entry: Chain,
+  ends: Ends,
+  at_entry: [Size],
+  at_exit: [Size],
   movable: Movable,
 ) -> Chain? {
-  (shorter, longer) = if from_entry.members.size < from_exit.members.size {
+  if movable is not :all_calls {
+    for a in at_entry {
+      for b in at_exit {
+        (shorter, longer) = find_both_chains(calls, ends, a, b)
+        if not shorter.holds_a_pin(calls) { return shorter }
+        if not longer.holds_a_pin(calls) { return longer }
+      }
+    }
+  }
+
+  if movable is :unpinned { return none }
+  (shorter, _) = find_both_chains(calls, ends, try at_entry.first(), try at_exit.first())
+  shorter
+}
+
+// Returns the shorter chain first, or on a tie the one that starts at the exit unit.
+fn find_both_chains(calls: [Call], ends: Ends, at_entry: Size, at_exit: Size) -> (Chain, Chain) {
+  from_exit = find_chain(calls, ends, :exit, at_entry, at_exit)
+  from_entry = find_chain(calls, ends, :entry, at_exit, at_entry)
+  if from_entry.members.size < from_exit.members.size {
     (from_entry, from_exit)
   } else {
     (from_exit, from_entry)
   }
-
-  if movable is :all_calls or not shorter.holds_a_pin(calls) { return shorter }
-  if not longer.holds_a_pin(calls) { return longer }
-  if movable is :unpinned_first { shorter } else { none }
 }
 
 fn Chain.holds_a_pin(self, calls: [Call]) -> Bool { @members.any(i => calls[i].is_pinned) }

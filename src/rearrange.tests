@@ -72,8 +72,14 @@ test "a pin along each chain leaves no room, unless pinned calls may move" {
   expect room.moves.map(move => move.call) == [0, 1, 2]
 }
 
-test "pins block a call even if a third chain holds none" {
+test "a third chain moves if the first two hold pins, except for a call that ignores them" {
   var calls = calls_on([(1, 0, 0), (2, 1, 0), (0, 2, 1), (0, 3, 2)])
   for i in [0, 2] { calls[i].is_pinned = true }
-  expect make_room(edit calls, [0, 1, 2, 3], wanted, :unpinned) is none
+  movable: Movable = each(:unpinned, :unpinned_first, :all_calls)
+  expect make_room(edit calls, [0, 1, 2, 3], wanted, movable)
+    == if movable is :all_calls {
+      Room { middle: 0, moves: [Move { call: 0, from: 0, to: 2 }] }
+    } else {
+      Room { middle: 3, moves: [Move { call: 3, from: 3, to: 0 }] }
+    }
 }

@@ -81,6 +81,8 @@ def run(ann):
     ann.check_matrix(1)
     ann.ask("clear all")
     pin_every_call(ann, pairs)
+    ann.ask("clear all")
+    pin_the_longest_chains(ann)
     for verb in ("place", "explain", "matrix", "clear", "pin", "unpin"):
         print(f"the slowest {verb} took {ann.slowest[verb]:.3f} s")
 
@@ -114,6 +116,25 @@ def pin_every_call(ann, pairs):
     for words in calls:
         assert ann.ask(f"unpin {words[1]}") == ([], ["ok", "unpin", words[1]])
     assert [words for words in ann.ask("show")[0] if words[0] == "call"] == [words[:-1] for words in calls]
+
+
+def pin_the_longest_chains(ann):
+    """The slowest search: 961 pairs, whose chains cross every unit and are pinned at the far end."""
+    ann.ask(f"retire middle {MIDDLES - 1}")
+    ann.ask("retire middle 62")
+    ports = [iter(range(unit * PORTS_PER_UNIT, (unit + 1) * PORTS_PER_UNIT)) for unit in range(UNITS)]
+    for start in (0, 1):  # One chain starts at entry unit 0, and the other at exit unit 1.
+        for step, unit in enumerate(range(start, UNITS - 2, 2), start):
+            entry, exit = (unit + 2, unit) if step % 2 else (unit, unit + 2)
+            for middle in range(31, 62) if step % 2 else range(31):
+                ann.newest = ann.ask(f"place {next(ports[entry])} {next(ports[exit])} via {middle}")[1][2]
+                if unit + 4 >= UNITS:
+                    ann.pin_newest()
+
+    caller, callee = next(ports[0]), next(ports[1])
+    assert ann.ask(f"explain {caller} {callee}")[1][2:] == ["blocked", "pinned"]
+    ann.ask(f"unpin {ann.newest}")
+    assert ann.place_as_explained(caller, callee) == 31
 
 
 options = f"--units {UNITS} --ports-per-unit {PORTS_PER_UNIT} --middles {MIDDLES}".split()
