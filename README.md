@@ -141,6 +141,7 @@ Proved of the switch (src/fabric.stet), for every size and every order of events
 - A plain `place` keeps all of those rules. One with `via` takes that middle unit and moves nothing. It succeeds exactly when its ports are different and idle, its three units work, and both its links are free.
 - The forecast behind `explain` comes true. On the same switch, a dial or a plain `place` takes that path with those moves in that order, and is blocked exactly when the forecast says so.
 - A new call isn't pinned. While the guarantee is off, it moves no pinned call. **While it's on, a pinned call can move.**
+- With rearrangement on, pins neither block a new call nor move for it if one chain of unpinned calls would make room, between any working middle unit that's free at one end and any that's free at the other.
 - `explain`'s forecast blames the pins only if there are some, rearrangement is on and the guarantee is off.
 - A move changes nothing about a call but its middle unit, and always takes it to a working one.
 - A dial, a retirement or a restoration drops no call, and a hangup ends only its own. A middle unit's failure drops none if the guarantee is still on without that unit.
@@ -180,7 +181,7 @@ Only tested:
 - That a client's last output is written and arrives, however it leaves. The same two files test this.
 - That commands work, and clients can leave, while 200 others are behind in their reading.
 - Which middle unit and which chain a call takes, that rearrangement still makes room when too few middle units work for the guarantee, that calls leave a retiring unit as soon as they can and oldest first, that a failure drops only the calls that can't move, and the moves that are reported for anything but a dial. src/model.tests checks long random runs against a plain model.
-- That while the guarantee is on, a new call moves a pinned one only if every pair's chains hold one. That while it's off, pins block a call only if every pair's chains hold one. That calls leaving a unit ignore pins. src/model.tests checks these too, and test/practice.py pins every call on the largest switch.
+- The order in which pairs of middle units are tried, which chain moves when all hold a pin, and that calls leaving a unit ignore pins. src/model.tests checks these too, and test/practice.py pins every call on the largest switch.
 - That `register`, `rearrange`, `fail`, `retire`, `restore` and `watch` take effect, the other replies and notices, a watcher's events, and the counts in `stats`. src/transcript.tests checks every byte that each client is sent against a plain model.
 - That the replies to `explain` and `place` say what the switch forecast and did, `explain`'s lists and reasons, `matrix`, and which error comes first. test/practice.py fills the largest switch with practice calls, and checks each against its `explain`.
 - `show`, the limits and timeouts, and `compare`'s figures. The reading rates above were measured by hand.

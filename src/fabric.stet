@@ -3,7 +3,8 @@ part proofs/fabric
 
 import ./paths { Call, Ends, Side, is_open, no_link_is_shared }
 import ./rearrange {
-  Movable, Move, Room, are_the_moves, has_free_link, only_moved, pinned_calls_stayed,
+  Movable, Move, Room, are_the_moves, can_avoid_pins, has_free_link, only_moved,
+  pinned_calls_stayed,
 }
 import ./shape { Shape, Stage, Unit }
 
@@ -167,6 +168,13 @@ pub fn Fabric.connect(edit self, from: Size, to: Size, is_practice: Bool = false
 
   // Only that promise can move a pinned call.
   claim @is_nonblocking() or pinned_calls_stayed(old @calls, @calls)
+
+  // Pins neither block it nor move, if any one chain of unpinned calls would make room.
+  claim if are_idle
+      and @rearranges
+      and can_avoid_pins(old @calls, (old self).working_middles(), ends_of(old @shape, from, to)) {
+    succeeds and pinned_calls_stayed(old @calls, @calls)
+  }
 
   // Calls are moved only if rearrangement is on, and there's no other way.
   claim if are_idle and has_free_path { succeeds and @calls[..@calls.size - 1] == old @calls }

@@ -58,6 +58,20 @@ pub spec fn has_free_link(calls: [Call], middles: [Size], side: Side, unit: Int)
   any middle in middles { is_free(calls, side, unit, middle) }
 }
 
+// Whether some unpinned calls could make room by swapping between two of `middles`, of which each
+// is free at one end. It doesn't say how to find them.
+pub spec fn can_avoid_pins(calls: [Call], middles: [Size], ends: Ends) -> Bool {
+  any chain: Chain {
+    middles.has(chain.wanted)
+      and middles.has(chain.spare)
+      and chain.avoids_pins(calls, ends)
+      and any side: Side {
+        is_free(calls, side, ends.unit(side), chain.spare)
+          and is_free(calls, side.other(), ends.unit(side.other()), chain.wanted)
+      }
+  }
+}
+
 // Finds one of `middles` for a call between `ends`, and moves other calls if it must and may.
 pub fn make_room(edit calls: List<Call>, middles: [Size], ends: Ends, movable: Movable) -> Room? {
   proved require no_link_is_shared(calls)
@@ -77,6 +91,9 @@ pub fn make_room(edit calls: List<Call>, middles: [Size], ends: Ends, movable: M
   claim if is_direct or (may_move_any and is_possible) { result is not none }
   claim if is_direct or result is none { calls == old calls }
   claim if movable is :no_calls | :unpinned { pinned_calls_stayed(old calls, calls) }
+  claim if movable is :unpinned | :unpinned_first and can_avoid_pins(old calls, middles, ends) {
+    result is not none and pinned_calls_stayed(old calls, calls)
+  }
 
   if paths.find_open(calls, middles, ends) is some(middle) { return Room { middle, moves: [] } }
   if movable is :no_calls { return none }
@@ -103,9 +120,42 @@ fn choose_chain(
   at_exit: [Size],
   movable: Movable,
 ) -> Chain? {
+  proved require no_link_is_shared(calls)
+  proved require every a in at_entry {
+    is_free(calls, :entry, ends.entry, a) and not at_exit.has(a)
+  }
+
+  proved require every b in at_exit { is_free(calls, :exit, ends.exit, b) }
+  claim if result is some(chain) {
+    chain.makes_room(calls, ends) and chain.is_between(at_entry, at_exit)
+  }
+
+  claim if movable is :unpinned and result is some(chain) { chain.avoids_pins(calls, ends) }
+  claim if result is none and not at_entry.is_empty() and not at_exit.is_empty() {
+    movable is :unpinned and any call in calls { call.is_pinned }
+  }
+
+  claim every other: Chain {
+    if movable is not :all_calls
+        and other.is_between(at_entry, at_exit)
+        and other.avoids_pins(calls, ends) {
+      result is some(chain) and chain.avoids_pins(calls, ends)
+    }
+  }
+
   if movable is not :all_calls {
-    for a in at_entry {
-      for b in at_exit {
+    for i, a in at_entry {
+      invariant i == 0 or at_exit.is_empty() or any call in calls { call.is_pinned }
+      invariant every other: Chain {
+        not (other.is_between(at_entry[..i], at_exit) and other.avoids_pins(calls, ends))
+      }
+
+      for j, b in at_exit {
+        invariant j == 0 or any call in calls { call.is_pinned }
+        invariant every other: Chain {
+          not (other.is_between([a], at_exit[..j]) and other.avoids_pins(calls, ends))
+        }
+
         (shorter, longer) = find_both_chains(calls, ends, a, b)
         if not shorter.holds_a_pin(calls) { return shorter }
         if not longer.holds_a_pin(calls) { return longer }
@@ -120,6 +170,17 @@ fn choose_chain(
 
 // Returns the shorter chain first, or on a tie the one that starts at the exit unit.
 fn find_both_chains(calls: [Call], ends: Ends, at_entry: Size, at_exit: Size) -> (Chain, Chain) {
+  proved require no_link_is_shared(calls) and at_entry != at_exit
+  proved require is_free(calls, :entry, ends.entry, at_entry)
+  proved require is_free(calls, :exit, ends.exit, at_exit)
+  claim result.0.makes_room(calls, ends) and result.0.is_between([at_entry], [at_exit])
+  claim result.1.makes_room(calls, ends) and result.1.is_between([at_entry], [at_exit])
+  claim every other: Chain {
+    if other.is_between([at_entry], [at_exit]) and other.avoids_pins(calls, ends) {
+      result.0.avoids_pins(calls, ends) or result.1.avoids_pins(calls, ends)
+    }
+  }
+
   from_exit = find_chain(calls, ends, :exit, at_entry, at_exit)
   from_entry = find_chain(calls, ends, :entry, at_exit, at_entry)
   if from_entry.members.size < from_exit.members.size {
@@ -166,6 +227,27 @@ spec fn Chain.clears(self, calls: [Call], ends: Ends) -> Bool {
   }
 }
 
+spec fn Chain.makes_room(self, calls: [Call], ends: Ends) -> Bool {
+  @is_on_its_middles(calls) and @is_complete(calls) and @clears(calls, ends)
+}
+
+spec fn Chain.avoids_pins(self, calls: [Call], ends: Ends) -> Bool {
+  @makes_room(calls, ends) and every i in @members { not calls[i].is_pinned }
+}
+
+spec fn Chain.is_between(self, these: [Size], those: [Size]) -> Bool {
+  (these.has(@wanted) and those.has(@spare)) or (those.has(@wanted) and these.has(@spare))
+}
+
+// Whether every way to make room by the same swap has to move all of this chain's calls.
+spec fn Chain.is_forced(self, calls: [Call], ends: Ends) -> Bool {
+  every other: Chain {
+    if other.wanted == @wanted and other.spare == @spare and other.makes_room(calls, ends) {
+      every i in @members { other.members.has(i) }
+    }
+  }
+}
+
 // Follows the calls that would be displaced if the end on side `start` took its link to `wanted`.
 fn find_chain(calls: [Call], ends: Ends, start: Side, wanted: Size, spare: Size) -> Chain {
   proved require no_link_is_shared(calls) and wanted != spare
@@ -173,7 +255,7 @@ fn find_chain(calls: [Call], ends: Ends, start: Side, wanted: Size, spare: Size)
   proved require is_free(calls, start.other(), ends.unit(start.other()), wanted)
   claim terminates
   claim result.wanted == wanted and result.spare == spare and result.is_on_its_middles(calls)
-  claim result.is_complete(calls) and result.clears(calls, ends)
+  claim result.is_complete(calls) and result.clears(calls, ends) and result.is_forced(calls, ends)
 
   // The next call in the chain is the one on the link between `unit` and `middle`.
   var chain = Chain { wanted, spare, members: [] }
@@ -213,6 +295,11 @@ fn find_chain(calls: [Call], ends: Ends, start: Side, wanted: Size, spare: Size)
     invariant every i in chain.members {
       calls[i].ends.unit(start.other()) != ends.unit(start.other())
     }
+
+    // Each call has to move, because it's in the new call's way or an earlier one displaces it.
+    invariant chain.is_forced(calls, ends)
+    invariant (side == start and unit == ends.unit(start))
+      or any i in chain.members { calls[i].is_on(side, unit, chain.opposite(middle)) }
 
     // No call joins the chain twice, so it ends.
     invariant chain.members.all_distinct(i => i)
