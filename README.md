@@ -15,7 +15,9 @@ A TCP relay that carries each call through a modeled three-stage (Clos) switch. 
 
 Everything is numbered from 0. Port P dials out through entry unit P / ports-per-unit, rounded down, and is dialed through the exit unit with that number. Rearrangement starts on.
 
-`INSTRUCTORS` holds comma-separated `name:token` pairs. A token may have spaces inside it, and has to fit in a command's line. Without the setting, nobody is an instructor. Connections aren't encrypted, so keep the relay on a network that you trust. Nothing is saved across a restart. Each client takes one file descriptor, so a large switch needs a limit on open files to match.
+`INSTRUCTORS` holds comma-separated `name:token` pairs. A token may have spaces inside it, and has to fit in a command's line. Without the setting, nobody is an instructor. Connections aren't encrypted, so keep the relay on a network that you trust. Nothing is saved across a restart.
+
+The relay keeps some open files in reserve, so one for each client isn't enough. Set the hard limit on open files (`ulimit -Hn`) to at least 1.5 times the number of clients, plus 100, counting instructors and guests. **For the largest switch, a hard limit of 6,400 is enough** for all 4,096 callers and 100 others. The relay also lets in at most one client for each 512 KB of memory. A client that doesn't fit gets `bye full`.
 
 ## A first lesson
 
@@ -184,7 +186,7 @@ Only tested:
 - The order in which pairs of middle units are tried, which chain moves when all hold a pin, and that calls leaving a unit ignore pins. src/model.tests checks these too, and test/practice.py pins every call on the largest switch.
 - That `register`, `rearrange`, `fail`, `retire`, `restore` and `watch` take effect, the other replies and notices, a watcher's events, and the counts in `stats`. src/transcript.tests checks every byte that each client is sent against a plain model.
 - That the replies to `explain` and `place` say what the switch forecast and did, `explain`'s lists and reasons, `matrix`, and which error comes first. test/practice.py fills the largest switch with practice calls, and checks each against its `explain`.
-- `show`, the limits and timeouts, and `compare`'s figures. The reading rates above were measured by hand.
+- `show`, the limits and timeouts, and `compare`'s figures and refusals. test/open_files.py tries the advice on open files. The reading rates above were measured by hand.
 
 ## The files
 
