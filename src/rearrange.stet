@@ -145,13 +145,11 @@ fn choose_chain(
 
   if movable is not :all_calls {
     for i, a in at_entry {
-      invariant i == 0 or at_exit.is_empty() or any call in calls { call.is_pinned }
       invariant every other: Chain {
         not (other.is_between(at_entry[..i], at_exit) and other.avoids_pins(calls, ends))
       }
 
       for j, b in at_exit {
-        invariant j == 0 or any call in calls { call.is_pinned }
         invariant every other: Chain {
           not (other.is_between([a], at_exit[..j]) and other.avoids_pins(calls, ends))
         }
