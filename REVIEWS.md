@@ -1,5 +1,7 @@
 # Reviews
 
+What these reviews found about slow commands, echo callers, half closes, short comparisons, the limit of two chains and open files has since been mended.
+
 ## 2027-01-08, after `pin` and `unpin`
 
 One bug was found, which delays data and loses none.
