@@ -169,7 +169,7 @@ Proved of a connection (src/talk.stet and src/command.stet):
 - It runs commands, signs in, replies and takes output only as its own client. What it takes before its client leaves is handed over to be written, once and unchanged.
 - It answers only the line that it has just read, and at most once. A command that's held up is tried again, and never after it has been carried out.
 - The payload of a `send` is the rest of its line, byte for byte, and no byte but CR gets it refused.
-- When it ends, its own client leaves, and no other. All that was still waiting for that client is passed to the task that writes. That isn't proved if it crashes, or is stopped for using too much processor time or memory.
+- When it ends, its own client leaves, and no other. All that was still waiting for that client is passed to the task that writes. Neither is proved if it crashes, or is stopped for using too much processor time or memory.
 - A client becomes an instructor only after the token that it gave has been accepted. Only an instructor's `compare` is run.
 
 The compiler also checks that no other code takes output, runs a command or a comparison, makes a client leave or makes an instructor (src/main.stet). An outbox's bytes are private, so no reply or event can quote somebody's waiting data. Others can still tell that it's full, since they have to wait.

@@ -15,6 +15,7 @@ import ./traffic
 
 // These rule out other routes around the claims in talk.stet.
 claim never uses Exchange.make_instructor except [talk.sign_in]
+claim never uses talk.answer except [talk.answer_lines]
 claim never uses Exchange.run except [talk.run]
 claim never uses Exchange.take_output except [talk.send_output, talk.leave]
 claim never uses Outbox.take_all except [Exchange.take_output]

@@ -226,6 +226,9 @@ fn next_line(edit connection: Connection, client: ClientId) -> List<u8> {
       or (last Connection.read_line_or returned some(read) and read == result)
   }
 
+  claim before Connection.read_line { Connection.read_line_or never returned some(_) }
+  claim before Connection.read_line_or { Connection.read_line never called }
+
   wait_until(edit connection, client, () => has_room_for_reply(client))
   loop {
     // A shutdown only ends a read if this has been called since the latest write.
