@@ -94,26 +94,19 @@ test "a line may have 8,192 bytes, and what came before a longer one is answered
   })
 }
 
-test "a guest has five silent minutes, and an instructor any number" with scenarios {
+test "a guest has five silent minutes, and a caller or an instructor any number" with scenarios {
   with_switch(() => {
     sign_in()
-    expect send("guest", "dial 0\n") == "error not_registered\n"
+    register([0])
+    (line, refusal) = each(("dial 0", "not_registered"), ("register 0", "port_taken"))
+    expect_reply("guest", line, "error {refusal}")
     wait(295s)
     expect receive("guest") == ""
     wait(10s)
     expect_last("guest", "", "bye idle\n")
     wait(1h)
     expect send("ann", "hello\nwatch on\n") == "error bad_command\nok watch on\n"
-  })
-}
-
-test "a silent guest is disconnected, but a caller may wait" with scenarios {
-  with_switch(() => {
-    expect send("a", "register 0\n") == "ok port 0\n"
-    expect send("guest", "register 0\n") == "error port_taken\n"
-    wait(6m)
-    expect_last("guest", "", "bye idle\n")
-    expect send("a", "register 0\n") == "error already_registered\n"
+    expect_reply("p0", "register 0", "error already_registered")
   })
 }
 
@@ -190,9 +183,7 @@ test "data goes both ways, and only along its own call" with scenarios {
 
 test "a payload needn't be text" with scenarios {
   with_switch(() => {
-    register([0, 2])
-    expect send("p0", "dial 2\n") == "ok call 1 middle 0 moved 0\n"
-    expect receive("p2") == "incoming 1 from 0\n"
+    connect_0_to_2()
     payload: List<u8> = [0, 255, 27, ' ', 128]
     _ = write_bytes("p0", concat(["send 1 ", payload, "\n"]), 1s)
     expect write_bytes("p2", "", 1s).bytes() == concat(["data 1 ", payload, "\n"])
@@ -204,9 +195,7 @@ fn numbered_line(verb: Str, number: Int) -> Text { "{verb} 1 {number} {"x".repea
 // Has port 0 call port 2, which doesn't read, and send until it's held up. Returns how many lines
 // it sent, counting the one that's held.
 fn send_until_held() -> Int {
-  register([0, 2])
-  expect send("p0", "dial 2\n") == "ok call 1 middle 0 moved 0\n"
-  expect receive("p2") == "incoming 1 from 0\n"
+  connect_0_to_2()
   for number in 0..100 {
     reply = send("p0", numbered_line("send", number))
     if reply == "" { return number + 1 }
@@ -355,45 +344,59 @@ fn block_1_to_3() {
   for port in [1, 2, 4] { _ = receive("p{port}") }
 }
 
+// Sends four lines along a call in each of `directions`, as (sender, receiver), while `disturb`
+// runs. Expects each end to get its replies and its data, in order, and nothing else.
+fn race_with_data(call: Int, directions: [(Str, Str)], disturb: concurrent fn()) {
+  lines = List.filled_by(4, i => "{call} line {i}\n")
+  stream = lines.map(line => "send {line}").join("")
+  (replies, _) = simulate(
+    only: [],
+    () => tasks.all(() => tasks.map(directions, ((sender, _)) => send(sender, stream)), disturb),
+  )
+
+  var heard = Map<Text, Text>()
+  for i, (sender, _) in directions {
+    expect replies[i].count("ok sent {call}\n") == 4
+    heard[sender] = replies[i].replace("ok sent {call}\n", "")
+  }
+
+  data = lines.map(line => "data {line}").join("")
+  for (_, receiver) in directions {
+    early = heard.swap_remove(receiver) else ""
+    expect early + receive(receiver) == data
+  }
+
+  expect heard.all((_, rest) => rest == "")
+}
+
 test "data stays whole and in order while its call is moved" with scenarios {
   with_switch(() => {
     block_1_to_3()
-    lines = List.filled_by(4, i => "3 line {i}\n")
-    (_, dialed) = simulate(
-      only: [],
-      () => tasks.all(
-        () => send("p6", lines.map(line => "send {line}").join("")),
-        () => send("p1", "dial 3\n"),
-      ),
-    )
-    expect dialed == "ok call 4 middle 1 moved 1\n"
-    expect send("p6", "send 3 last\n") == "ok sent 3\n"
-    expect receive("p2") == lines.map(line => "data {line}").join("") + "data 3 last\n"
+    race_with_data(3, [("p6", "p2")], () => {
+      expect_reply("p1", "dial 3", "ok call 4 middle 1 moved 1")
+    })
+
+    expect_reply("p6", "send 3 last", "ok sent 3")
+    expect receive("p2") == "data 3 last\n"
   })
 }
 
 test "both ends' data stays in order while an instructor keeps moving their call" with scenarios {
   with_switch(() => {
     sign_in()
-    register([0, 2])
-    expect send("p0", "dial 2\n") == "ok call 1 middle 0 moved 0\n"
-    expect receive("p2") == "incoming 1 from 0\n"
-    lines = List.filled_by(4, i => "1 line {i}\n")
-    stream = lines.map(line => "send {line}").join("")
-    (at_0, at_2, instructed) = simulate(
-      only: [],
-      () => tasks.all(
-        () => send("p0", stream),
-        () => send("p2", stream),
-        () => send("ann", "fail middle 0\nrestore middle 0\nretire middle 1\n"),
-      ),
-    )
-    expect instructed.count(" moved 1 dropped 0\n") == 2
-    for received in [at_0 + receive("p0"), at_2 + receive("p2")] {
-      expect received.count("ok sent 1\n") == 4
-      expect received.replace("ok sent 1\n", "") == lines.map(line => "data {line}").join("")
-    }
+    connect_0_to_2()
+    race_with_data(1, [("p0", "p2"), ("p2", "p0")], () => {
+      replies = send("ann", "fail middle 0\nrestore middle 0\nretire middle 1\n")
+      expect replies.count(" moved 1 dropped 0\n") == 2
+    })
   })
+}
+
+// Leaves call 1 on middle unit 0, with nothing waiting for either end.
+fn connect_0_to_2() {
+  register([0, 2])
+  expect_reply("p0", "dial 2", "ok call 1 middle 0 moved 0")
+  expect receive("p2") == "incoming 1 from 0\n"
 }
 
 test "only an instructor can give instructions" with scenarios {
@@ -622,11 +625,6 @@ test "a sender that's held up hears at once that its call was dropped" with scen
   })
 }
 
-fn with_largest_switch(scenario: fn()) {
-  options = "--listen 127.0.0.1:8090 --units 64 --ports-per-unit 64 --middles 128"
-  scenarios.run(main, settings: "INSTRUCTORS=ann:{token} {options}".words().list(), scenario)
-}
-
 fn expect_ok(socket: net.Conn, line: Str) {
   socket.add("{line}\n")
   expect socket.next() is some(reply) and reply.starts_with("ok ")
@@ -656,7 +654,7 @@ fn stall_calls(count: Int, callees_watch: Bool = false) -> List<net.Conn> {
 }
 
 test "an instructor can fail a unit whose 64 calls all have a backlog" with scenarios {
-  with_largest_switch(() => {
+  with_switch(middles: 128, units: 64, ports_per_unit: 64, () => {
     sign_in()
     _stalled = stall_calls(64)
     expect send("ann", "fail entry 0\n") == "ok entry 0 failed calls 0 moved 0 dropped 64\n"
@@ -666,7 +664,7 @@ test "an instructor can fail a unit whose 64 calls all have a backlog" with scen
 // Every event here goes to 200 full outboxes.
 test "others' backlogs make no command fail, and keep no client from leaving" with scenarios {
   set_time_limit(120s)
-  with_largest_switch(() => {
+  with_switch(middles: 128, units: 64, ports_per_unit: 64, () => {
     sign_in()
     register([4000, 4001, 4002, 4003])
     _stalled = stall_calls(200, callees_watch: true)
@@ -882,11 +880,7 @@ test "a place with via needs that unit working and both its links free" with sce
 test "a place makes the moves that explain gave, within one unit too" with scenarios {
   with_switch(ports_per_unit: 4, () => {
     sign_in()
-    for i, (from, to, via) in [(4, 0, 1), (5, 6, 0), (1, 8, 0), (9, 10, 1), (11, 12, 0)] {
-      expect send("ann", "place {from} {to} via {via}\n")
-        == "ok call {i + 1} middle {via} moved 0\n"
-    }
-
+    lay_out(two_chains)
     expect send("ann", "explain 2 3\n").lines() == [
       "entry 0 free 1",
       "exit 0 free 0",
@@ -1024,22 +1018,17 @@ test "data stays whole and in order while a place and a clear move its call" wit
   with_switch(() => {
     sign_in()
     register([2, 6])
-    _ = send("ann", "place 0 4\nplace 7 1 via 0\n")
+    lay_out([(0, 4, 0), (7, 1, 0)])
     expect_reply("p6", "dial 2", "ok call 3 middle 1 moved 0")
-    _ = send("ann", "clear 2\n")
-    lines = List.filled_by(4, i => "3 line {i}\n")
-    (sent, instructed) = simulate(
-      only: [],
-      () => tasks.all(
-        () => send("p6", lines.map(line => "send {line}").join("")),
-        () => send("ann", "place 1 3\nretire middle 0\nclear all\n"),
-      ),
-    )
-    expect sent == "ok sent 3\n".repeat(4)
-    expect instructed.starts_with("ok call 4 middle 1 moved 1\n")
+    expect receive("p2") == "incoming 3 from 6\n"
+    expect_reply("ann", "clear 2", "ok clear 1")
+    race_with_data(3, [("p6", "p2")], () => {
+      replies = send("ann", "place 1 3\nretire middle 0\nclear all\n")
+      expect replies.starts_with("ok call 4 middle 1 moved 1\n")
+    })
+
     expect send("ann", "show\n")
       .ends_with("\nports 2 6\ncall 3 from 6 to 2 entry 3 middle 1 exit 1\nok show\n")
-    expect receive("p2") == "incoming 3 from 6\n" + lines.map(line => "data {line}").join("")
   })
 }
 
@@ -1091,20 +1080,13 @@ test "data stays whole and in order while instructors pin and unpin its call" wi
   with_switch(() => {
     sign_in()
     expect_reply("bob", "instructor {token}", "ok instructor")
-    register([0, 2])
-    expect_reply("p0", "dial 2", "ok call 1 middle 0 moved 0")
-    lines = List.filled_by(3, i => "1 line {i}\n")
-    replies = simulate(
-      only: [],
-      () => tasks.all(
-        () => send("p0", lines.map(line => "send {line}").join("")),
-        () => send("ann", "pin 1\n"),
-        () => send("bob", "unpin 1\npin 1\n"),
-      ),
-    )
-    expect replies == ("ok sent 1\n".repeat(3), "ok pin 1\n", "ok unpin 1\nok pin 1\n")
+    connect_0_to_2()
+    race_with_data(1, [("p0", "p2")], () => {
+      replies = tasks.all(() => send("ann", "pin 1\n"), () => send("bob", "unpin 1\npin 1\n"))
+      expect replies == ("ok pin 1\n", "ok unpin 1\nok pin 1\n")
+    })
+
     expect shown_calls("ann") == ["call 1 from 0 to 2 entry 0 middle 0 exit 1 pinned"]
-    expect receive("p2") == "incoming 1 from 0\n" + lines.map(line => "data {line}").join("")
   })
 }
 
@@ -1151,18 +1133,14 @@ test "a dial moves the chain that holds no pinned call" with scenarios {
   })
 }
 
-// For a call from port 2 to 3, one chain is calls 1 and 2, and the other is calls 3, 4 and 5.
-fn place_two_chains() {
-  for (from, to, via) in [(4, 0, 1), (5, 6, 0), (1, 8, 0), (9, 10, 1), (11, 12, 0)] {
-    expect send("ann", "place {from} {to} via {via}\n").starts_with("ok call ")
-  }
-}
+// For a call from port 2 to 3, with four ports to a unit, one chain is calls 1 and 2, and the other
+// is calls 3, 4 and 5.
+const two_chains: List<(Int, Int, Int)> = [(4, 0, 1), (5, 6, 0), (1, 8, 0), (9, 10, 1), (11, 12, 0)]
 
 test "a pin at the far end of the shorter chain makes the longer one move" with scenarios {
   with_switch(ports_per_unit: 4, () => {
     sign_in()
-    place_two_chains()
-    expect_reply("ann", "pin 2", "ok pin 2")
+    lay_out(two_chains, pins: [2])
     expect send("ann", "explain 2 3\n").lines() == [
       "entry 0 free 1",
       "exit 0 free 0",
@@ -1175,11 +1153,11 @@ test "a pin at the far end of the shorter chain makes the longer one move" with 
   })
 }
 
-test "a call is blocked if both chains hold a pinned call" with scenarios {
+test "a call is blocked if every chain holds a pinned call" with scenarios {
   with_switch(ports_per_unit: 4, () => {
     sign_in()
-    place_two_chains()
-    expect send("ann", "pin 2\npin 5\nwatch on\n") == "ok pin 2\nok pin 5\nok watch on\n"
+    lay_out(two_chains, pins: [2, 5])
+    expect_reply("ann", "watch on", "ok watch on")
     links = "entry 0 free 1 / exit 0 free 0"
     expect_reply("ann", "explain 2 3", "{links} / ok explain blocked pinned")
     expect_reply("ann", "place 2 3", "event blocked from 2 to 3 / error blocked")
@@ -1199,7 +1177,7 @@ test "a call is blocked if both chains hold a pinned call" with scenarios {
   })
 }
 
-test "while the guarantee is on, a pinned call moves if both chains hold one" with scenarios {
+test "while the guarantee is on, a pinned call moves if every chain holds one" with scenarios {
   with_switch(() => {
     sign_in()
     _ = send("ann", "place 0 4\nplace 6 2 via 1\n")
@@ -1458,8 +1436,8 @@ test "the shortest comparison that's allowed just reaches its load" (ports: Port
   })
 }
 
-fn lay_out(calls: [(Int, Int, Int)], pins: [Int]) {
-  sign_in()
+// Has Ann place these calls on an empty switch, each as (from, to, via), and pin those in `pins`.
+fn lay_out(calls: [(Int, Int, Int)], pins: [Int] = []) {
   for i, (from, to, via) in calls {
     expect_reply("ann", "place {from} {to} via {via}", "ok call {i + 1} middle {via} moved 0")
   }
@@ -1469,6 +1447,7 @@ fn lay_out(calls: [(Int, Int, Int)], pins: [Int]) {
 
 test "a place moves a chain between other middle units, to spare a pinned call" with scenarios {
   with_switch(middles: 3, ports_per_unit: 3, () => {
+    sign_in()
     lay_out([(0, 3, 0), (6, 9, 1), (7, 10, 2)], pins: [1, 2])
     expect_reply(
       "ann",
@@ -1481,6 +1460,7 @@ test "a place moves a chain between other middle units, to spare a pinned call" 
 
 test "pins block a dial only if they're in the chains of every pair" with scenarios {
   with_switch(middles: 3, ports_per_unit: 4, () => {
+    sign_in()
     lay_out([(0, 4, 0), (8, 12, 1), (9, 13, 2)], pins: [1, 2, 3])
     expect send("ann", "explain 1 14\n").ends_with("\nok explain blocked pinned\n")
     expect_reply("ann", "unpin 3", "ok unpin 3")
@@ -1492,6 +1472,7 @@ test "pins block a dial only if they're in the chains of every pair" with scenar
 
 test "pairs are tried in order, and the first one's chain moves if all are pinned" with scenarios {
   with_switch(middles: 4, ports_per_unit: 4, () => {
+    sign_in()
     lay_out([(0, 4, 0), (1, 8, 1), (9, 12, 2), (10, 13, 3)], pins: [1])
     for (id, moves) in [
       (3, "move 2 middle 1 to 2 / ok explain middle 1 moved 1"),
