@@ -178,8 +178,8 @@ The proofs stop at the libraries. They trust those to split lines, check tokens,
 
 Only tested:
 
-- That waiting output and held commands get their turn, and so that data really arrives. src/main.tests does this on a simulated network, and test/load.py with 4,096 real connections. test/notices.py checks that output flows during a `compare`.
-- That a slow reader's commands run at once, however much it's being sent, and that the relay stops reading a client that never reads. src/main.tests draws such cases, and test/streams.py has some on real sockets.
+- That waiting output and held commands get their turn, and so that data really arrives. src/scenes/ does this on a simulated network, and test/load.py with 4,096 real connections. test/notices.py checks that output flows during a `compare`.
+- That a slow reader's commands run at once, however much it's being sent, and that the relay stops reading a client that never reads. src/scenes/ draws such cases, and test/streams.py has some on real sockets.
 - That a client's last output is written and arrives, however it leaves. The same two files test this.
 - That commands work, and clients can leave, while 200 others are behind in their reading.
 - Which middle unit and which chain a call takes, that rearrangement still makes room when too few middle units work for the guarantee, that calls leave a retiring unit as soon as they can and oldest first, that a failure drops only the calls that can't move, and the moves that are reported for anything but a dial. src/model.tests checks long random runs against a plain model.

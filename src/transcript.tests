@@ -258,7 +258,7 @@ fn Model.instruct(edit self, client: ClientId, instruction: Instruction) -> Text
 fn Model.answer(edit self, client: ClientId, request: Command) -> Text {
   match (request, @people[client].port) {
     (:instruct(instruction), _) => @instruct(client, instruction)
-    (:show, _) => panic("main.tests covers show")
+    (:show, _) => panic("scenes/reports.tests covers show")
     (:explain(from, to), _) => @explain(from, to)
     (:matrix, _) => @matrix()
     (:register(_), some(_)) => "error already_registered"

@@ -2,7 +2,7 @@
 """Checks that a client gets its notices while its own command is unfinished.
 
 This runs the built server, because a `compare` takes no time on a simulated clock. Commands that
-wait for another client are tested in src/main.tests.
+wait for another client are tested in src/scenes/backlogs.tests.
 """
 import contextlib
 import os

@@ -1,7 +1,7 @@
 #!/usr/bin/env python3
 """Has one caller, A, stream to another, B, that reads more slowly, through the built server.
 
-src/main.tests draws many such cases, but only real sockets have the system's buffers and resets.
+src/scenes/slow_readers.tests draws many such cases, but only real sockets have the system's buffers and resets.
 """
 import concurrent.futures
 import contextlib

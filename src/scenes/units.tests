@@ -1,0 +1,87 @@
+// Retiring, failing and restoring units, and what a watcher sees of that.
+import server/scenarios
+import ../main { block_1_to_3, receive, register, send, sign_in, with_switch }
+
+test "a call carries on while its unit retires" with scenarios {
+  with_switch(() => {
+    sign_in()
+    register([0, 1, 2, 4])
+    expect send("p0", "dial 2\n") == "ok call 1 middle 0 moved 0\n"
+    expect send("p1", "dial 4\n") == "ok call 2 middle 1 moved 0\n"
+    expect send("ann", "retire middle 2\nretire entry 4\n") == "error no_such_unit\n".repeat(2)
+    expect send("ann", "retire middle 0\n") == "ok middle 0 retiring calls 1 moved 0 dropped 0\n"
+    expect send("p0", "send 1 before\n") == "ok sent 1\n"
+    expect send("p1", "hangup 2\ndial 4\n") == "ok hangup 2\nerror blocked\n"
+    expect send("ann", "retire middle 0\n") == "ok middle 0 retired calls 0 moved 0 dropped 0\n"
+    expect send("p0", "send 1 after\n") == "ok sent 1\n"
+    expect receive("p2") == "incoming 1 from 0\ndata 1 before\ndata 1 after\n"
+    expect send("ann", "restore middle 0\n") == "ok middle 0 working calls 0 moved 0 dropped 0\n"
+    expect send("p1", "dial 4\n") == "ok call 3 middle 0 moved 0\n"
+  })
+}
+
+test "a failure moves the calls that it can, and tells both ends of the others" with scenarios {
+  with_switch(() => {
+    sign_in()
+    register([0, 1, 2, 4, 6, 7])
+    expect send("p0", "dial 2\n") == "ok call 1 middle 0 moved 0\n"
+    expect send("p1", "dial 4\n") == "ok call 2 middle 1 moved 0\n"
+    expect send("p6", "dial 7\nsend 3 a\n") == "ok call 3 middle 0 moved 0\nok sent 3\n"
+    expect send("p0", "send 1 last\n") == "ok sent 1\n"
+    expect send("ann", "fail middle 0\n") == "ok middle 0 failed calls 0 moved 1 dropped 1\n"
+    expect send("p0", "send 1 lost\n") == "ended 1 unit_failed\nerror no_such_call\n"
+    expect receive("p2") == "incoming 1 from 0\ndata 1 last\nended 1 unit_failed\n"
+    expect send("p6", "send 3 b\n") == "ok sent 3\n"
+    expect receive("p7") == "incoming 3 from 6\ndata 3 a\ndata 3 b\n"
+
+    expect send("ann", "fail entry 0\n") == "ok entry 0 failed calls 0 moved 0 dropped 1\n"
+    expect send("p0", "dial 2\n") == "error out_of_service\n"
+    expect send("p2", "dial 0\n") == "ok call 4 middle 1 moved 0\n"
+  })
+}
+
+test "a watcher sees each move, and the end of a retirement" with scenarios {
+  with_switch(() => {
+    sign_in()
+    block_1_to_3()
+    expect send("ann", "watch on\nrearrange off\n")
+      == "ok watch on\nevent rearrange off\nok rearrange off\n"
+    _ = send("p1", "dial 3\n")
+    expect send("ann", "rearrange on\n")
+      == "event blocked from 1 to 3\nevent rearrange on\nok rearrange on\n"
+    _ = send("p1", "dial 3\n")
+    expect send("ann", "retire middle 1\n").lines() == [
+      "event moved 3 middle 1 to 0",
+      "event call 4 from 1 to 3 entry 0 middle 1 exit 1",
+      "event unit middle 1 retiring calls 1",
+      "ok middle 1 retiring calls 1 moved 0 dropped 0",
+    ]
+    _ = send("p0", "hangup 1\n")
+    _ = send("p6", "quit\n")
+    expect send("ann", "watch off\n").lines() == [
+      "event ended 1 hangup",
+      "event ended 3 disconnected",
+      "event moved 4 middle 1 to 0",
+      "event unit middle 1 retired calls 0",
+      "ok watch off",
+    ]
+    _ = send("p1", "hangup 4\n")
+    expect receive("ann") == ""
+  })
+}
+
+test "a watcher sees the calls that `rearrange on` takes off a retiring unit" with scenarios {
+  with_switch(middles: 3, () => {
+    sign_in()
+    block_1_to_3()
+    expect send("p1", "dial 3\n") == "ok call 4 middle 2 moved 0\n"
+    _ = send("ann", "rearrange off\nretire middle 2\nwatch on\n")
+    expect send("ann", "rearrange on\n").lines() == [
+      "event rearrange on",
+      "event moved 3 middle 1 to 0",
+      "event moved 4 middle 2 to 1",
+      "event unit middle 2 retired calls 0",
+      "ok rearrange on",
+    ]
+  })
+}
