@@ -1,7 +1,10 @@
 // Getting a port, what counts as a line, and the ways in which a connection ends.
+import net
 import tasks
 import server/scenarios { checkpoint, close, send_sigterm, wait }
-import ../main { expect_last, expect_reply, receive, register, send, sign_in, with_switch }
+import ../main {
+  expect_last, expect_ok, expect_reply, read_to_end, receive, register, send, sign_in, with_switch,
+}
 
 test "a port has one owner, until it leaves" with scenarios {
   with_switch(() => {
@@ -62,6 +65,30 @@ test "a line may have 8,192 bytes, and what came before a longer one is answered
       "ok sent 1\nbye line_too_long\n",
     )
     expect receive("p2") == "incoming 1 from 0\ndata 1 {payload}\nended 1 disconnected\n"
+  })
+}
+
+test "a last line that has no line end isn't run" with scenarios {
+  with_switch(() => {
+    register([2])
+    socket = net.connect("127.0.0.1", 8090)
+    for line in ["register 0", "dial 2"] { expect_ok(socket, line) }
+    socket.add("send 1 whole\nsend 1 cut")
+    Net.shutdown(socket)
+    expect read_to_end(socket) == "ok sent 1\n"
+    expect receive("p2") == "incoming 1 from 0\ndata 1 whole\nended 1 disconnected\n"
+  })
+}
+
+test "a command may have leading zeros, and extra spaces unless it's a `send`" with scenarios {
+  with_switch(() => {
+    register([0])
+    expect_reply("p7", "  register   007  ", "ok port 7")
+    expect_reply("p0", "DIAL 7", "error bad_command")
+    expect_reply("p0", "dial 7", "ok call 1 middle 0 moved 0")
+    for line in [" send 1 x", "send  1 x"] { expect_reply("p0", line, "error bad_command") }
+    expect_reply("p0", "send 01 y", "ok sent 1")
+    expect receive("p7") == "incoming 1 from 0\ndata 1 y\n"
   })
 }
 

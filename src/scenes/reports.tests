@@ -1,6 +1,6 @@
 // Asking about the switch with `show`, `matrix` and `explain`.
 import server/scenarios
-import ../main { block_1_to_3, register, send, sign_in, with_relay, with_switch }
+import ../main { block_1_to_3, expect_reply, register, send, sign_in, with_relay, with_switch }
 
 test "anyone can see the switch" with scenarios {
   with_switch(() => {
@@ -48,6 +48,21 @@ test "anyone can see the matrix, whose cells are in numerical order" with scenar
     expect send("ann", "retire middle 10\n") == "ok middle 10 retiring calls 1 moved 0 dropped 0\n"
     expect send("guest", "matrix\n").lines()
       == ["row 0: - 9,10 - -", "row 1: - - - -", "row 2: - - - -", "row 3: - - 9 -", "ok matrix"]
+  })
+}
+
+test "a switch with one unit in each stage shows its one call" with scenarios {
+  with_switch(middles: 1, units: 1, () => {
+    sign_in()
+    expect_reply("ann", "place 1 0", "ok call 1 middle 0 moved 0")
+    expect send("ann", "show\n").lines() == [
+      "switch units 1 ports_per_unit 2 middles 1 rearrange on guarantee off",
+      "unit middle 0 working calls 1",
+      "ports",
+      "call 1 from 1 to 0 entry 0 middle 0 exit 0 practice",
+      "ok show",
+    ]
+    expect_reply("ann", "matrix", "row 0: 0 / ok matrix")
   })
 }
 

@@ -1,6 +1,8 @@
 // Retiring, failing and restoring units, and what a watcher sees of that.
 import server/scenarios
-import ../main { block_1_to_3, receive, register, send, sign_in, with_switch }
+import ../main {
+  block_1_to_3, expect_reply, lay_out, receive, register, send, sign_in, with_switch,
+}
 
 test "a call carries on while its unit retires" with scenarios {
   with_switch(() => {
@@ -83,5 +85,53 @@ test "a watcher sees the calls that `rearrange on` takes off a retiring unit" wi
       "event unit middle 2 retired calls 0",
       "ok rearrange on",
     ]
+  })
+}
+
+test "a failed unit can be retired, and only a change in its state is an event" with scenarios {
+  with_switch(() => {
+    sign_in()
+    _ = send("ann", "watch on\nfail middle 1\n")
+    for (verb, state) in [("retire", "retired"), ("restore", "working")] {
+      unit = "middle 1 {state} calls 0"
+      expect_reply("ann", "{verb} middle 1", "event unit {unit} / ok {unit} moved 0 dropped 0")
+    }
+
+    expect_reply("ann", "restore middle 1", "ok middle 1 working calls 0 moved 0 dropped 0")
+  })
+}
+
+test "watching twice is like watching once, and every `rearrange` is an event" with scenarios {
+  with_switch(() => {
+    sign_in()
+    for _ in 0..2 { expect_reply("ann", "watch on", "ok watch on") }
+    expect_reply("ann", "rearrange on", "event rearrange on / ok rearrange on")
+    expect_reply("ann", "clear all", "ok clear 0")
+    expect_reply("ann", "watch off", "ok watch off")
+    expect_reply("ann", "rearrange off", "ok rearrange off")
+  })
+}
+
+test "an older practice call gets the room that a pinned callers' call needs" with scenarios {
+  with_switch(middles: 3, () => {
+    sign_in()
+    register([1, 6])
+    _ = send("ann", "retire middle 2\n")
+    lay_out([(0, 4, 0)])
+    expect_reply("p1", "dial 6", "ok call 2 middle 1 moved 0")
+    _ = send("ann", "pin 2\nretire middle 0\nretire middle 1\nwatch on\n")
+    expect send("ann", "restore middle 2\n").lines() == [
+      "event moved 1 middle 0 to 2",
+      "event unit middle 0 retired calls 0",
+      "event unit middle 2 working calls 1",
+      "ok middle 2 working calls 1 moved 1 dropped 0",
+    ]
+    expect send("ann", "fail middle 1\n").lines() == [
+      "event ended 2 unit_failed",
+      "event unit middle 1 failed calls 0",
+      "ok middle 1 failed calls 0 moved 0 dropped 1",
+    ]
+    expect receive("p1") == "ended 2 unit_failed\n"
+    expect receive("p6") == "incoming 2 from 1\nended 2 unit_failed\n"
   })
 }
