@@ -196,4 +196,5 @@ Only tested:
 | tally, traffic | counting dials, and `compare` |
 | exchange, with instructing, practice and watching | the state that connections share, and what each command does to it |
 | outbox, promises | a client's waiting output, and the terms that the exchange's claims use |
-| command, report, talk, main | reading commands, wording replies, running a connection, and starting up |
+| talk, with talk/ | one connection: reading lines, answering them, comparing, writing output and closing |
+| command, report, main | parsing commands, wording replies, and starting up |
