@@ -17,7 +17,11 @@ pub const options: listener.Options = listener.Options {
   idle_timeout: 5m,  // This is for guests, who may be people typing.
   shutdown_timeout: 4s,
   files_per_connection: 0,
-  memory_per_connection: 256 << 10,  // a full outbox, another that's being written, and replies
+
+  // This isn't a limit, and only decides how many clients are let in: one for each 512 KB of
+  // memory. A client that doesn't read can hold about 400 KB, with 192 KB in its outbox and as much
+  // being written, or more after a `show` on a large switch.
+  memory_per_connection: 256 << 10,
 
   // The longest `compare`, on the largest switch, takes about 10 s.
   //
@@ -50,30 +54,39 @@ pub fn handle_connection(edit connection: Connection, instructors: config.Tokens
   claim if succeeds or fails { WriterState.end_with called }
 
   (client, socket) = (join(), connection.socket)
-  var session: Session? = Session { client }
   with Writer = WriterState { client } {
     (failure, _) = tasks.all(
-      () => {
-        var failure: EndReason? = none
-        answer_lines(edit connection, client, instructors) catch reason { failure = reason }
-
-        // send_goodbye's line would have only two seconds to reach a slow reader.
-        goodbye = if failure == :too_long { "bye line_too_long\n" } else { "" }
-        if take session.take() is some(ending) { ending.cancel_cleanup() }
-        Writer.end_with(leave(client) + goodbye.bytes)
-        _ = discard_input(socket)
-        failure
-      },
+      () => serve_client(edit connection, client, instructors),
       () => {
         keep_sending(socket, client)
         tasks.cancel_siblings()
       },
     )
+
     connection.mark_idle()
-    if failure is some(reason) and reason is not :too_long { fail reason }
+    if failure is some(reason) { fail reason }
   }
 
   wait_for_delivery(socket)
+}
+
+// The task that reads. It returns any failure that the listener should hear of, since failing would
+// cancel the task that's still writing.
+fn serve_client(
+  edit connection: Connection,
+  client: ClientId,
+  instructors: config.Tokens,
+) -> EndReason? {
+  session = Session { client }
+  var failure: EndReason? = none, goodbye = ""
+  answer_lines(edit connection, client, instructors) catch reason {
+    // From send_goodbye, this line would have only two seconds to reach a slow reader.
+    if reason is :too_long { goodbye = "bye line_too_long\n" } else { failure = reason }
+  }
+
+  Writer.end_with(session.end() + goodbye.bytes)
+  _ = discard_input(connection.socket)
+  failure
 }
 
 // This goes on if the client has closed its sending side, since its commands are still owed.

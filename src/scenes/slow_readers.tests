@@ -142,6 +142,20 @@ test "however and whenever a receiver leaves, it gets every line that got `ok se
   })
 }
 
+test "the goodbye for a long line comes last, even after `event missed`" with scenarios {
+  with_switch(() => {
+    sign_in()
+    watcher = net.connect("127.0.0.1", 8090)
+    for line in ["instructor {token}", "watch on"] { expect_ok(watcher, line) }
+    for _ in 0..10 { _ = send("ann", "rearrange on\n".repeat(1000)) }
+    Parting.long_line.begin(watcher)
+    wait(1s)
+    output = read_to_end(watcher)
+    expect output.lines().last_items(2) is [missed, "bye line_too_long"]
+      and missed.starts_with("event missed ")
+  })
+}
+
 test "a client that leaves with a backlog frees its port at once" with scenarios {
   with_switch(() => {
     _ = with_stream(b => {

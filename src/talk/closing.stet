@@ -4,6 +4,13 @@ part of talk
 // Even if a connection's task is stopped, its Session ends its call and frees its port.
 unique type Session { client: ClientId } cleanup leave(client)
 
+// Leaves as the cleanup would, but keeps the client's last output.
+fn Session.end(take self) -> List<u8> {
+  client = @client
+  @cancel_cleanup()
+  leave(client)
+}
+
 // Returns the last of the client's output. Nothing can be sent to it after that's taken.
 fn leave(client: ClientId) -> List<u8> {
   claim before Exchange.leave(_, _, leaver) { leaver == client }
@@ -50,7 +57,6 @@ pub fn send_goodbye(socket: net.Conn, reason: listener.EndReason) {
     :full => "bye full\n"
     :draining => "bye shutting_down\n"
     :idle => "bye idle\n"
-    :too_long => return  // Its goodbye went with the last output.
-    :stopped(_) | :closed | :aborted => return
+    :stopped(_) | :too_long | :closed | :aborted => return
   })
 }
