@@ -71,8 +71,7 @@ fn sign_in(socket: net.Conn, client: ClientId, token: Str, instructors: config.T
   }
 }
 
-// While a command is held up, no more are read, which slows a sender to its receiver's pace. It's
-// also tried again after each write, since that may have told of a call's start or end.
+// While a command is held up, no more are read, which slows a sender to its receiver's pace.
 fn run(edit connection: Connection, client: ClientId, request: Command) {
   // A command is tried until it has been carried out, and never after that.
   claim before try_to_run(sender, tried) {
@@ -82,8 +81,8 @@ fn run(edit connection: Connection, client: ClientId, request: Command) {
   claim if succeeds { try_to_run returned true }
 
   while not try_to_run(client, request) {
-    writes = Writer.writes()
-    wait_until(edit connection, client, () => not is_held(client) or Writer.writes() != writes)
+    Writer.note_try()
+    wait_until(edit connection, client, () => not is_held(client) or Writer.is_retry_due())
   }
 }
 

@@ -15,9 +15,8 @@ fn next_line(edit connection: Connection, client: ClientId) -> List<u8> {
 
   wait_until(edit connection, client, () => has_room_for_reply(client))
   loop {
-    // A shutdown only ends a read if this has been called since the latest write.
     connection.mark_idle()
-    writes = Writer.writes()
+    Writer.note_idle_mark()
 
     // read_line_or has each line's output written before the next, so that watchers keep up. A run
     // of sends makes no events, and is much faster if it's written in batches.
@@ -28,7 +27,7 @@ fn next_line(edit connection: Connection, client: ClientId) -> List<u8> {
     line = connection.read_line_or(
       max_line_size,
       exchange.wake_key(client),
-      () => Writer.writes() != writes,
+      () => Writer.needs_idle_mark(),
     ) else continue
 
     return line

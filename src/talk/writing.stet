@@ -1,17 +1,40 @@
 // The task that writes out a client's outbox.
 part of talk
 
-// What the task that runs commands shares with the one that writes.
-shared port Writer = WriterState { count_write, writes, end_with, last_output }
+// What the task that reads shares with the one that writes.
+shared port Writer = WriterState {
+  report_write,
+  needs_idle_mark,
+  note_idle_mark,
+  is_retry_due,
+  note_try,
+  end_with,
+  last_output,
+}
 
-type WriterState { client: ClientId, write_count: Int = 0, last: List<u8>? = none }
+type WriterState {
+  client: ClientId,
+  wrote_since_idle_mark: Bool = false,
+  wrote_since_try: Bool = false,
+  last: List<u8>? = none,
+}
 
-fn WriterState.count_write(edit self) {
-  @write_count += 1
+fn WriterState.report_write(edit self) {
+  @wrote_since_idle_mark = true
+  @wrote_since_try = true
   exchange.wake_key(@client).wake_all()
 }
 
-fn WriterState.writes(self) -> Int { @write_count }
+// A shutdown only ends a read if the connection has been marked idle since the latest write.
+fn WriterState.needs_idle_mark(self) -> Bool { @wrote_since_idle_mark }
+
+fn WriterState.note_idle_mark(edit self) { @wrote_since_idle_mark = false }
+
+// A held command is tried again after each write, since that may have told of a call's start or
+// end.
+fn WriterState.is_retry_due(self) -> Bool { @wrote_since_try }
+
+fn WriterState.note_try(edit self) { @wrote_since_try = false }
 
 fn WriterState.end_with(edit self, take output: List<u8>) {
   @last = output
@@ -27,7 +50,7 @@ fn keep_sending(socket: net.Conn, client: ClientId) {
   while key.wait_until(() => Writer.last_output() is not none or has_output(client)) {
     if Writer.last_output() is some(output) { return write(socket, output) }
     send_output(socket, client)
-    Writer.count_write()
+    Writer.report_write()
   }
 }
 
