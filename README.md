@@ -197,4 +197,4 @@ Only tested:
 | exchange, with instructing, practice and watching | the state that connections share, and what each command does to it |
 | outbox, promises | a client's waiting output, and the terms that the exchange's claims use |
 | talk, with talk/ | one connection: reading lines, answering them, comparing, writing output and closing |
-| command, report, main | parsing commands, wording replies, and starting up |
+| command, refusal, report, main | parsing commands, the reasons for refusing them, wording replies, and starting up |

@@ -1,4 +1,4 @@
-// The lines that a client can send, and the reasons why one can be refused.
+// The lines that a client can send.
 import ./fabric { Condition }
 import ./shape { Stage, Unit }
 import ./traffic { DialCount, Percent, Trial }
@@ -27,21 +27,6 @@ pub type Instruction =
   | watch(Bool)
   | stats
   | reset_stats
-
-pub type Refusal =
-  | bad_command
-  | no_such_port
-  | no_such_unit
-  | port_taken
-  | already_registered
-  | not_registered
-  | nobody_there
-  | no_such_call
-  | not_practice
-  | wrong_token
-  | try_later
-  | not_instructor
-  | too_few_ports
 
 pub const help = """
   help for callers: register PORT, dial PORT, send CALL DATA, hangup CALL, show, quit

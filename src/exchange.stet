@@ -7,11 +7,12 @@ part instructing, practice, promises, watching
 
 import shared_state { SharedState, Table, Tx, Visitor }
 import tasks
-import ./command { Command, Instruction, Refusal }
+import ./command { Command, Instruction }
 import ./fabric { Condition, Connected, Fabric, Fallout, has_call, only_set_pin }
 import ./outbox { Outbox }
 import ./paths { Call }
 import ./rearrange { Move, pinned_calls_stayed }
+import ./refusal { Refusal }
 import ./report
 import ./shape { Shape, Stage, Unit }
 import ./tally { Comparison }
@@ -308,9 +309,19 @@ pub fn Exchange.run(edit self, edit tx: Tx, client: ClientId, request: Command) 
       and every anyone: ClientId { @output(anyone) == (old self).output(anyone) }
   }
 
-  reply = @carry_out(edit tx, client, request) catch OutboxFull(full) {
-    @clients.at_to_edit(client).held_by = full.client
-    return false
+  // These two leave a record, which failing would drop along with the rest of the change.
+  reply = @carry_out(edit tx, client, request) catch failure {
+    match failure {
+      OutboxFull(full) => {
+        @clients.at_to_edit(client).held_by = full.client
+        return false
+      }
+      Refusal(:blocked) => {
+        @record_blocked(edit tx, client, request)
+        Refusal.blocked.reply()
+      }
+      Refusal(other) => fail other
+    }
   }
 
   // The prover takes much longer without this step.
@@ -381,7 +392,7 @@ fn Exchange.dial(edit self, edit tx: Tx, client: ClientId, to: Int) -> Text {
 
   if @fabric.is_idle(from) and @fabric.is_idle(to) { @require_room(to) }
 
-  // The prover needs a long search without this step and the next.
+  // The prover needs a long search without this step.
   prove if @must_connect(client, to) {
     @fabric.is_nonblocking()
       and @fabric.is_in_service(from, to)
@@ -390,21 +401,24 @@ fn Exchange.dial(edit self, edit tx: Tx, client: ClientId, to: Int) -> Text {
       and from != to
   }
 
-  edit counts = if @fabric.rearranges { @tallies.on } else { @tallies.off }
-  connected = @fabric.edit_value(switch => switch.connect(from, to)) catch refusal {
-    if refusal is :blocked {
-      counts.add_blocked()
-      @announce_blocked(edit tx, from, to)
-    }
-
-    prove not (old self).must_connect(client, to)
-    return "error {refusal.name}"
-  }
-
-  counts.add_connected(connected.moves.size)
+  connected = @fabric.edit_value(switch => switch.connect(from, to))
+  @tallies.side(@fabric.rearranges).add_connected(connected.moves.size)
   @announce_connected(edit tx, connected)
   @tell_port(edit tx, to, "incoming {connected.call.id} from {from}")
   report.connected_reply(connected)
+}
+
+fn Exchange.record_blocked(edit self, edit tx: Tx, client: ClientId, request: Command) {
+  claim identical(@fabric, old @fabric)
+
+  match request {
+    :dial(to) => {
+      @announce_blocked(edit tx, @port_of(client), to)
+      @tallies.side(@fabric.rearranges).add_blocked()
+    }
+    :instruct(:place(from, to, _)) => @announce_blocked(edit tx, from, to)
+    else => panic("only a new call can be blocked")
+  }
 }
 
 fn Exchange.explain(self, from: Int, to: Int) -> Text {
@@ -412,8 +426,7 @@ fn Exchange.explain(self, from: Int, to: Int) -> Text {
     fail Refusal.no_such_port
   }
 
-  forecast = @fabric.value.forecast(from, to) catch refusal { return "error {refusal.name}" }
-  report.explanation(forecast)
+  report.explanation(@fabric.value.forecast(from, to))
 }
 
 // A payload crosses the switch within one change, and a call is moved within another. So nothing is

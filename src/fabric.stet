@@ -6,6 +6,7 @@ import ./rearrange {
   Movable, Move, Room, are_the_moves, can_avoid_pins, has_free_link, only_moved,
   pinned_calls_stayed,
 }
+import ./refusal { Refusal }
 import ./shape { Shape, Stage, Unit }
 
 // A retiring unit takes no new calls, and keeps its old ones until they end or can be moved.
@@ -40,8 +41,6 @@ spec fn crosses_a_failure(conditions: Map<Unit, Condition>, call: Call) -> Bool 
     or conditions.get(Unit { stage: :middle, number: call.middle }) == :failed
     or conditions.get(Unit { stage: :exit, number: call.ends.exit }) == :failed
 }
-
-pub type Refusal = own_port | in_call | busy | no_such_unit | out_of_service | blocked | link_busy
 
 // A new call, and the calls that were moved to fit it.
 pub data Connected { call: Call, moves: List<Move> }

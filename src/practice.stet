@@ -6,11 +6,7 @@ fn Exchange.place(edit self, edit tx: Tx, from: Int, to: Int, via: Int?) -> Text
   claim (old self).has_guarantee() or pinned_calls_stayed(old @fabric.calls, @fabric.calls)
 
   // It adds the call that was asked for, or else leaves the switch as it was.
-  claim if succeeds and result.starts_with("ok ") {
-    @has_placed(from, to)
-  } else {
-    identical(@fabric, old @fabric)
-  }
+  claim if succeeds { @has_placed(from, to) } else { identical(@fabric, old @fabric) }
 
   claim if via is none and (old self).are_unregistered(from, to) and (old self).must_fit(from, to) {
     succeeds and @has_placed(from, to)
@@ -25,10 +21,7 @@ fn Exchange.place(edit self, edit tx: Tx, from: Int, to: Int, via: Int?) -> Text
   connected = @fabric.edit_value(switch => match via {
     some(middle) => switch.connect_via(from, to, middle)
     none => switch.connect(from, to, is_practice: true)
-  }) catch refusal {
-    if refusal is :blocked { @announce_blocked(edit tx, from, to) }
-    return "error {refusal.name}"
-  }
+  })
 
   @announce_connected(edit tx, connected)
   report.connected_reply(connected)

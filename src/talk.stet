@@ -9,9 +9,10 @@ import tasks
 import server/auth_throttle
 import server/config
 import server/listener { Connection, EndReason }
-import ./command { Command, Refusal }
+import ./command { Command }
 import ./exchange { ClientId, Exchange, Shared }
-import ./traffic { TooFewDials, Trial }
+import ./refusal { Refusal }
+import ./traffic { Trial }
 
 pub const options: listener.Options = listener.Options {
   idle_timeout: 5m,  // This is for guests, who may be people typing.

@@ -28,6 +28,10 @@ fn Tally.line(self) -> Text {
     + " moves {@moves} longest_chain {@longest_chain}"
 }
 
+pub fn Comparison.side(self, rearranges: Bool) -> edit Tally {
+  if rearranges { @on } else { @off }
+}
+
 pub fn Comparison.lines(self) -> Text { "tally off {@off.line()}\ntally on {@on.line()}\n" }
 
 test "a tally adds up its dials" {

@@ -6,15 +6,13 @@
 // would have lasted, so what's offered next never depends on what a switch did.
 import random
 import ./fabric { Fabric }
+import ./refusal { Refusal }
 import ./tally { Comparison, Tally }
 
 pub type DialCount = Int where 1 <= it <= 100_000
 pub type Percent = Int where 1 <= it <= 100
 
 pub data Trial { dials: DialCount, load: Percent, seed: Int }
-
-// A trial that's too short to reach its load.
-pub data TooFewDials { need: Int }
 
 data Run { switch: Fabric, tally: Tally = Tally() }
 
@@ -31,14 +29,15 @@ fn Run.hang_up(edit self, port: Size) {
   if @switch.call_at(port) is some(call) { _ = @switch.release(call.id) }
 }
 
-// Uses the ports whose entry and exit units both work, and returns none if there aren't two.
-pub fn compare(switch: Fabric, trial: Trial) -> Comparison? {
+// Uses the ports whose entry and exit units both work. It takes two of those, and enough dials to
+// reach the load.
+pub fn compare(switch: Fabric, trial: Trial) -> Comparison {
   ports: List<Size> = List.filled_by(switch.shape.port_count(), port => port)
   var idle = ports.filter(port => switch.is_in_service(port, port))
-  if idle.size < 2 { return none }
+  if idle.size < 2 { fail Refusal.too_few_ports }
 
   peak_calls = max(1, idle.size * trial.load / 100 / 2)
-  if trial.dials < peak_calls { fail TooFewDials { need: peak_calls } }
+  if trial.dials < peak_calls { fail Refusal.too_few_dials(peak_calls) }
 
   var off = Run { switch: switch.empty_copy(rearranges: false) }
   var on = Run { switch: switch.empty_copy(rearranges: true) }

@@ -4,7 +4,7 @@ const trial = Trial { dials: 2000, load: 100, seed: 7 }
 
 fn with_middles(middles: Int) -> Fabric { Fabric(Shape { units: 6, ports_per_unit: 3, middles }) }
 
-fn compared(switch: Fabric) -> Comparison { compare(switch, trial) else panic("no ports") }
+fn compared(switch: Fabric) -> Comparison { compare(switch, trial) }
 
 test "with n middle units, only the switch that doesn't rearrange blocks" {
   Comparison { off, on } = compared(with_middles(3))
@@ -29,14 +29,18 @@ test "a trial leaves out the units that aren't working, and ignores the live cal
     _ = switch.set_condition(Unit { stage: :exit, number }, :retiring)
   }
 
-  expect compare(switch, trial) is none
+  expect compare(switch, trial) fails :too_few_ports
 }
 
 test "every dial is counted, on a switch of any size" {
   shape = Shape { units: each(1, 3), ports_per_unit: each(1, 2, 3), middles: each(1, 2) }
-  result = compare(Fabric(shape), Trial { dials: 50, load: each(1, 50, 100), seed: 0 })
-  expect result.map(both => (both.off.dials(), both.on.dials()))
-    == if shape.port_count() < 2 { none } else { (50, 50) }
+  short = Trial { dials: 50, load: each(1, 50, 100), seed: 0 }
+  if shape.port_count() < 2 {
+    expect compare(Fabric(shape), short) fails :too_few_ports
+  } else {
+    Comparison { off, on } = compare(Fabric(shape), short)
+    expect off.dials() == 50 and on.dials() == 50
+  }
 }
 
 // With one entry unit, each call needs a middle unit of its own, so blocking shows the peak.
@@ -44,7 +48,7 @@ test "at the peak, LOAD percent of the ports are in calls" {
   (load, calls) = each((1, 1), (9, 1), (10, 2), (25, 5), (29, 5), (50, 10), (99, 19), (100, 20))
   middles = max(1, calls - each(0, 1))
   switch = Fabric(Shape { units: 1, ports_per_unit: 40, middles })
-  both = compare(switch, Trial { dials: 200, load, seed: 3 }) else panic("no ports")
+  both = compare(switch, Trial { dials: 200, load, seed: 3 })
   expect (both.off.blocked > 0) == (middles < calls)
 }
 
@@ -52,12 +56,12 @@ test "LOAD is a share of the ports that are in service" {
   var switch = Fabric(Shape { units: 2, ports_per_unit: 20, middles: 5 })
   _ = switch.set_condition(Unit { stage: each(:entry, :exit), number: 1 }, :failed)
   load = each(50, 60)
-  both = compare(switch, Trial { dials: 200, load, seed: 3 }) else panic("no ports")
+  both = compare(switch, Trial { dials: 200, load, seed: 3 })
   expect (both.off.blocked > 0) == (load == 60)
 }
 
 test "both switches get the same traffic, so they fare alike if no call can move" (seed: Int) {
-  both = compare(with_middles(1), Trial { dials: 100, load: 80, seed }) else panic("no ports")
+  both = compare(with_middles(1), Trial { dials: 100, load: 80, seed })
   expect both.off == both.on
 }
 

@@ -310,8 +310,8 @@ fn Both.join(edit self, is_instructor: Bool) -> ClientId {
 fn Both.run(edit self, client: ClientId, request: Command) {
   var tx = Tx.for_test()
   outcome = (if @real.run(edit tx, client, request) { "done" } else { "held" }) catch refusal {
-    // The connection's task words a refusal.
-    expect "error {refusal.name}" == @model.answer(client, request)
+    // The connection's task sends a refusal's reply.
+    expect refusal.reply() == @model.answer(client, request)
     return
   }
 

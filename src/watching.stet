@@ -30,7 +30,7 @@ fn Exchange.announce_connected(edit self, edit tx: Tx, connected: Connected) {
   @announce(edit tx, report.call_line(connected.call))
 }
 
-fn Exchange.announce_blocked(edit self, edit tx: Tx, from: Size, to: Size) {
+fn Exchange.announce_blocked(edit self, edit tx: Tx, from: Int, to: Int) {
   @announce(edit tx, "blocked from {from} to {to}")
 }
 

@@ -15,7 +15,7 @@ fn answer_lines(edit connection: Connection, client: ClientId, instructors: conf
     if line.trim().is_empty() { continue }
 
     next = answer(edit connection, client, line, instructors) catch Refusal(refusal) {
-      tell(client, "error {refusal.name}")
+      tell(client, refusal.reply())
       after_refusal(refusal, is_guest(client))
     }
 

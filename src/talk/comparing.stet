@@ -7,18 +7,15 @@ fn compare(edit connection: Connection, client: ClientId, trial: Trial) {
 
   switch = shared_state.read(Shared, state => state.switch_for_trial(client))
   with Progress = TrialProgress {} {
-    (_, outcome) = tasks.all(
+    (_, comparison) = tasks.all(
       () => wait_until(edit connection, client, () => Progress.is_finished()),
       () => {
         computed = cores.compute(() => traffic.compare(switch.value, trial))
         Progress.finish(client)
         computed else fail Refusal.try_later
       },
-    ) catch TooFewDials(short) {
-      return tell(client, "error too_few_dials need {short.need}")
-    }
+    )
 
-    comparison = outcome else fail Refusal.too_few_ports
     tell(client, "{comparison.lines()}ok compare")
   }
 }
