@@ -474,6 +474,5 @@ fn Exchange.end_call(edit self, edit tx: Tx, call: Call, port: Size, reason: Str
   moves = @fabric.edit_value(switch => switch.release(call.id))
   @tell_port(edit tx, call.far_port(port), "ended {call.id} {reason}")
   @announce(edit tx, "ended {call.id} {reason}")
-  @announce_moves(edit tx, moves)
-  @announce_units(edit tx, before.value)
+  @announce_changes(edit tx, moves, before.value)
 }

@@ -86,8 +86,7 @@ fn Exchange.set_rearranging(edit self, edit tx: Tx, is_on: Bool) -> Text {
   before = @fabric
   moves = @fabric.edit_value(switch => switch.set_rearranging(is_on))
   @announce(edit tx, "rearrange {report.on_or_off(is_on)}")
-  @announce_moves(edit tx, moves)
-  @announce_units(edit tx, before.value)
+  @announce_changes(edit tx, moves, before.value)
   "ok rearrange {report.on_or_off(is_on)}"
 }
 
@@ -100,8 +99,7 @@ fn Exchange.set_condition(edit self, edit tx: Tx, unit: Unit, condition: Conditi
   before = @fabric
   Fallout { moves, dropped } = @fabric.edit_value(switch => switch.set_condition(unit, condition))
   @report_dropped(edit tx, dropped)
-  @announce_moves(edit tx, moves)
-  @announce_units(edit tx, before.value)
+  @announce_changes(edit tx, moves, before.value)
   "ok {report.unit_line(@fabric.value, unit)} moved {moves.size} dropped {dropped.size}"
 }
 

@@ -64,7 +64,6 @@ fn Exchange.report_cleared(
   before: Fabric,
 ) -> Text {
   for call in cleared { @announce(edit tx, "ended {call.id} cleared") }
-  @announce_moves(edit tx, moves)
-  @announce_units(edit tx, before)
+  @announce_changes(edit tx, moves, before)
   "ok clear {cleared.size}"
 }

@@ -34,9 +34,11 @@ fn Exchange.announce_blocked(edit self, edit tx: Tx, from: Int, to: Int) {
   @announce(edit tx, "blocked from {from} to {to}")
 }
 
-// Announces each unit whose state has changed, which includes one that has finished retiring.
-fn Exchange.announce_units(edit self, edit tx: Tx, before: Fabric) {
+// Announces these moves, and then each unit whose state isn't what it was `before`, which includes
+// one that has finished retiring.
+fn Exchange.announce_changes(edit self, edit tx: Tx, moves: [Move], before: Fabric) {
   if @watchers.is_empty() { return }
+  @announce_moves(edit tx, moves)
   for unit in before.shape.all_units() {
     if report.state_of(before, unit) != report.state_of(@fabric.value, unit) {
       @announce(edit tx, "unit {report.unit_line(@fabric.value, unit)}")
