@@ -148,7 +148,7 @@ Proved of the switch (src/fabric.stet), for every size and every order of events
 - A move changes nothing about a call but its middle unit, and always takes it to a working one.
 - A dial, a retirement or a restoration drops no call, and a hangup ends only its own. A middle unit's failure drops none if the guarantee is still on without that unit.
 
-Proved of the exchange, which carries out the commands (src/exchange.stet and src/promises.stet), for every command from every client:
+Proved of the exchange, which carries out the commands (src/exchange.stet and src/exchange/promises.stet), for every command from every client:
 
 - Data that gets `ok sent` is added, whole and once, to the output that's waiting for the other end of the sender's call, and to nobody else's. A `send` on one's own call is never refused. Once its turn has come, it waits only while the other end has 64 KB waiting.
 - Waiting output is never lost or reordered, by a move or by anything else, until its connection takes it to send, or ends. So `ok sent` doesn't mean that the data has arrived.
@@ -194,7 +194,7 @@ Only tested:
 |-|-|
 | shape, paths, rearrange, fabric | the switch: its size, its links, the chains of moves, and its calls and units |
 | tally, traffic | counting dials, and `compare` |
-| exchange, with instructing, practice and watching | the state that connections share, and what each command does to it |
-| outbox, promises | a client's waiting output, and the terms that the exchange's claims use |
+| exchange, with exchange/ | the state that connections share, and what each command does to it |
+| outbox, exchange/promises | a client's waiting output, and the terms that the exchange's claims use |
 | talk, with talk/ | one connection: reading lines, answering them, comparing, writing output and closing |
 | command, refusal, report, main | parsing commands, the reasons for refusing them, wording replies, and starting up |
