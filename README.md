@@ -195,6 +195,7 @@ Only tested:
 | shape, paths, rearrange, fabric | the switch: its size, its links, the chains of moves, and its calls and units |
 | tally, traffic | counting dials, and `compare` |
 | exchange, with exchange/ | the state that connections share, and what each command does to it |
-| outbox, exchange/promises | a client's waiting output, and the terms that the exchange's claims use |
+| exchange/promises, exchange/terms | the rules that are proved of every command, and the terms that they use |
+| outbox | a client's waiting output |
 | talk, with talk/ | one connection: reading lines, answering them, comparing, writing output and closing |
 | command, refusal, report, main | parsing commands, the reasons for refusing them, wording replies, and starting up |

@@ -4,7 +4,7 @@
 // Replies and notices all go through a client's outbox, in the same change as the thing that they
 // report. So every client hears of things in the order in which they happened.
 part exchange/calling, exchange/instructing, exchange/practice, exchange/watching
-part exchange/promises
+part exchange/promises, exchange/terms
 
 import shared_state { SharedState, Table, Tx, Visitor }
 import tasks
@@ -194,114 +194,42 @@ fn Exchange.tell_port(edit self, edit tx: Tx, port: Int, line: [u8]) {
 // Carries out a command, and puts its reply in the client's outbox. Returns false if the command is
 // held up by another client's full outbox. It then did nothing, and has to be run again.
 pub fn Exchange.run(edit self, edit tx: Tx, client: ClientId, request: Command) -> Bool {
-  // Data goes to the other end of the sender's own call, once and whole, and to nobody else.
-  claim if request is :send(id, payload) and succeeds and result {
-    (any other: ClientId { (old self).joins(id, client, other) }) and every anyone: ClientId {
-      @output(anyone)
-        == (old self).output(anyone)
-          + if anyone == client {
-            "ok sent {id}\n".bytes
-          } else if (old self).joins(id, client, anyone) {
-            data_line(id, payload)
-          } else {
-            []
-          }
-    }
+  // exchange/promises.stet spells out each of these rules.
+  spec turn = Turn {
+    before: old self,
+    client,
+    request,
+    is_done: succeeds and result,
+    is_held: succeeds and not result,
   }
 
-  // It's never refused, and it waits only while the other end is behind.
-  claim if request is :send(id, _) {
-    every other: ClientId {
-      if (old self).joins(id, client, other) {
-        succeeds and result == not (old self).is_behind(other)
-      }
-    }
-  }
+  // Data
+  claim turn.data_goes_only_to_the_other_end(self)
+  claim turn.a_send_waits_only_for_a_backlog()
 
-  // Two idle ports always connect. The dial waits only while the other end is behind.
-  claim if request is :dial(to) and (old self).must_connect(client, to) {
-    succeeds and result == not (old self).is_port_behind(to)
-  }
+  // Calls
+  claim turn.idle_ports_connect(self)
+  claim turn.either_end_can_hang_up(self)
+  claim turn.calls_last_until_ended(self)
 
-  claim if request is :dial(to) and (old self).must_connect(client, to) and succeeds and result {
-    @has_rung(client, to)
-  }
+  // Practice calls
+  claim turn.unregistered_ports_take_a_practice_call(self)
+  claim turn.only_place_starts_a_practice_call(self)
+  claim turn.an_instructor_can_clear_any_practice_call(self)
 
-  // Two idle ports that nobody has registered always take a practice call.
-  claim if request is :instruct(:place(from, to, none))
-      and (old self).must_place(client, from, to) {
-    succeeds and result and @has_placed(from, to)
-  }
+  // Pins
+  claim turn.pinning_changes_only_the_mark(self)
+  claim turn.only_the_guarantee_outranks_a_pin(self)
 
-  // There's no other way to start a practice call.
-  claim request is :instruct(:place(_, _, _) | :set_pinned(_, _))
-    or adds_no_practice(old @fabric.calls, @fabric.calls)
-
-  // An instructor can pin or unpin any call, at once. That changes nothing but the call's mark.
-  claim if request is :instruct(:set_pinned(id, is_pinned)) and (old self).is_instructor(client) {
-    only_set_pin(old @fabric.calls, @fabric.calls, id, is_pinned)
-      and @fabric.is_set_like((old @fabric).value)
-      and (succeeds and result) == any call in old @fabric.calls { call.id == id }
-  }
-
-  // It tells nobody else anything, and leaves their data alone.
-  claim if request is :instruct(:set_pinned(_, _)) {
-    every other: ClientId {
-      other == client or @output(other) == (old self).output(other)
-    }
-  }
-
-  // A new call moves no pinned call, unless the switch guarantees that it connects.
-  claim if request is :dial(_) | :instruct(:place(_, _, _)) {
-    (old self).has_guarantee() or pinned_calls_stayed(old @fabric.calls, @fabric.calls)
-  }
-
-  // An instructor can clear any practice call, at once.
-  claim every call in old @fabric.calls {
-    if request is :instruct(instruction)
-        and clears(instruction, call)
-        and (old self).is_instructor(client) {
-      succeeds and result and @has_ended(call)
-    }
-  }
-
-  // Only an instructor can change the units and settings.
-  claim (old self).is_instructor(client) or @fabric.is_set_like((old @fabric).value)
+  // Instructors' rights
+  claim turn.only_an_instructor_changes_settings(self)
   claim if request is :instruct(_) and not (old self).is_instructor(client) {
     fails :not_instructor
   }
 
-  // A call may move, but it lasts until one of its ends hangs up or one of its units is failed.
-  // Only a practice call can be cleared, and only a `pin` or an `unpin` changes a call's mark.
-  claim every call in old @fabric.calls {
-    has_call(@fabric.calls, call)
-      or (request == :hang_up(call.id) and (old self).is_party(client, call))
-      or (request is :instruct(:set_condition(unit, :failed)) and call.crosses(unit))
-      or (request is :instruct(instruction) and clears(instruction, call))
-      or (request is :instruct(:set_pinned(id, _))
-        and id == call.id
-        and (old self).is_instructor(client))
-  }
-
-  // Either end can hang up, at once.
-  claim every call in old @fabric.calls {
-    if request == :hang_up(call.id) and (old self).is_party(client, call) {
-      succeeds and result and @has_ended(call)
-    }
-  }
-
-  // Asking about the switch changes nothing, and tells nobody else anything.
-  claim if request is :explain(_, _) | :matrix {
-    identical(self, Exchange { ..old self, clients: @clients }) and every other: ClientId {
-      other == client or @output(other) == (old self).output(other)
-    }
-  }
-
-  // A command that's held up tells nobody anything, and leaves the switch alone.
-  claim if succeeds and not result {
-    identical(@fabric, old @fabric)
-      and every anyone: ClientId { @output(anyone) == (old self).output(anyone) }
-  }
+  // Commands that change nothing
+  claim turn.asking_changes_nothing(self)
+  claim turn.a_held_command_does_nothing(self)
 
   // These two leave a record, which failing would drop along with the rest of the change.
   reply = @carry_out(edit tx, client, request) catch failure {

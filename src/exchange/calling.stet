@@ -77,6 +77,10 @@ fn Exchange.send(edit self, edit tx: Tx, client: ClientId, id: Int, payload: [u8
     (old self).joins(id, client, other) and not (old self).is_behind(other)
   }
 
+  claim if any other: ClientId { (old self).joins(id, client, other) } {
+    succeeds or fails OutboxFull
+  }
+
   claim if succeeds {
     result == "ok sent {id}" and has_relayed(old self, self, client, id, payload)
   }

@@ -23,7 +23,10 @@ pub fn Exchange.switch_for_trial(self, client: ClientId) -> Frozen<Fabric> {
 }
 
 fn Exchange.instruct(edit self, edit tx: Tx, client: ClientId, instruction: Instruction) -> Text {
+  // Instructors' rights
   claim if not (old self).is_instructor(client) { fails :not_instructor }
+
+  // Calls
   claim every call in old @fabric.calls {
     has_call(@fabric.calls, call)
       or (instruction is :set_condition(unit, :failed) and call.crosses(unit))
@@ -31,19 +34,9 @@ fn Exchange.instruct(edit self, edit tx: Tx, client: ClientId, instruction: Inst
       or (instruction is :set_pinned(id, _) and id == call.id)
   }
 
-  claim if instruction is :set_pinned(id, is_pinned) and (old self).is_instructor(client) {
-    only_set_pin(old @fabric.calls, @fabric.calls, id, is_pinned)
-      and @fabric.is_set_like((old @fabric).value)
-      and succeeds == any call in old @fabric.calls { call.id == id }
-  }
-
+  // Practice calls
   claim if instruction is :place(from, to, none) and (old self).must_place(client, from, to) {
     succeeds and @has_placed(from, to)
-  }
-
-  claim if instruction is :set_pinned(_, _) { identical(@clients, old @clients) }
-  claim if instruction is :place(_, _, _) {
-    (old self).has_guarantee() or pinned_calls_stayed(old @fabric.calls, @fabric.calls)
   }
 
   claim instruction is :place(_, _, _) | :set_pinned(_, _)
@@ -52,6 +45,18 @@ fn Exchange.instruct(edit self, edit tx: Tx, client: ClientId, instruction: Inst
     if clears(instruction, call) and (old self).is_instructor(client) {
       succeeds and @has_ended(call)
     }
+  }
+
+  // Pins
+  claim if instruction is :set_pinned(id, is_pinned) and (old self).is_instructor(client) {
+    only_set_pin(old @fabric.calls, @fabric.calls, id, is_pinned)
+      and @fabric.is_set_like((old @fabric).value)
+      and succeeds == any call in old @fabric.calls { call.id == id }
+  }
+
+  claim if instruction is :set_pinned(_, _) { identical(@clients, old @clients) }
+  claim if instruction is :place(_, _, _) {
+    (old self).has_guarantee() or pinned_calls_stayed(old @fabric.calls, @fabric.calls)
   }
 
   @require_instructor(client)

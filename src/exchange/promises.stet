@@ -1,147 +1,150 @@
-// The terms in which the exchange's claims are written. None of this runs.
+// What Exchange.run promises of every command, by subject. None of this runs.
 part of exchange
 
-spec fn Exchange.is_instructor(self, client: ClientId) -> Bool {
-  @clients.get(client)?.is_instructor == true
+// One try at a command. If it's neither done nor held, it failed. In each rule, `after` is the
+// exchange as that try left it.
+spec data Turn {
+  before: Exchange,
+  client: ClientId,
+  request: Command,
+  is_done: Bool,
+  is_held: Bool,
 }
 
-spec fn Exchange.is_on(self, client: ClientId, port: Int) -> Bool {
-  @clients.get(client)?.port == port
+spec fn Turn.is_by_instructor(self) -> Bool { @before.is_instructor(@client) }
+
+spec fn Turn.hangs_up(self, call: Call) -> Bool {
+  @request == :hang_up(call.id) and @before.is_party(@client, call)
 }
 
-spec fn Exchange.is_party(self, client: ClientId, call: Call) -> Bool {
-  @is_on(client, call.from) or @is_on(client, call.to)
+spec fn Turn.keeps_settings(self, after: Exchange) -> Bool {
+  after.fabric.is_set_like(@before.fabric.value)
 }
 
-// The bytes that are waiting to be written to a client.
-spec fn Exchange.output(self, client: ClientId) -> [u8] {
-  if @clients.get(client) is some(row) { row.outbox.contents() } else { [] }
-}
-
-// Whether a client is so far behind in its reading that data and dials for it have to wait.
-spec fn Exchange.is_behind(self, client: ClientId) -> Bool { @output(client).size >= 65_536 }
-
-spec fn Exchange.is_port_behind(self, port: Int) -> Bool {
-  @owners.get(port) is some(owner) and @is_behind(owner)
-}
-
-// Whether two clients are the two ends of the call with this id.
-spec fn Exchange.joins(self, id: Int, a: ClientId, b: ClientId) -> Bool {
-  any call in @fabric.calls {
-    call.id == id
-      and ((@is_on(a, call.from) and @is_on(b, call.to))
-        or (@is_on(a, call.to) and @is_on(b, call.from)))
+spec fn Turn.tells_nobody_else(self, after: Exchange) -> Bool {
+  every other: ClientId {
+    other == @client or after.output(other) == @before.output(other)
   }
 }
 
-// Whether SPEC.md promises that this dial connects. It's written without the fabric's own tests, so
-// that a slip in one of those can't excuse itself.
-spec fn Exchange.must_connect(self, client: ClientId, to: Int) -> Bool {
-  opaque
+// Data
 
-  from = @clients.get(client)?.port else return false
-  @owners.has(to) and @must_fit(from, to)
-}
-
-// Whether it promises that this plain `place` connects.
-spec fn Exchange.must_place(self, client: ClientId, from: Int, to: Int) -> Bool {
-  opaque
-
-  @is_instructor(client) and @are_unregistered(from, to) and @must_fit(from, to)
-}
-
-spec fn Exchange.are_unregistered(self, from: Int, to: Int) -> Bool {
-  @fabric.shape.has_port(from)
-    and @fabric.shape.has_port(to)
-    and not @owners.has(from)
-    and not @owners.has(to)
-}
-
-spec fn Exchange.must_fit(self, from: Int, to: Int) -> Bool {
-  ports_per_unit = @fabric.shape.ports_per_unit
-  from != to
-    and @is_idle(from)
-    and @is_idle(to)
-    and @works(:entry, from / ports_per_unit)
-    and @works(:exit, to / ports_per_unit)
-    and @has_guarantee()
-}
-
-spec fn Exchange.has_guarantee(self) -> Bool {
-  Shape { ports_per_unit, middles, .. } = @fabric.shape
-  @fabric.rearranges
-    and range_list(0, middles).filter(middle => @works(:middle, middle)).size >= ports_per_unit
-}
-
-spec fn Exchange.is_idle(self, port: Int) -> Bool {
-  every call in @fabric.calls { call.from != port and call.to != port }
-}
-
-spec fn Exchange.works(self, stage: Stage, number: Int) -> Bool {
-  @fabric.condition(Unit { stage, number }) is :working
-}
-
-// Whether the newest call is a practice call between these ports.
-spec fn Exchange.has_placed(self, from: Int, to: Int) -> Bool {
-  @fabric.calls.last() is some(call) and call.is_practice and call.from == from and call.to == to
-}
-
-spec fn Exchange.has_ended(self, call: Call) -> Bool {
-  every other in @fabric.calls { other.id != call.id }
-}
-
-// Whether each practice call in `after` was there before.
-spec fn adds_no_practice(before: [Call], after: [Call]) -> Bool {
-  every call in after { not call.is_practice or has_call(before, call) }
-}
-
-spec fn clears(instruction: Instruction, call: Call) -> Bool {
-  call.is_practice and (instruction is :clear_all or instruction == :clear(call.id))
-}
-
-// Whether the newest call is from this client to this port, whose owner has just been told of it.
-spec fn Exchange.has_rung(self, client: ClientId, to: Int) -> Bool {
-  call = @fabric.calls.last() else return false
-  callee = @owners.get(to) else return false
-  @is_on(client, call.from)
-    and call.to == to
-    and @was_just_told(callee, "incoming {call.id} from {call.from}")
-}
-
-spec fn Exchange.was_just_told(self, client: ClientId, line: [u8]) -> Bool {
-  is_last_line(@output(client), line)
-}
-
-spec fn is_last_line(output: [u8], line: [u8]) -> Bool {
-  opaque
-
-  output.ends_with(line + ['\n'])
-}
-
-// Whether all that was waiting for a client still is, in order, and ahead of anything new.
-spec fn keeps_output(before: Exchange, after: Exchange, client: ClientId) -> Bool {
-  before.output(client).is_prefix_of(after.output(client))
-}
-
-spec fn keeps_port(before: Exchange, after: Exchange, client: ClientId) -> Bool {
-  if before.clients.get(client)?.port is some(port) { after.is_on(client, port) } else { true }
-}
-
-spec fn data_line(id: Int, payload: [u8]) -> [u8] { "data {id} ".bytes + payload + ['\n'] }
-
-// Whether the other end of the sender's call has been given this data, and nobody else anything.
-spec fn has_relayed(
-  before: Exchange,
-  after: Exchange,
-  sender: ClientId,
-  id: Int,
-  payload: [u8],
-) -> Bool {
-  not before.joins(id, sender, sender) and every anyone: ClientId {
-    if before.joins(id, sender, anyone) {
-      after.output(anyone) == before.output(anyone) + data_line(id, payload)
-    } else {
-      after.output(anyone) == before.output(anyone)
+// It goes to the other end of the sender's own call, once and whole, and to nobody else.
+spec fn Turn.data_goes_only_to_the_other_end(self, after: Exchange) -> Bool {
+  if @request is :send(id, payload) and @is_done {
+    (any other: ClientId { @before.joins(id, @client, other) }) and every anyone: ClientId {
+      after.output(anyone)
+        == @before.output(anyone)
+          + if anyone == @client {
+            "ok sent {id}\n".bytes
+          } else if @before.joins(id, @client, anyone) {
+            data_line(id, payload)
+          } else {
+            []
+          }
     }
+  }
+}
+
+// It's never refused, and it waits only while the other end is behind.
+spec fn Turn.a_send_waits_only_for_a_backlog(self) -> Bool {
+  if @request is :send(id, _) {
+    every other: ClientId {
+      if @before.joins(id, @client, other) {
+        if @before.is_behind(other) { @is_held } else { @is_done }
+      }
+    }
+  }
+}
+
+// Calls
+
+// The dial waits only while the other end is behind.
+spec fn Turn.idle_ports_connect(self, after: Exchange) -> Bool {
+  if @request is :dial(to) and @before.must_connect(@client, to) {
+    if @before.is_port_behind(to) { @is_held } else { @is_done and after.has_rung(@client, to) }
+  }
+}
+
+spec fn Turn.either_end_can_hang_up(self, after: Exchange) -> Bool {
+  every call in @before.fabric.calls {
+    if @hangs_up(call) { @is_done and after.has_ended(call) }
+  }
+}
+
+// A call may move, but it lasts until one of its ends hangs up or one of its units is failed.
+// Only a practice call can be cleared, and only a `pin` or an `unpin` changes a call's mark.
+spec fn Turn.calls_last_until_ended(self, after: Exchange) -> Bool {
+  every call in @before.fabric.calls {
+    has_call(after.fabric.calls, call)
+      or @hangs_up(call)
+      or (@request is :instruct(:set_condition(unit, :failed)) and call.crosses(unit))
+      or (@request is :instruct(instruction) and clears(instruction, call))
+      or (@request is :instruct(:set_pinned(id, _)) and id == call.id and @is_by_instructor())
+  }
+}
+
+// Practice calls
+
+spec fn Turn.unregistered_ports_take_a_practice_call(self, after: Exchange) -> Bool {
+  if @request is :instruct(:place(from, to, none)) and @before.must_place(@client, from, to) {
+    @is_done and after.has_placed(from, to)
+  }
+}
+
+spec fn Turn.only_place_starts_a_practice_call(self, after: Exchange) -> Bool {
+  @request is :instruct(:place(_, _, _) | :set_pinned(_, _))
+    or adds_no_practice(@before.fabric.calls, after.fabric.calls)
+}
+
+spec fn Turn.an_instructor_can_clear_any_practice_call(self, after: Exchange) -> Bool {
+  every call in @before.fabric.calls {
+    if @request is :instruct(instruction) and clears(instruction, call) and @is_by_instructor() {
+      @is_done and after.has_ended(call)
+    }
+  }
+}
+
+// Pins
+
+// An instructor can pin or unpin any call, at once. Nobody else is told, and their data is left
+// alone.
+spec fn Turn.pinning_changes_only_the_mark(self, after: Exchange) -> Bool {
+  if @request is :instruct(:set_pinned(id, is_pinned)) {
+    @tells_nobody_else(after)
+      and if @is_by_instructor() {
+        only_set_pin(@before.fabric.calls, after.fabric.calls, id, is_pinned)
+          and @keeps_settings(after)
+          and @is_done == any call in @before.fabric.calls { call.id == id }
+      }
+  }
+}
+
+// A new call moves no pinned call, unless the switch guarantees that it connects.
+spec fn Turn.only_the_guarantee_outranks_a_pin(self, after: Exchange) -> Bool {
+  if @request is :dial(_) | :instruct(:place(_, _, _)) {
+    @before.has_guarantee() or pinned_calls_stayed(@before.fabric.calls, after.fabric.calls)
+  }
+}
+
+// Instructors' rights
+
+// The settings are the units' conditions, and whether rearrangement is on.
+spec fn Turn.only_an_instructor_changes_settings(self, after: Exchange) -> Bool {
+  @is_by_instructor() or @keeps_settings(after)
+}
+
+// Commands that change nothing
+
+spec fn Turn.asking_changes_nothing(self, after: Exchange) -> Bool {
+  if @request is :explain(_, _) | :matrix {
+    identical(after, Exchange { ..@before, clients: after.clients }) and @tells_nobody_else(after)
+  }
+}
+
+spec fn Turn.a_held_command_does_nothing(self, after: Exchange) -> Bool {
+  if @is_held {
+    identical(after.fabric, @before.fabric)
+      and every anyone: ClientId { after.output(anyone) == @before.output(anyone) }
   }
 }
