@@ -193,6 +193,7 @@ Only tested:
 | In src/ | |
 |-|-|
 | shape, paths, rearrange, fabric | the switch: its size, its links, the chains of moves, and its calls and units |
+| rearrange/terms, proofs/ | the terms that the claims about moves use, and the reasoning behind the longer proofs |
 | tally, traffic | counting dials, and `compare` |
 | exchange, with exchange/ | the state that connections share, and what each command does to it |
 | exchange/promises, exchange/terms | the rules that are proved of every command, and the terms that they use |
