@@ -78,29 +78,42 @@ fn Model.has_enough_middles(self) -> Bool {
   @shape.all_units().count(unit => unit.stage is :middle and @works(unit)) >= @shape.ports_per_unit
 }
 
-// Puts a call that fits on the middle unit that it should get, and moves the calls that should
-// move. Pins count only against a new call.
-fn Model.place(edit self, id: Int, route: Route) {
-  (entry, exit) = (@units_of(route)[0], @units_of(route)[2])
-  (at_entry, at_exit) = (@free_links(entry), @free_links(exit))
-  if at_entry.filter(middle => at_exit.has(middle)).min() is some(middle) {
-    @routes[id] = Route { ..route, middle }
-    return
-  }
+fn Model.first_pair(self, route: Route) -> (Int, Int) {
+  (@free_links(@units_of(route)[0])[0], @free_links(@units_of(route)[2])[0])
+}
 
-  first_pair = (at_entry[0], at_exit[0])
-  (a, b) = if @routes.has(id) { first_pair } else { @unpinned_pair(route) else first_pair }
-  if (a, b) != first_pair { @later_pairs += 1 }
-  (from_entry, from_exit) = (@chain_from(entry, a, b), @chain_from(exit, a, b))
-  var takes_entry = from_entry.size < from_exit.size
-  if not @routes.has(id) and @holds_a_pin(from_entry) != @holds_a_pin(from_exit) {
-    if takes_entry != @holds_a_pin(from_exit) { @detours += 1 }
-    takes_entry = @holds_a_pin(from_exit)
-  }
+// Returns a call's entry and exit units, beginning with the one whose chain is shorter, or on a tie
+// the exit unit.
+fn Model.ends_by_chain(self, route: Route, a: Int, b: Int) -> List<Unit> {
+  [@units_of(route)[2], @units_of(route)[0]].sorted_by(unit => @chain_from(unit, a, b).size)
+}
 
-  (chain, middle) = if takes_entry { (from_entry, b) } else { (from_exit, a) }
-  for member in chain { @routes[member].middle = a + b - @routes[member].middle }
-  @routes[id] = Route { ..route, middle }
+// Returns the middle unit that this frees, given that `a` was free at the entry and `b` at the
+// exit.
+fn Model.swap_chain_from(edit self, unit: Unit, a: Int, b: Int) -> Int {
+  for id in @chain_from(unit, a, b) { @routes[id].middle = a + b - @routes[id].middle }
+  if unit.stage is :entry { b } else { a }
+}
+
+// For a call that fits, this moves the calls that should move, and returns its middle unit.
+fn Model.make_room_ignoring_pins(edit self, route: Route) -> Int {
+  (at_entry, at_exit) = (@free_links(@units_of(route)[0]), @free_links(@units_of(route)[2]))
+  if at_entry.filter(middle => at_exit.has(middle)).min() is some(middle) { return middle }
+
+  (a, b) = @first_pair(route)
+  @swap_chain_from(@ends_by_chain(route, a, b)[0], a, b)
+}
+
+// Pins count only against a new call, and only if some chain avoids them.
+fn Model.make_room_for_new_call(edit self, route: Route) -> Int {
+  if @fit(route) is :direct { return @make_room_ignoring_pins(route) }
+  (a, b) = @unpinned_pair(route) else return @make_room_ignoring_pins(route)
+  if (a, b) != @first_pair(route) { @later_pairs += 1 }
+
+  ends = @ends_by_chain(route, a, b)
+  if not @holds_a_pin(@chain_from(ends[0], a, b)) { return @swap_chain_from(ends[0], a, b) }
+  @detours += 1
+  @swap_chain_from(ends[1], a, b)
 }
 
 // Returns where the calls should be once they've left the units that aren't working, oldest first.
@@ -109,7 +122,8 @@ fn Model.evacuated(self) -> Model {
   for id in @routes.keys().sorted() {
     route = after.routes[id]
     if not @works(@units_of(route)[1]) and after.fit(route) is not :blocked {
-      after.place(id, route)
+      middle = after.make_room_ignoring_pins(route)
+      after.routes[id].middle = middle
     }
   }
 
@@ -169,7 +183,8 @@ fn Model.dial(edit self, edit switch: Fabric, from: Size, to: Size) {
   expect connected.moves.is_empty() == (fit is :direct)
   @longest_chain = max(@longest_chain, connected.moves.size)
   var expected = copy self
-  expected.place(connected.call.id, wanted)
+  middle = expected.make_room_for_new_call(wanted)
+  expected.routes[connected.call.id] = Route { from, to, middle }
   (@detours, @later_pairs) = (expected.detours, expected.later_pairs)
   @apply(connected.moves)
   @routes[connected.call.id] = Route { from, to, middle: connected.call.middle }
