@@ -264,98 +264,88 @@ fn Model.check(self, switch: Fabric) {
   }
 }
 
-// Takes random steps, of which about `percent_instructed` change the units and settings.
-fn walk(
-  shape: Shape,
-  seed: Int,
-  steps: Int,
-  percent_instructed: Int,
-  has_practice: Bool = false,
-  has_pins: Bool = false,
-) -> Model {
-  var switch = Fabric(shape), model = Model { shape }, rng = random.new(seed)
-  for _ in 0..steps {
-    if rng.below(100) < percent_instructed {
-      instruct(edit model, edit switch, edit rng)
-    } else if has_pins and rng.below(6) == 0 and rng.choice(model.routes.keys()) is some(id) {
-      model.set_pinned(edit switch, id, rng.below(2) == 0)
-    } else if has_practice and rng.below(2) == 0 {
-      practice(edit model, edit switch, edit rng)
-    } else if rng.below(12) == 0 and rng.choice(model.routes.keys()) is some(id) {
-      model.hang_up(edit switch, id)
-    } else {
-      model.dial(edit switch, rng.below(shape.port_count()), rng.below(shape.port_count()))
-    }
+// Each column is a mix of steps, and says how many in 1,000 are of each kind.
+table Step      | calls: Int | calm: Int | stormy: Int | practice: Int | pins: Int | everything: Int {
+  dial          | 917        | 843       | 642         | 390           | 764       | 325
+  hang_up       | 83         | 77        | 58          | 35            | 69        | 29
+  rearrange     | 0          | 20        | 75          | 38            | 0         | 38
+  set_condition | 0          | 60        | 225         | 112           | 0         | 112
+  place_via     | 0          | 0         | 0           | 404           | 0         | 336
+  clear_all     | 0          | 0         | 0           | 21            | 0         | 18
+  set_pinned    | 0          | 0         | 0           | 0             | 167       | 142
+}
 
+fn walk(shape: Shape, seed: Int, steps: Int, mix: fn(Step) -> Int) -> Model {
+  var switch = Fabric(shape), model = Model { shape }, rng = random.new(seed)
+  weights = Step.all.map(step => F64(mix(step)))
+  for _ in 0..steps {
+    step = Step.all[rng.weighted(weights) else panic("the mix is empty")]
+    model.take_step(edit switch, edit rng, step)
     model.check(switch)
   }
 
   model
 }
 
-fn practice(edit model: Model, edit switch: Fabric, edit rng: random.Rng) {
-  if rng.below(20) == 0 { return model.clear_all(edit switch) }
+fn Model.take_step(edit self, edit switch: Fabric, edit rng: random.Rng, step: Step) {
+  (from, to) = (rng.below(@shape.port_count()), rng.below(@shape.port_count()))
 
-  (from, to) = (rng.below(model.shape.port_count()), rng.below(model.shape.port_count()))
-  model.place_via(edit switch, from, to, rng.below(model.shape.middles + 1))
-}
-
-fn instruct(edit model: Model, edit switch: Fabric, edit rng: random.Rng) {
-  if rng.below(4) == 0 {
-    model.rearranges = not model.rearranges
-    return model.evacuate(switch.set_rearranging(model.rearranges))
+  // A step that needs a call becomes a dial if there's none.
+  match (step, rng.choice(@routes.keys())) {
+    (:dial, _) | (:hang_up | :set_pinned, none) => @dial(edit switch, from, to)
+    (:hang_up, some(id)) => @hang_up(edit switch, id)
+    (:set_pinned, some(id)) => @set_pinned(edit switch, id, rng.below(2) == 0)
+    (:place_via, _) => @place_via(edit switch, from, to, rng.below(@shape.middles + 1))
+    (:clear_all, _) => @clear_all(edit switch)
+    (:rearrange, _) => {
+      @rearranges = not @rearranges
+      @evacuate(switch.set_rearranging(@rearranges))
+    }
+    (:set_condition, _) => {
+      stages: List<Stage> = [:entry, :middle, :middle, :middle, :exit]
+      conditions: List<Condition> = [:working, :working, :working, :retiring, :failed]
+      stage = stages[rng.below(stages.size)]
+      unit = Unit { stage, number: rng.below(@shape.units_in(stage)) }
+      @set_condition(edit switch, unit, conditions[rng.below(conditions.size)])
+    }
   }
-
-  stages: List<Stage> = [:entry, :middle, :middle, :middle, :exit]
-  conditions: List<Condition> = [:working, :working, :working, :retiring, :failed]
-  stage = stages[rng.below(stages.size)]
-  unit = Unit { stage, number: rng.below(model.shape.units_in(stage)) }
-  model.set_condition(edit switch, unit, conditions[rng.below(conditions.size)])
 }
 
 test "the fabric follows the rules, whatever an instructor does" {
   shape = Shape { units: each(1, 3, 6), ports_per_unit: each(1, 2, 4), middles: each(1, 2, 3, 5) }
-  _ = walk(shape, seed: shape.port_count() + shape.middles, steps: 1500, percent_instructed: 8)
+  _ = walk(shape, seed: shape.port_count() + shape.middles, steps: 1500, step => step.calm)
 }
 
 test "the fabric follows the rules while units come and go quickly" (seed: Int) {
-  _ = walk(
-    Shape { units: 4, ports_per_unit: 4, middles: 4 },
-    seed,
-    steps: 400,
-    percent_instructed: 30,
-  )
+  shape = Shape { units: 4, ports_per_unit: 4, middles: 4 }
+  _ = walk(shape, seed, steps: 400, step => step.stormy)
 }
 
 test "a crowded switch needs long chains, and reports them rightly" {
-  model = walk(
-    Shape { units: 12, ports_per_unit: 6, middles: 3 },
-    seed: 1,
-    steps: 6000,
-    percent_instructed: 0,
-  )
+  shape = Shape { units: 12, ports_per_unit: 6, middles: 3 }
+  model = walk(shape, seed: 1, steps: 6000, step => step.calls)
   expect model.longest_chain >= 4
 }
 
 test "a chain starts from the lowest of several free middle units" {
   shape = Shape { units: 4, ports_per_unit: 12, middles: each(5, 6, 7) }
-  model = walk(shape, seed: 2, steps: 2000, percent_instructed: 0)
+  model = walk(shape, seed: 2, steps: 2000, step => step.calls)
   expect model.longest_chain > 0
 }
 
 test "the fabric follows the rules among practice calls" (seed: Int) {
   shape = Shape { units: 4, ports_per_unit: 4, middles: 4 }
-  _ = walk(shape, seed, steps: 400, percent_instructed: 15, has_practice: true)
+  _ = walk(shape, seed, steps: 400, step => step.practice)
 }
 
 test "the fabric follows the rules among pinned calls" (seed: Int) {
   shape = Shape { units: 6, ports_per_unit: 3, middles: 4 }
-  _ = walk(shape, seed, steps: 400, percent_instructed: 15, has_practice: true, has_pins: true)
+  _ = walk(shape, seed, steps: 400, step => step.everything)
 }
 
 test "a crowded switch works around its pins" {
   shape = Shape { units: 12, ports_per_unit: each(3, 6), middles: 3 }
-  model = walk(shape, seed: 1, steps: 20_000, percent_instructed: 0, has_pins: true)
+  model = walk(shape, seed: 1, steps: 20_000, step => step.pins)
   expect model.detours > 0 and model.pinned_in > 0 and model.later_pairs > 0
 }
 
