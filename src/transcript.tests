@@ -344,28 +344,104 @@ fn Both.leave(edit self, client: ClientId) {
   @model.release_held(client)
 }
 
-// Most commands suit the client's state, so that the switch stays busy.
-fn random_command(edit rng: random.Rng, switch: Fabric, person: Person) -> Command {
+// What a run is about. Each has the commands of the one before it too.
+type Mix = calls | practice | pins
+
+// For each mix, how many commands in 10,000 are of each kind, as (an instructor's, anyone else's).
+// A `phone` command is one of those in the next table.
+table Kind    | calls: (Int, Int) | practice: (Int, Int) | pins: (Int, Int) {
+  phone       | (4331, 8229)      | (2166, 7816)         | (1622, 7622)
+  explain     | (619, 1176)       | (309, 1117)          | (232, 1089)
+  matrix      | (50, 95)          | (25, 90)             | (19, 88)
+  rearrange   | (500, 50)         | (250, 48)            | (188, 46)
+  watch       | (375, 38)         | (188, 36)            | (141, 35)
+  stats       | (250, 25)         | (125, 24)            | (94, 23)
+  reset_stats | (125, 12)         | (62, 12)             | (47, 12)
+  fail_unit   | (125, 12)         | (62, 12)             | (47, 12)
+  retire      | (250, 25)         | (125, 24)            | (94, 23)
+  restore     | (3375, 338)       | (1688, 321)          | (1266, 313)
+  place       | (0, 0)            | (3900, 390)          | (2925, 380)
+  clear       | (0, 0)            | (975, 98)            | (731, 95)
+  clear_all   | (0, 0)            | (125, 12)            | (94, 12)
+  set_pinned  | (0, 0)            | (0, 0)               | (2500, 250)
+}
+
+// How many `phone` commands in 48 are of each kind. Most suit the client's state, so that the
+// switch stays busy.
+table Phone | unregistered: Int | idle: Int | in_call: Int {
+  register  | 43                | 1         | 8
+  dial      | 1                 | 43        | 8
+  send      | 3                 | 3         | 24
+  hang_up   | 1                 | 1         | 8
+}
+
+fn Kind.weight(self, mix: Mix, person: Person) -> Int {
+  (for_instructor, for_others) = match mix {
+    :calls => @calls
+    :practice => @practice
+    :pins => @pins
+  }
+
+  if person.is_instructor { for_instructor } else { for_others }
+}
+
+fn Phone.weight(self, switch: Fabric, person: Person) -> Int {
+  port = person.port else return @unregistered
+  if switch.is_idle(port) { @idle } else { @in_call }
+}
+
+fn draw<T: Copy>(edit rng: random.Rng, choices: [T], weight: fn(T) -> Int) -> T {
+  weights = choices.map(choice => F64(weight(choice)))
+  choices[rng.weighted(weights) else panic("there's nothing to draw")]
+}
+
+fn random_command(edit rng: random.Rng, mix: Mix, switch: Fabric, person: Person) -> Command {
+  shape = switch.shape
+  match draw(edit rng, Kind.all, kind => kind.weight(mix, person)) {
+    :phone => random_phone_command(edit rng, switch, person)
+    :explain => :explain(random_port(edit rng, switch), rng.below(shape.port_count() + 1))
+    :matrix => :matrix
+    :rearrange => :instruct(:rearrange(rng.below(4) != 0))
+    :watch => :instruct(:watch(rng.below(4) != 0))
+    :stats => :instruct(:stats)
+    :reset_stats => :instruct(:reset_stats)
+    :fail_unit => :instruct(:set_condition(random_unit(edit rng, shape), :failed))
+    :retire => :instruct(:set_condition(random_unit(edit rng, shape), :retiring))
+    :restore => :instruct(:set_condition(random_unit(edit rng, shape), :working))
+    :place => {
+      via: Int? = if rng.below(2) == 0 { rng.below(shape.middles + 1) } else { none }
+      :instruct(:place(random_port(edit rng, switch), random_port(edit rng, switch), via))
+    }
+    :clear => :instruct(:clear(random_call_id(edit rng, switch)))
+    :clear_all => :instruct(:clear_all)
+    :set_pinned => :instruct(:set_pinned(random_call_id(edit rng, switch), rng.below(4) != 0))
+  }
+}
+
+fn random_phone_command(edit rng: random.Rng, switch: Fabric, person: Person) -> Command {
   port = rng.below(switch.shape.port_count() + 1)
   own_id = switch.call_at(person.port else -1)?.id else 0
   id = if rng.below(8) == 0 { rng.choice(switch.calls)?.id else 1 } else { own_id }
-  padding = " ".repeat(if rng.below(3) == 0 { 30_000 } else { rng.below(3) })
-  if rng.below(if person.is_instructor { 2 } else { 20 }) == 0 {
-    return :instruct(random_instruction(edit rng, switch.shape))
+  match draw(edit rng, Phone.all, kind => kind.weight(switch, person)) {
+    :register => :register(port)
+    :dial => :dial(port)
+    :send => {
+      padding = " ".repeat(if rng.below(3) == 0 { 30_000 } else { rng.below(3) })
+      :send(id, " {rng.below(1000)}{padding}".bytes)
+    }
+    :hang_up => :hang_up(id)
   }
+}
 
-  if rng.below(100) == 0 { return :matrix }
-  if rng.below(8) == 0 { return :explain(random_port(edit rng, switch), port) }
+// This is a call's id, or the one after it, which may not be in use.
+fn random_call_id(edit rng: random.Rng, switch: Fabric) -> Int {
+  (rng.choice(switch.calls)?.id else 0) + rng.below(2)
+}
 
-  is_sensible = rng.below(8) != 0
-  if is_sensible and person.port is none { return :register(port) }
-  if is_sensible and own_id == 0 { return :dial(port) }
-  match rng.below(6) {
-    0 => :register(port)
-    1 => :dial(port)
-    2..=4 => :send(id, " {rng.below(1000)}{padding}".bytes)
-    else => :hang_up(id)
-  }
+// This is usually a middle unit, and sometimes one that doesn't exist.
+fn random_unit(edit rng: random.Rng, shape: Shape) -> Unit {
+  stage = draw(edit rng, Stage.all, stage => if stage is :middle { 6 } else { 1 })
+  Unit { stage, number: rng.below(shape.units_in(stage) + 1) }
 }
 
 // This is usually an idle port, and sometimes one that doesn't exist.
@@ -375,70 +451,52 @@ fn random_port(edit rng: random.Rng, switch: Fabric) -> Int {
   suitable[rng.below(suitable.size)]
 }
 
-fn random_instruction(edit rng: random.Rng, shape: Shape) -> Instruction {
-  stage: Stage = match rng.below(8) {
-    0 => :entry
-    1 => :exit
-    else => :middle
-  }
-
-  unit = Unit { stage, number: rng.below(shape.units_in(stage) + 1) }
-  match rng.below(40) {
-    0..=3 => :rearrange(rng.below(4) != 0)
-    4..=6 => :watch(rng.below(4) != 0)
-    7..=8 => :stats
-    9 => :reset_stats
-    10 => :set_condition(unit, :failed)
-    11..=12 => :set_condition(unit, :retiring)
-    else => :set_condition(unit, :working)
+fn Both.gather_clients(edit self, mix: Mix) {
+  ports = @model.switch.shape.port_count()
+  if mix is :calls {
+    for i in 0..ports + 3 {
+      client = @join(is_instructor: i % 4 == 0)
+      @run(client, :register(i))
+    }
+  } else {
+    // Most ports are left unregistered, so that practice calls can crowd the switch.
+    for i in 0..ports / 3 + 1 { _ = @join(is_instructor: i % 2 == 0) }
   }
 }
 
-fn Both.take_turns(
-  edit self,
-  edit rng: random.Rng,
-  steps: Int,
-  choose: fn(edit random.Rng, Fabric, Person) -> Command,
-) {
-  for _ in 0..steps {
-    client = rng.choice(@model.people.keys()) else panic("everybody left")
-    match rng.below(100) {
-      0 => {
-        @leave(client)
-        _ = @join(is_instructor: rng.below(3) == 0)
-      }
-      1..=10 => @read(client)
-      else => @run(client, choose(edit rng, @model.switch, @model.people[client]))
+fn Both.take_turn(edit self, edit rng: random.Rng, mix: Mix) {
+  client = rng.choice(@model.people.keys()) else panic("everybody left")
+  match rng.below(100) {
+    0 => {
+      @leave(client)
+      _ = @join(is_instructor: rng.below(3) == 0)
     }
-
-    for other, person in @model.people {
-      expect @real.has_output(other) == not person.output.is_empty()
-      expect @real.is_held(other) == (person.held_by is not none)
-      expect @real.is_guest(other) == (person.port is none and not person.is_instructor)
-    }
+    1..=10 => @read(client)
+    else => @run(client, random_command(edit rng, mix, @model.switch, @model.people[client]))
   }
 
-  for client in @model.people.keys() { @read(client) }
+  for other, person in @model.people {
+    expect @real.has_output(other) == not person.output.is_empty()
+    expect @real.is_held(other) == (person.held_by is not none)
+    expect @real.is_guest(other) == (person.port is none and not person.is_instructor)
+  }
 }
 
-fn walk(shape: Shape, seed: Int, steps: Int) -> Both {
+fn walk(mix: Mix, shape: Shape, seed: Int, steps: Int) -> Both {
   var both = Both { real: Exchange(shape), model: Model { switch: Fabric(shape) } }
   var rng = random.new(seed)
-  for i in 0..shape.port_count() + 3 {
-    client = both.join(is_instructor: i % 4 == 0)
-    both.run(client, :register(i))
-  }
-
-  both.take_turns(edit rng, steps, random_command)
+  both.gather_clients(mix)
+  for _ in 0..steps { both.take_turn(edit rng, mix) }
+  for client in both.model.people.keys() { both.read(client) }
   both
 }
 
 test "every client is sent just what it should be" (seed: Int) {
-  _ = walk(Shape { units: 3, ports_per_unit: 2, middles: 2 }, seed, steps: 400)
+  _ = walk(:calls, Shape { units: 3, ports_per_unit: 2, middles: 2 }, seed, steps: 400)
 }
 
 test "every client is sent just what it should be, in a long run with every kind of notice" {
-  both = walk(Shape { units: 12, ports_per_unit: 4, middles: 3 }, seed: 1, steps: 40_000)
+  both = walk(:calls, Shape { units: 12, ports_per_unit: 4, middles: 3 }, seed: 1, steps: 40_000)
   expect both.holds > 0
   for part in [
     "data ", "incoming ", " hangup", " disconnected", " unit_failed", "event moved ",
@@ -449,50 +507,12 @@ test "every client is sent just what it should be, in a long run with every kind
   }
 }
 
-// Most ports are left unregistered, so that practice calls can crowd the switch.
-fn lesson(
-  shape: Shape,
-  seed: Int,
-  steps: Int,
-  choose: fn(edit random.Rng, Fabric, Person) -> Command,
-) -> Both {
-  var both = Both { real: Exchange(shape), model: Model { switch: Fabric(shape) } }
-  var rng = random.new(seed)
-  for i in 0..shape.port_count() / 3 + 1 { _ = both.join(is_instructor: i % 2 == 0) }
-  both.take_turns(edit rng, steps, choose)
-  both
-}
-
-fn random_lesson_command(edit rng: random.Rng, switch: Fabric, person: Person) -> Command {
-  if rng.below(if person.is_instructor { 2 } else { 20 }) != 0 {
-    return random_command(edit rng, switch, person)
-  }
-
-  if rng.below(40) == 0 { return :instruct(:clear_all) }
-  if rng.below(5) == 0 {
-    return :instruct(:clear((rng.choice(switch.calls)?.id else 0) + rng.below(2)))
-  }
-
-  via: Int? = if rng.below(2) == 0 { rng.below(switch.shape.middles + 1) } else { none }
-  :instruct(:place(random_port(edit rng, switch), random_port(edit rng, switch), via))
-}
-
 test "every client is sent just what it should be, among practice calls" (seed: Int) {
-  _ = lesson(
-    Shape { units: 3, ports_per_unit: 3, middles: 3 },
-    seed,
-    steps: 300,
-    random_lesson_command,
-  )
+  _ = walk(:practice, Shape { units: 3, ports_per_unit: 3, middles: 3 }, seed, steps: 300)
 }
 
 test "every client is sent just what it should be, in a long lesson" {
-  both = lesson(
-    Shape { units: 8, ports_per_unit: 4, middles: 3 },
-    seed: 1,
-    steps: 20_000,
-    random_lesson_command,
-  )
+  both = walk(:practice, Shape { units: 8, ports_per_unit: 4, middles: 3 }, seed: 1, steps: 20_000)
   for part in [
     " practice", " cleared", "ok clear 0", "ok clear 5", "data ", " unit_failed", "event moved ",
     "event blocked ",
@@ -501,18 +521,9 @@ test "every client is sent just what it should be, in a long lesson" {
   }
 }
 
-fn random_pinning_command(edit rng: random.Rng, switch: Fabric, person: Person) -> Command {
-  if rng.below(if person.is_instructor { 4 } else { 40 }) != 0 {
-    return random_lesson_command(edit rng, switch, person)
-  }
-
-  id = (rng.choice(switch.calls)?.id else 0) + rng.below(2)
-  :instruct(:set_pinned(id, rng.below(4) != 0))
-}
-
 test "every client is sent just what it should be, among pinned calls" {
   shape = Shape { units: 8, ports_per_unit: each(3, 4), middles: 3 }
-  both = lesson(shape, seed: 1, steps: 20_000, random_pinning_command)
+  both = walk(:pins, shape, seed: 1, steps: 20_000)
   for part in ["ok pin ", "ok unpin ", "data ", "event moved ", "ok explain blocked pinned"] {
     expect both.transcript.any(line => line.contains(part))
   }
