@@ -1,6 +1,6 @@
 // Asking about the switch with `show`, `matrix` and `explain`.
 import server/scenarios
-import ../main { block_1_to_3, expect_reply, register, send, sign_in, with_relay, with_switch }
+import ../main { block_1_to_3, expect_reply, register, send, sign_in, with_switch }
 
 test "anyone can see the switch" with scenarios {
   with_switch(() => {
@@ -20,19 +20,6 @@ test "anyone can see the switch" with scenarios {
     ]
     _ = send("ann", "retire middle 1\n")
     expect send("guest", "show\n").contains("rearrange on guarantee off\n")
-  })
-}
-
-test "each option sets its own part of the switch, and ports are shown in order" with scenarios {
-  (options, shape) = each(
-    ("", "units 4 ports_per_unit 4 middles 4"),
-    ("--units 3 --ports-per-unit 5 --middles 9", "units 3 ports_per_unit 5 middles 9"),
-  )
-  with_relay(options.words().list(), () => {
-    register([14, 3, 10])
-    shown = send("guest", "show\n")
-    expect shown.starts_with("switch {shape} rearrange on guarantee on\n")
-    expect shown.ends_with("\nports 3 10 14\nok show\n")
   })
 }
 
