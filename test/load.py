@@ -5,25 +5,25 @@ Every port of the largest switch registers and is in a call. Then callers stream
 ways while others redial and an instructor retires units, and every line has to arrive in order.
 """
 import asyncio
-import os
 import random
-import resource
-import subprocess
 import time
 
-TOKEN = "a-token-for-this-script"
-PORT = int(os.environ["PORT"])
+from relay import TOKEN, need_open_files, running_relay
+
 UNITS = PORTS_PER_UNIT = MIDDLES = 64
 STREAMS, LINES = 16, 3000
 
 
-class Client:
-    """Sorts what arrives into replies and data, and checks that the data is in order."""
+class AsyncClient:
+    """Sorts what arrives into replies and data, and checks that the data is in order.
+
+    Unlike relay.Client, it reads all the time, so that thousands can talk at once.
+    """
 
     @classmethod
-    async def connect(cls, first_command):
+    async def connect(cls, relay, first_command):
         self = cls()
-        self.reader, self.writer = await asyncio.open_connection("127.0.0.1", PORT)
+        self.reader, self.writer = await asyncio.open_connection(*relay.address)
         self.replies, self.lines_received = asyncio.Queue(), 0
         self.reading = asyncio.create_task(self.read())
         await self.ask(first_command)
@@ -71,10 +71,10 @@ async def paths(instructor):
     return {call["call"]: call["middle"] for call in calls}
 
 
-async def run(server):
+async def run(relay):
     rng = random.Random(1)
-    instructor = await Client.connect(f"instructor {TOKEN}")
-    clients = [await Client.connect(f"register {port}") for port in range(UNITS * PORTS_PER_UNIT)]
+    instructor = await AsyncClient.connect(relay, f"instructor {TOKEN}")
+    clients = [await AsyncClient.connect(relay, f"register {port}") for port in range(UNITS * PORTS_PER_UNIT)]
 
     # The lower half of the ports dials the upper half, which fills every link of those units.
     half = len(clients) // 2
@@ -130,30 +130,16 @@ async def run(server):
     assert len(await paths(instructor)) == half - 1
 
     # A shutdown then ends all of those calls, and has time to say goodbye to every client.
-    server.terminate()
+    relay.process.terminate()
     await asyncio.gather(*(client.reading for client in clients))
     assert all(client.last_line == "bye shutting_down\n" for client in clients)
 
 
 def main():
-    _, most_files = resource.getrlimit(resource.RLIMIT_NOFILE)
-    if 0 <= most_files < 8192:
-        with open(os.environ["SKIP_FILE"], "w") as skip:
-            return skip.write("this needs to open 8,192 files\n")
-    resource.setrlimit(resource.RLIMIT_NOFILE, (8192, most_files))
-
-    options = f"--units {UNITS} --ports-per-unit {PORTS_PER_UNIT} --middles {MIDDLES}".split()
-    server = subprocess.Popen(
-        [os.environ["PROGRAM"], "--listen", f"127.0.0.1:{PORT}", *options],
-        env={**os.environ, "INSTRUCTORS": f"ann:{TOKEN}"},
-        stdout=subprocess.PIPE,
-    )
-    try:
-        assert server.stdout.readline().startswith(b"listening on ")
-        asyncio.run(asyncio.wait_for(run(server), 240))
-        assert server.wait(30) == 0
-    finally:
-        server.kill()
+    need_open_files(8192)
+    with running_relay(units=UNITS, ports_per_unit=PORTS_PER_UNIT, middles=MIDDLES) as relay:
+        asyncio.run(asyncio.wait_for(run(relay), 240))
+        assert relay.process.wait(30) == 0
 
 
 main()

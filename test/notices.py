@@ -4,62 +4,32 @@
 This runs the built server, because a `compare` takes no time on a simulated clock. Commands that
 wait for another client are tested in src/scenes/backlogs.tests.
 """
-import contextlib
-import os
 import socket
 import struct
-import subprocess
 
-TOKEN = "a-token-for-this-script"
-PORT = int(os.environ["PORT"])
+from relay import TOKEN, Client, running_relay
+
 COMPARE = "compare 100000 100 1\n"
 
 
-class Client:
-    def __init__(self, port):
-        self.socket = socket.create_connection(("127.0.0.1", PORT), timeout=120)
-        self.lines = self.socket.makefile()
-        self.send(f"register {port}\n", f"ok port {port}")
-
-    def send(self, text, *replies):
-        self.socket.sendall(text.encode())
-        self.expect(*replies)
-
-    def expect(self, *lines):
-        for expected in lines:
-            line = self.lines.readline()
-            assert line == f"{expected}\n", f"expected {expected!r}, but got {line!r}"
-
-
-@contextlib.contextmanager
 def large_switch():
     """A switch on which the longest `compare` takes seconds."""
-    options = f"--listen 127.0.0.1:{PORT} --units 64 --ports-per-unit 64 --middles 128".split()
-    with subprocess.Popen(
-        [os.environ["PROGRAM"], *options],
-        env={**os.environ, "INSTRUCTORS": f"ann:{TOKEN}"},
-        stdout=subprocess.PIPE,
-    ) as server:
-        try:
-            assert server.stdout.readline().startswith(b"listening on ")
-            yield server
-        finally:
-            server.kill()
+    return running_relay(units=64, ports_per_unit=64, middles=128)
 
 
-def instructor_who_sent(text):
+def instructor_who_sent(relay, text):
     """The server is at work on `text` by the time it sends the replies that come before it."""
-    ann = Client(0)
+    ann = Client(relay, port=0)
     ann.send(f"instructor {TOKEN}\nwatch on\n{text}", "ok instructor", "ok watch on")
     return ann
 
 
 def every_notice_arrives(unfinished):
     """If a notice waited for the command to end, its reply would come in place of the next."""
-    with large_switch():
-        bob = Client(1)
+    with large_switch() as relay:
+        bob = Client(relay, port=1)
         bob.send(f"instructor {TOKEN}\n", "ok instructor")
-        ann = instructor_who_sent(unfinished)
+        ann = instructor_who_sent(relay, unfinished)
         bob.send("dial 0\n", "ok call 1 middle 0 moved 0")
         ann.expect("event call 1 from 1 to 0 entry 0 middle 0 exit 0", "incoming 1 from 1")
         bob.send("fail middle 0\n", "ok middle 0 failed calls 0 moved 1 dropped 0")
@@ -74,14 +44,13 @@ def every_notice_arrives(unfinished):
 
 
 def a_reset_ends_the_call_during_a_compare():
-    with large_switch():
-        bob = Client(1)
-        ann = instructor_who_sent(COMPARE)
+    with large_switch() as relay:
+        bob = Client(relay, port=1)
+        ann = instructor_who_sent(relay, COMPARE)
         bob.send(f"instructor {TOKEN}\ndial 0\n", "ok instructor", "ok call 1 middle 0 moved 0")
         ann.expect("event call 1 from 1 to 0 entry 0 middle 0 exit 0", "incoming 1 from 1")
         ann.socket.setsockopt(socket.SOL_SOCKET, socket.SO_LINGER, struct.pack("ii", 1, 0))
-        ann.lines.close()
-        ann.socket.close()
+        ann.close()
         bob.send("compare 20000 100 1\n", "ended 1 disconnected")  # This is the shorter trial.
 
 

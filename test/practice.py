@@ -1,32 +1,27 @@
 #!/usr/bin/env python3
 """Fills the largest switch with practice calls, through the built server, pins them and clears them."""
-import os
 import random
-import socket
-import subprocess
 import time
 
-TOKEN = "a-token-for-this-script"
-PORT = int(os.environ["PORT"])
+from relay import TOKEN, Client, running_relay
+
 UNITS = PORTS_PER_UNIT = 64
 MIDDLES = 128
 CALLS = UNITS * PORTS_PER_UNIT // 2
 
 
-class Instructor:
-    def __init__(self):
-        self.socket = socket.create_connection(("127.0.0.1", PORT), timeout=120)
-        self.lines, self.slowest = self.socket.makefile(), {}
+class Instructor(Client):
+    """Watches the switch, and times each kind of command."""
+
+    def __init__(self, relay):
+        super().__init__(relay)
+        self.slowest = {}
         self.ask(f"instructor {TOKEN}")
         self.ask("watch on")
 
     def ask(self, command, status="ok"):
-        """Returns the lines that came before the reply's last, and that one, all split into words."""
-        started, body = time.monotonic(), []
-        self.socket.sendall(f"{command}\n".encode())
-        while (words := self.lines.readline().split())[0] not in ("ok", "error"):
-            body.append(words)
-        assert words[0] == status, (command, words)
+        started = time.monotonic()
+        body, words = super().ask(command, status)
         verb = command.split()[0]
         self.slowest[verb] = max(self.slowest.get(verb, 0), time.monotonic() - started)
         return body, words
@@ -137,14 +132,5 @@ def pin_the_longest_chains(ann):
     assert ann.place_as_explained(caller, callee) == 31
 
 
-options = f"--units {UNITS} --ports-per-unit {PORTS_PER_UNIT} --middles {MIDDLES}".split()
-with subprocess.Popen(
-    [os.environ["PROGRAM"], "--listen", f"127.0.0.1:{PORT}", *options],
-    env={**os.environ, "INSTRUCTORS": f"ann:{TOKEN}"},
-    stdout=subprocess.PIPE,
-) as server:
-    try:
-        assert server.stdout.readline().startswith(b"listening on ")
-        run(Instructor())
-    finally:
-        server.kill()
+with running_relay(units=UNITS, ports_per_unit=PORTS_PER_UNIT, middles=MIDDLES) as relay:
+    run(Instructor(relay))

@@ -6,11 +6,11 @@ src/scenes/slow_readers.tests draws many such cases, but only real sockets have 
 import concurrent.futures
 import contextlib
 import itertools
-import os
 import socket
-import subprocess
 import threading
 import time
+
+from relay import Client, running_relay
 
 
 def payload(number):
@@ -21,24 +21,17 @@ def in_background(work):
     threading.Thread(target=work, daemon=True).start()
 
 
-class Caller:
-    def __init__(self, address, port):
-        self.socket = socket.create_connection(address, timeout=30)
-        self.lines = self.socket.makefile("rb")
-        self.socket.sendall(b"register %d\n" % port)
-        assert self.lines.readline() == b"ok port %d\n" % port
-
-    def read(self, rate):
-        """Yields each line until the relay closes the connection, at `rate` bytes a second."""
-        due = time.monotonic()
-        for line in self.lines:
-            yield line
-            due += len(line) / rate
-            if (early := due - time.monotonic()) > 0:
-                time.sleep(early)
+def read_slowly(client, rate):
+    """Yields each line until the relay closes the connection, at `rate` bytes a second."""
+    due = time.monotonic()
+    for line in client.lines:
+        yield line
+        due += len(line) / rate
+        if (early := due - time.monotonic()) > 0:
+            time.sleep(early)
 
 
-class Streamer(Caller):
+class Streamer(Client):
     """Sends until its call ends, and reads all of its own output at once."""
 
     def start(self, payloads):
@@ -65,18 +58,12 @@ class Streamer(Caller):
 
 @contextlib.contextmanager
 def stream(payloads):
-    command = [os.environ["PROGRAM"], "--listen", "127.0.0.1:0"]
-    with subprocess.Popen(command, stdout=subprocess.PIPE) as server:
-        try:
-            address = "127.0.0.1", int(server.stdout.readline().split(b":")[-1])
-            a, b = Streamer(address, 0), Caller(address, 5)
-            a.socket.sendall(b"dial 5\n")
-            assert a.lines.readline() == b"ok call 1 middle 0 moved 0\n"
-            assert b.lines.readline() == b"incoming 1 from 0\n"
-            a.start(payloads)
-            yield server, a, b
-        finally:
-            server.kill()
+    with running_relay() as relay:
+        a, b = Streamer(relay, port=0, timeout=30), Client(relay, port=5, timeout=30)
+        a.send("dial 5\n", "ok call 1 middle 0 moved 0")
+        b.expect("incoming 1 from 0")
+        a.start(payloads)
+        yield a, b
 
 
 def endless_stream():
@@ -97,8 +84,8 @@ def wait_until(is_done):
 
 
 def sends_and_hangs_up(rate, count):
-    with endless_stream() as (_, a, b):
-        lines, sent = b.read(rate), [b"line %d" % number for number in range(count)]
+    with endless_stream() as (a, b):
+        lines, sent = read_slowly(b, rate), [b"line %d" % number for number in range(count)]
         list(read_for(3, lines))
         b.socket.sendall(b"".join(b"send 1 %s\n" % data for data in sent) + b"hangup 1\n")
         assert any(a.ending for _ in read_for(10, lines)), f"A got {len(a.data)} lines in 10 s"
@@ -107,8 +94,8 @@ def sends_and_hangs_up(rate, count):
 
 def echoes(count, size):
     sent = [payload(number)[:size] for number in range(count)]
-    with stream(sent) as (_, a, b):
-        data = (line for line in b.read(1_000_000) if line != b"ok sent 1\n")
+    with stream(sent) as (a, b):
+        data = (line for line in read_slowly(b, 1_000_000) if line != b"ok sent 1\n")
         for line in itertools.islice(data, count):
             b.socket.sendall(b"send" + line.removeprefix(b"data"))
         wait_until(lambda: len(a.data) == count)
@@ -116,8 +103,8 @@ def echoes(count, size):
 
 
 def reads_to_the_end(rate, end, last_lines):
-    with endless_stream() as (_, a, b):
-        lines = b.read(rate)
+    with endless_stream() as (a, b):
+        lines = read_slowly(b, rate)
         received = list(read_for(3, lines))
         end(b.socket)
         received += lines
