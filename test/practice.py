@@ -1,5 +1,6 @@
 #!/usr/bin/env python3
 """Fills the largest switch with practice calls, through the built server, pins them and clears them."""
+import contextlib
 import random
 import time
 
@@ -52,13 +53,26 @@ class Instructor(Client):
         ]
 
 
-def run(ann):
-    # The lower half of the ports calls the upper half, through just enough middle units.
+@contextlib.contextmanager
+def fresh_switch(working_middles):
+    """Yields the instructor of an empty switch, whose other middle units are retired."""
+    with running_relay(units=UNITS, ports_per_unit=PORTS_PER_UNIT, middles=MIDDLES) as relay:
+        ann = Instructor(relay)
+        for middle in range(MIDDLES):
+            if middle not in working_middles:
+                ann.ask(f"retire middle {middle}")
+        yield ann
+
+
+def shuffled_pairs():
+    """The lower half of the ports calls the upper half."""
     rng = random.Random(1)
-    pairs = list(zip(rng.sample(range(CALLS), CALLS), rng.sample(range(CALLS, 2 * CALLS), CALLS)))
-    for middle in range(PORTS_PER_UNIT, MIDDLES):
-        ann.ask(f"retire middle {middle}")
-    assert sum(ann.place_as_explained(*pair) for pair in pairs) > 0
+    return list(zip(rng.sample(range(CALLS), CALLS), rng.sample(range(CALLS, 2 * CALLS), CALLS)))
+
+
+def fill_and_clear(ann):
+    # There are just enough middle units for every call.
+    assert sum(ann.place_as_explained(*pair) for pair in shuffled_pairs()) > 0
     ann.check_matrix(CALLS)
 
     # The slowest state: every call is on a retiring unit, and has nowhere to go.
@@ -75,19 +89,12 @@ def run(ann):
     ann.ask(f"place 0 {2 * CALLS - 1} via {MIDDLES - 1}")
     ann.check_matrix(1)
     ann.ask("clear all")
-    pin_every_call(ann, pairs)
-    ann.ask("clear all")
-    pin_the_longest_chains(ann)
-    for verb in ("place", "explain", "matrix", "clear", "pin", "unpin"):
-        print(f"the slowest {verb} took {ann.slowest[verb]:.3f} s")
 
 
-def pin_every_call(ann, pairs):
+def pin_every_call(ann):
     # With one middle unit too few, no pinned call moves, and so some calls are blocked.
-    for middle in range(1, PORTS_PER_UNIT - 1):
-        ann.ask(f"restore middle {middle}")
     blocked, reasons = [], set()
-    for caller, callee in pairs:
+    for caller, callee in shuffled_pairs():
         _, forecast = ann.ask(f"explain {caller} {callee}")
         if forecast[2] == "blocked":
             assert ann.ask(f"place {caller} {callee}", status="error")[1] == ["error", "blocked"]
@@ -111,12 +118,11 @@ def pin_every_call(ann, pairs):
     for words in calls:
         assert ann.ask(f"unpin {words[1]}") == ([], ["ok", "unpin", words[1]])
     assert [words for words in ann.ask("show")[0] if words[0] == "call"] == [words[:-1] for words in calls]
+    assert ann.ask("clear all")[1] == ["ok", "clear", f"{CALLS}"]
 
 
 def pin_the_longest_chains(ann):
     """The slowest search: 961 pairs, whose chains cross every unit and are pinned at the far end."""
-    ann.ask(f"retire middle {MIDDLES - 1}")
-    ann.ask("retire middle 62")
     ports = [iter(range(unit * PORTS_PER_UNIT, (unit + 1) * PORTS_PER_UNIT)) for unit in range(UNITS)]
     for start in (0, 1):  # One chain starts at entry unit 0, and the other at exit unit 1.
         for step, unit in enumerate(range(start, UNITS - 2, 2), start):
@@ -132,5 +138,12 @@ def pin_the_longest_chains(ann):
     assert ann.place_as_explained(caller, callee) == 31
 
 
-with running_relay(units=UNITS, ports_per_unit=PORTS_PER_UNIT, middles=MIDDLES) as relay:
-    run(Instructor(relay))
+for trial, working_middles in [
+    (fill_and_clear, range(PORTS_PER_UNIT)),
+    (pin_every_call, [*range(1, PORTS_PER_UNIT - 1), MIDDLES - 1]),
+    (pin_the_longest_chains, range(62)),
+]:
+    with fresh_switch(working_middles) as ann:
+        trial(ann)
+    for verb, seconds in ann.slowest.items():
+        print(f"{trial.__name__}: the slowest {verb} took {seconds:.3f} s")
