@@ -191,17 +191,13 @@ fn Exchange.tell_port(edit self, edit tx: Tx, port: Int, line: [u8]) {
   @tell(edit tx, @owners.at(port), line)
 }
 
-// Carries out a command, and puts its reply in the client's outbox. Returns false if the command is
-// held up by another client's full outbox. It then did nothing, and has to be run again.
-pub fn Exchange.run(edit self, edit tx: Tx, client: ClientId, request: Command) -> Bool {
+// A command that's held up by another client's full outbox did nothing, and has to be run again.
+pub type Status = done | refused(Refusal) | held
+
+// Tries a command, and puts its reply in the client's outbox unless it's held up.
+pub fn Exchange.run(edit self, edit tx: Tx, client: ClientId, request: Command) -> Status {
   // exchange/promises.stet spells out each of these rules.
-  spec turn = Turn {
-    before: old self,
-    client,
-    request,
-    is_done: succeeds and result,
-    is_held: succeeds and not result,
-  }
+  spec turn = Turn { before: old self, client, request, status: result }
 
   // Data
   claim turn.data_goes_only_to_the_other_end(self)
@@ -223,26 +219,25 @@ pub fn Exchange.run(edit self, edit tx: Tx, client: ClientId, request: Command) 
 
   // Instructors' rights
   claim turn.only_an_instructor_changes_settings(self)
-  claim if request is :instruct(_) and not (old self).is_instructor(client) {
-    fails :not_instructor
-  }
+  claim turn.only_an_instructor_may_instruct()
 
   // Commands that change nothing
   claim turn.asking_changes_nothing(self)
+  claim turn.a_refusal_changes_nothing(self)
   claim turn.a_held_command_does_nothing(self)
 
-  // These two leave a record, which failing would drop along with the rest of the change.
+  // Passing a failure on would drop the change, and with it any record of a hold or a blocked call.
   reply = @carry_out(edit tx, client, request) catch failure {
     match failure {
       OutboxFull(full) => {
         @clients.at_to_edit(client).held_by = full.client
-        return false
+        return :held
       }
-      Refusal(:blocked) => {
-        @record_blocked(edit tx, client, request)
-        Refusal.blocked.reply()
+      Refusal(reason) => {
+        if reason is :blocked { @record_blocked(edit tx, client, request) }
+        @tell(edit tx, client, reason.reply())
+        return :refused(reason)
       }
-      Refusal(other) => fail other
     }
   }
 
@@ -252,7 +247,7 @@ pub fn Exchange.run(edit self, edit tx: Tx, client: ClientId, request: Command) 
   }
 
   @tell(edit tx, client, reply)
-  true
+  :done
 }
 
 inline fn Exchange.carry_out(edit self, edit tx: Tx, client: ClientId, request: Command) -> Text {
@@ -273,7 +268,8 @@ fn Exchange.record_blocked(edit self, edit tx: Tx, client: ClientId, request: Co
 
   match request {
     :dial(to) => {
-      @announce_blocked(edit tx, @port_of(client), to)
+      from = @clients.at(client).port else panic("only a caller's dial can be blocked")
+      @announce_blocked(edit tx, from, to)
       @tallies.side(@fabric.rearranges).add_blocked()
     }
     :instruct(:place(from, to, _)) => @announce_blocked(edit tx, from, to)

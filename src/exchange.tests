@@ -3,12 +3,14 @@ test "a watcher that falls behind holds nobody up, and is told how much it misse
   var tx = Tx.for_test()
   (watcher, caller, callee) = (state.join(), state.join(), state.join())
   state.make_instructor(edit tx, watcher)
-  expect state.run(edit tx, watcher, :instruct(:watch(true)))
-  expect state.run(edit tx, caller, :register(0)) and state.run(edit tx, callee, :register(1))
+  expect state.run(edit tx, watcher, :instruct(:watch(true))) is :done
+  expect state.run(edit tx, caller, :register(0)) is :done
+  expect state.run(edit tx, callee, :register(1)) is :done
   _ = state.take_output(edit tx, watcher)
 
   for id in 1..=1500 {
-    expect state.run(edit tx, caller, :dial(1)) and state.run(edit tx, caller, :hang_up(id))
+    expect state.run(edit tx, caller, :dial(1)) is :done
+    expect state.run(edit tx, caller, :hang_up(id)) is :done
     for client in [caller, callee] { _ = state.take_output(edit tx, client) }
   }
 
@@ -19,5 +21,5 @@ test "a watcher that falls behind holds nobody up, and is told how much it misse
 
   // Once the watcher has left, events go nowhere.
   state.leave(edit tx, watcher)
-  expect state.run(edit tx, caller, :dial(1))
+  expect state.run(edit tx, caller, :dial(1)) is :done
 }

@@ -1,8 +1,7 @@
 // Every reason for an `error` reply.
 //
-// To refuse a request, fail with a Refusal, wherever that's decided. Its change to the exchange is
-// dropped, and talk.answer_lines sends the reply. Only `blocked` is answered sooner, by
-// Exchange.run, because it's the one refusal that's counted and announced.
+// To refuse a request, fail with a Refusal, wherever that's decided. Exchange.run sends the reply
+// for the commands that it carries out, and talk.answer_lines for any other line.
 
 pub type Refusal =
   | bad_command

@@ -309,20 +309,15 @@ fn Both.join(edit self, is_instructor: Bool) -> ClientId {
 
 fn Both.run(edit self, client: ClientId, request: Command) {
   var tx = Tx.for_test()
-  outcome = (if @real.run(edit tx, client, request) { "done" } else { "held" }) catch refusal {
-    // The connection's task sends a refusal's reply.
-    expect refusal.reply() == @model.answer(client, request)
-    return
-  }
-
+  status = @real.run(edit tx, client, request)
   reply = @model.answer(client, request) catch Held(held) {
-    expect outcome == "held"
+    expect status is :held
     @model.people[client].held_by = held.by
     @holds += 1
     return
   }
 
-  expect outcome == "done"
+  expect if reply.starts_with("error ") { status is :refused(_) } else { status is :done }
   @model.people[client].output.add("{reply}\n")
 }
 

@@ -1,15 +1,12 @@
 // What Exchange.run promises of every command, by subject. None of this runs.
 part of exchange
 
-// One try at a command. If it's neither done nor held, it failed. In each rule, `after` is the
-// exchange as that try left it.
-spec data Turn {
-  before: Exchange,
-  client: ClientId,
-  request: Command,
-  is_done: Bool,
-  is_held: Bool,
-}
+// One try at a command. In each rule, `after` is the exchange as that try left it.
+spec data Turn { before: Exchange, client: ClientId, request: Command, status: Status }
+
+spec fn Turn.is_done(self) -> Bool { @status is :done }
+
+spec fn Turn.is_held(self) -> Bool { @status is :held }
 
 spec fn Turn.is_by_instructor(self) -> Bool { @before.is_instructor(@client) }
 
@@ -31,7 +28,7 @@ spec fn Turn.tells_nobody_else(self, after: Exchange) -> Bool {
 
 // It goes to the other end of the sender's own call, once and whole, and to nobody else.
 spec fn Turn.data_goes_only_to_the_other_end(self, after: Exchange) -> Bool {
-  if @request is :send(id, payload) and @is_done {
+  if @request is :send(id, payload) and @is_done() {
     (any other: ClientId { @before.joins(id, @client, other) }) and every anyone: ClientId {
       after.output(anyone)
         == @before.output(anyone)
@@ -51,7 +48,7 @@ spec fn Turn.a_send_waits_only_for_a_backlog(self) -> Bool {
   if @request is :send(id, _) {
     every other: ClientId {
       if @before.joins(id, @client, other) {
-        if @before.is_behind(other) { @is_held } else { @is_done }
+        if @before.is_behind(other) { @is_held() } else { @is_done() }
       }
     }
   }
@@ -62,13 +59,13 @@ spec fn Turn.a_send_waits_only_for_a_backlog(self) -> Bool {
 // The dial waits only while the other end is behind.
 spec fn Turn.idle_ports_connect(self, after: Exchange) -> Bool {
   if @request is :dial(to) and @before.must_connect(@client, to) {
-    if @before.is_port_behind(to) { @is_held } else { @is_done and after.has_rung(@client, to) }
+    if @before.is_port_behind(to) { @is_held() } else { @is_done() and after.has_rung(@client, to) }
   }
 }
 
 spec fn Turn.either_end_can_hang_up(self, after: Exchange) -> Bool {
   every call in @before.fabric.calls {
-    if @hangs_up(call) { @is_done and after.has_ended(call) }
+    if @hangs_up(call) { @is_done() and after.has_ended(call) }
   }
 }
 
@@ -88,7 +85,7 @@ spec fn Turn.calls_last_until_ended(self, after: Exchange) -> Bool {
 
 spec fn Turn.unregistered_ports_take_a_practice_call(self, after: Exchange) -> Bool {
   if @request is :instruct(:place(from, to, none)) and @before.must_place(@client, from, to) {
-    @is_done and after.has_placed(from, to)
+    @is_done() and after.has_placed(from, to)
   }
 }
 
@@ -100,7 +97,7 @@ spec fn Turn.only_place_starts_a_practice_call(self, after: Exchange) -> Bool {
 spec fn Turn.an_instructor_can_clear_any_practice_call(self, after: Exchange) -> Bool {
   every call in @before.fabric.calls {
     if @request is :instruct(instruction) and clears(instruction, call) and @is_by_instructor() {
-      @is_done and after.has_ended(call)
+      @is_done() and after.has_ended(call)
     }
   }
 }
@@ -115,7 +112,7 @@ spec fn Turn.pinning_changes_only_the_mark(self, after: Exchange) -> Bool {
       and if @is_by_instructor() {
         only_set_pin(@before.fabric.calls, after.fabric.calls, id, is_pinned)
           and @keeps_settings(after)
-          and @is_done == any call in @before.fabric.calls { call.id == id }
+          and @is_done() == any call in @before.fabric.calls { call.id == id }
       }
   }
 }
@@ -134,6 +131,10 @@ spec fn Turn.only_an_instructor_changes_settings(self, after: Exchange) -> Bool 
   @is_by_instructor() or @keeps_settings(after)
 }
 
+spec fn Turn.only_an_instructor_may_instruct(self) -> Bool {
+  if @request is :instruct(_) and not @is_by_instructor() { @status is :refused(:not_instructor) }
+}
+
 // Commands that change nothing
 
 spec fn Turn.asking_changes_nothing(self, after: Exchange) -> Bool {
@@ -142,8 +143,19 @@ spec fn Turn.asking_changes_nothing(self, after: Exchange) -> Bool {
   }
 }
 
+// A blocked call is counted and announced. Any other refusal changes only its client's output.
+spec fn Turn.a_refusal_changes_nothing(self, after: Exchange) -> Bool {
+  if @status is :refused(:blocked) {
+    identical(after.fabric, @before.fabric)
+  } else if @status is :refused(_) {
+    identical(after, Exchange { ..@before, clients: after.clients })
+      and @tells_nobody_else(after)
+      and every anyone: ClientId { keeps_all_but_outbox(@before, after, anyone) }
+  }
+}
+
 spec fn Turn.a_held_command_does_nothing(self, after: Exchange) -> Bool {
-  if @is_held {
+  if @is_held() {
     identical(after.fabric, @before.fabric)
       and every anyone: ClientId { after.output(anyone) == @before.output(anyone) }
   }

@@ -127,6 +127,12 @@ spec fn keeps_port(before: Exchange, after: Exchange, client: ClientId) -> Bool 
   if before.clients.get(client)?.port is some(port) { after.is_on(client, port) } else { true }
 }
 
+spec fn keeps_all_but_outbox(before: Exchange, after: Exchange, client: ClientId) -> Bool {
+  earlier = before.clients.get(client) else return not after.clients.has(client)
+  after.clients.get(client) is some(row)
+    and identical(row, Client { ..earlier, outbox: row.outbox })
+}
+
 spec fn data_line(id: Int, payload: [u8]) -> [u8] { "data {id} ".bytes + payload + ['\n'] }
 
 // Whether the other end of the sender's call has been given this data, and nobody else anything.

@@ -73,7 +73,7 @@ fn sign_in(socket: net.Conn, client: ClientId, token: Str, instructors: config.T
 
 // While a command is held up, no more are read, which slows a sender to its receiver's pace.
 fn run(edit connection: Connection, client: ClientId, request: Command) {
-  // A command is tried until it has been carried out, and never after that.
+  // A command is tried until it has been answered, and never after that.
   claim before try_to_run(sender, tried) {
     sender == client and tried == request and try_to_run never returned true
   }
@@ -86,15 +86,19 @@ fn run(edit connection: Connection, client: ClientId, request: Command) {
   }
 }
 
+// Returns false if the command is held up.
 fn try_to_run(client: ClientId, request: Command) -> Bool {
   claim before Exchange.run(_, _, sender, tried) { sender == client and tried == request }
-  claim if succeeds { last Exchange.run returned is_done and is_done == result }
+  claim if succeeds {
+    last Exchange.run returned status and result == (status is not :held)
+  }
+
   claim shared_state.change.calls.size <= 1
 
   shared_state.change(Shared, (state, tx) => {
     claim Exchange.run.calls.size <= 1
 
-    state.run(edit tx, client, request)
+    state.run(edit tx, client, request) is not :held
   })
 }
 
