@@ -1,27 +1,21 @@
 # Three Stage Telephone Switch
 
-A TCP relay that carries each call through a modeled three-stage (Clos) switch. A call crosses an entry unit, one middle unit and an exit unit, and each link between two units carries one call. When no path is free, the relay moves a chain of calls between two middle units to make one. An instructor can lay out practice calls, pin calls in place, fail and retire units, watch calls move, and compare blocking with rearrangement on and off.
+This relay is for teaching how a three-stage telephone switch, or Clos network, blocks calls and makes room for them. Callers connect to it over TCP, register on numbered ports and dial each other. Their data flows only if the modeled switch has a path for the call.
 
-## Running it
+A call crosses an entry unit, one middle unit and an exit unit, and each link between two units carries one call. When no path is free, the relay *rearranges*: it makes one by moving a chain of calls between two middle units. An instructor can lay out practice calls, pin calls in place, fail and retire units, watch calls move, and compare blocking with rearrangement on and off.
+
+Two idle ports can always connect if their own units work, rearrangement is on, and at least as many middle units work as a unit has ports. This page calls that *the guarantee*, and it's on with the default options.
+
+## A first lesson
+
+Build the relay, and start it with a small switch and one instructor, Ann:
 
     stet build
     INSTRUCTORS=ann:change-this-token-before-class tmp/main --listen 127.0.0.1:9000 --ports-per-unit 2 --middles 2
 
-| Option | Default | Most | |
-|-|-|-|-|
-| `--units` | 4 | 64 | entry units, and as many exit units |
-| `--ports-per-unit` | 4 | 64 | ports on each of those |
-| `--middles` | 4 | 128 | middle units |
+This switch has two middle units and eight ports. Ports 0 and 1 are on entry and exit unit 0, ports 2 and 3 are on unit 1, and so on.
 
-Everything is numbered from 0. Port P dials out through entry unit P / ports-per-unit, rounded down, and is dialed through the exit unit with that number. Rearrangement starts on.
-
-`INSTRUCTORS` holds comma-separated `name:token` pairs. A token may have spaces inside it, and has to fit in a command's line. Without the setting, nobody is an instructor. Connections aren't encrypted, so keep the relay on a network that you trust. Nothing is saved across a restart.
-
-The relay keeps some open files in reserve, so one for each client isn't enough. Set the hard limit on open files (`ulimit -Hn`) to at least 1.5 times the number of clients, plus 100, counting instructors and guests. **For the largest switch, a hard limit of 6,400 is enough** for all 4,096 callers and 100 others. The relay also lets in at most one client for each 512 KB of memory. A client that doesn't fit gets `bye full`.
-
-## A first lesson
-
-Start the relay as above, and open a connection for Ann, as with `nc 127.0.0.1 9000`. She lays out two practice calls, which need nobody on their ports. This shows who types what, and what comes back:
+In another terminal, open a connection for Ann, as with `nc 127.0.0.1 9000`. She signs in and lays out two practice calls, which need nobody on their ports. Type what follows `ann>`, and the lines below it come back:
 
     ann> instructor change-this-token-before-class
          ok instructor
@@ -52,7 +46,7 @@ Port 1's entry unit can now reach only middle unit 1, and port 3's exit unit onl
          move 2 middle 1 to 0
          ok explain middle 1 moved 1
 
-Ann could make that call with `place 1 3`. To have it carry data, open two more connections, for ports 1 and 3:
+Ann could make that call with `place 1 3`. To have it carry data, open two more connections, for ports 1 and 3. A line with a name and no `>` arrives on that connection unasked:
 
     1>   register 1
          ok port 1
@@ -76,6 +70,24 @@ Ann could make that call with `place 1 3`. To have it carry data, open two more 
          tally off dials 10000 blocked 308 (3.08%) rearranged 0 moves 0 longest_chain 0
          tally on dials 10000 blocked 0 (0.00%) rearranged 235 moves 235 longest_chain 1
          ok compare
+
+The last command offered the same 10,000 random dials to two copies of the switch. Without rearrangement 308 were blocked, and with it none was. Press Ctrl-C to stop the relay.
+
+## Setting it up for a class
+
+`--listen` gives the address to which clients connect, and three options set the size of the switch.
+
+| Option | Default | Most | |
+|-|-|-|-|
+| `--units` | 4 | 64 | entry units, and as many exit units |
+| `--ports-per-unit` | 4 | 64 | ports on each of those |
+| `--middles` | 4 | 128 | middle units |
+
+Everything is numbered from 0. Port P dials out through entry unit P / ports-per-unit, rounded down, and is dialed through the exit unit with that number. Rearrangement starts on.
+
+`INSTRUCTORS` holds comma-separated `name:token` pairs. A token may have spaces inside it, and has to fit in a command's line. Without the setting, nobody is an instructor. Connections aren't encrypted, so keep the relay on a network that you trust. Nothing is saved across a restart.
+
+The relay keeps some open files in reserve, so one for each client isn't enough. Set the hard limit on open files (`ulimit -Hn`) to at least 1.5 times the number of clients, plus 100, counting instructors and guests. **For the largest switch, a hard limit of 6,400 is enough** for all 4,096 callers and 100 others. The relay also lets in at most one client for each 512 KB of memory. A client that doesn't fit gets `bye full`.
 
 ## The protocol
 
@@ -107,6 +119,10 @@ A command is a line of up to 8,192 bytes, ending in LF or CR LF. Each gets one r
 | `stats`, `stats reset` | shows or clears the counts of real dials, with rearrangement off and on | |
 | `compare DIALS LOAD SEED` | offers the same random dials (up to 100,000) to two empty copies of the switch, one of which rearranges. At the peak, LOAD percent of the ports are in calls | `too_few_ports` `too_few_dials` `try_later` |
 
+Any other line gets `error bad_command`.
+
+### More about the commands
+
 `explain` lists the working middle units to which each end has a free link, or `none`, and then the calls that would move. A call would be blocked as `entry_full` if the first list is `none`, or else as `exit_full` if the second is, or else as `rearrange_off` if that's so, or else as `pinned`.
 
 `compare`'s copies start empty. If LOAD comes to N calls, it takes N dials just to reach it, and fewer get `error too_few_dials need N`. The early dials are seldom blocked, so **a fair figure takes several times N dials.**
@@ -115,7 +131,9 @@ A practice call holds links, moves and is dropped like any other, and outlasts i
 
 A pinned call's line in `show` ends with `pinned`. To make room for a new call, the relay pairs a middle unit that's free at the entry unit with one that's free at the exit unit. Each such pair has two chains. It tries the pairs from the lowest up, until one has a chain with no pinned call, and if none has, the new call is blocked. **Nothing beyond one chain between two middle units is tried,** even where several chains together would make room. **While `show` says `guarantee on`, pins never block a call.** If every chain holds one, the first pair's usual chain moves, pinned calls and all. So to show a call that's blocked by pins, have fewer working middle units than ports per unit. Pins don't count when calls leave a retiring or failing unit. A pin stays with its call through every move, and outlasts its instructor's connection.
 
-Any other line gets `error bad_command`. These lines can arrive between replies:
+### Notices
+
+These lines can arrive between replies:
 
 - `incoming CALL from PORT`
 - `data CALL DATA`
@@ -123,7 +141,9 @@ Any other line gets `error bad_command`. These lines can arrive between replies:
 - `event` and then `call`, `blocked`, `moved`, `ended`, `unit`, `rearrange` or `missed`, for a watcher
 - `bye REASON` before the relay closes the connection, where the reason is `shutting_down`, `idle`, `line_too_long` or `full`
 
-A client has to keep reading while it sends, and **one that has a backlog should read at least 32 KB a second.** It's disconnected, and loses what was waiting, after a minute in which it seems to have read nothing. TCP reports reading in steps that grow with the client's receive buffer, so a slow reader can look stopped. At about 1 KB a second or less, expect to be disconnected. Between those two rates, it depends on the buffer. In trials of some minutes on Linux's loopback, 4 KB a second was enough for a client that had been slow from the start, but not for one that had first read 500 MB at full speed. With an 8 MB buffer, 32 KB a second was enough and 20 KB wasn't. A larger buffer may need more.
+### Slow readers
+
+A client has to keep reading while it sends, and **one that has a backlog should read at least 32 KB a second.** It's disconnected, and loses what was waiting, after a minute in which it seems to have read nothing. TCP reports reading in steps that grow with the client's receive buffer, so a slow reader can look stopped. A client whose buffer is over 8 MB may have to read faster. One with a small buffer may get by on less, but at 1 KB a second it should expect to be disconnected.
 
 A receiver that reads until the relay closes the connection gets every line that got `ok sent`. That's so after `quit`, after closing only its sending side, and after a line that's too long, when `bye line_too_long` comes last. **Such data can still be lost if the receiver closes altogether or reads too slowly, or if the relay stops.** The sender isn't told how much.
 
@@ -131,72 +151,56 @@ NOTES.md has the finer rules.
 
 ## What's proved, and what's tested
 
-"The guarantee is on" means that rearrangement is on, and at least as many middle units work as a unit has ports. That's so with the default options.
+`stet prove` checks the proofs, which hold for every size of switch and every order of commands. `stet test --scripts` runs the tests.
 
-The rules below say what a command does once the relay has read it and understood it. That every line is read, and taken for the right command, is only tested. **Nothing is proved about how soon a command runs.** It waits behind its client's earlier ones, and while that client has 192 KB waiting, which takes a backlog of its own replies.
+### What's proved
 
-Proved of the switch (src/fabric.stet), for every size and every order of events, with or without practice calls and pins:
+**The switch stays sound.** No internal link carries two calls, no port is in two calls, and no call crosses a failed unit. A port has at most one client, and a client has at most one port. Both ports of a callers' call have a client, and neither port of a practice call has one.
 
-- No internal link carries two calls, no port is in two calls, and no call crosses a failed unit.
-- While the guarantee is on, two idle ports connect, provided that the caller's entry unit and the other's exit unit work. The search for a path always ends, and can't crash before call numbers run out at 2^63.
-- A dial moves nothing if there's a free path, or if rearrangement is off. A refused dial changes nothing, a new call crosses only working units, and the moves that a dial reports are the ones that it made.
-- A plain `place` keeps all of those rules. One with `via` takes that middle unit and moves nothing. It succeeds exactly when its ports are different and idle, its three units work, and both its links are free.
-- The forecast behind `explain` comes true. On the same switch, a dial or a plain `place` takes that path with those moves in that order, and is blocked exactly when the forecast says so.
-- A new call isn't pinned. While the guarantee is off, it moves no pinned call. **While it's on, a pinned call can move.**
-- With rearrangement on, pins neither block a new call nor move for it if one chain of unpinned calls would make room, between any working middle unit that's free at one end and any that's free at the other.
-- `explain`'s forecast blames the pins only if there are some, rearrangement is on and the guarantee is off.
-- A move changes nothing about a call but its middle unit, and always takes it to a working one.
-- A dial, a retirement or a restoration drops no call, and a hangup ends only its own. A middle unit's failure drops none if the guarantee is still on without that unit.
+**The guarantee holds.** While it's on, and the entry and exit units work, a `dial` between two idle, registered ports connects, and the dialed port is told. An instructor's plain `place` between two idle, unregistered ports connects too. The search for a new call's path always ends, and can't crash before call numbers run out at 2^63.
 
-Proved of the exchange, which carries out the commands (src/exchange.stet and src/exchange/promises.stet), for every command from every client:
+**A new call moves others only when it must.** It moves none if there's a free path, if rearrangement is off, or if it's placed with `via`. The switch accepts a `via` exactly when the ports are different and idle, the three units work and both links are free. A new call crosses only working units, and a move changes nothing about a call but its middle unit, which is always a working one. A refused command leaves the switch as it was.
 
-- Data that gets `ok sent` is added, whole and once, to the output that's waiting for the other end of the sender's call, and to nobody else's. A `send` on one's own call is never refused. Once its turn has come, it waits only while the other end has 64 KB waiting.
-- Waiting output is never lost or reordered, by a move or by anything else, until its connection takes it to send, or ends. So `ok sent` doesn't mean that the data has arrived.
-- A callers' call joins the same two clients, however often it moves, until one of them hangs up or leaves, or an instructor fails one of its units.
-- A `hangup` of one's own call ends it. A client that leaves ends its call and frees its port.
-- While the guarantee is on and the entry and exit units work, an idle caller's `dial` to another idle, registered port connects, and that port is told. Once its turn has come, it waits only while that port has 64 KB waiting.
-- Under the same conditions, an instructor's plain `place` between two idle, unregistered ports connects.
-- A `place` that's refused leaves the switch as it was, and no other command starts a practice call.
-- An instructor's `clear` ends the practice calls that it names. Neither `place` nor `clear` ends any other call.
-- An instructor's `pin` or `unpin` of a call succeeds, and sets that call's mark. It moves no call, ends none and sends nobody else anything. Nothing else changes a call's mark.
-- While the guarantee is off, no `dial` or `place` moves a pinned call.
-- `explain` and `matrix` change no call, unit, port or count, and send nobody else anything.
-- Only an instructor changes a unit's condition or the rearrangement setting, or watches. Anyone else's `rearrange`, `fail`, `retire`, `restore`, `place`, `clear`, `pin`, `unpin`, `watch` or `stats` is refused.
-- A port has at most one client, a client has at most one port, and both ports of a callers' call have a client. No port is both registered and in a practice call.
+**Forecasts come true.** A new call takes the path and makes the moves that the switch forecast, and is blocked exactly when the forecast says so. The moves that the switch reports for it are the ones that it made. Putting these into the words of a reply is only tested.
 
-Proved of a connection (src/talk.stet and src/command.stet):
+**Pins are respected.** While the guarantee is off, a new call moves no pinned call, but while it's on, a pinned call can move. With rearrangement on, pins neither block a new call nor move for it if one chain of unpinned calls would make room. A new call isn't pinned, and only `pin` and `unpin` change a call's mark. They always succeed for an instructor who names a call, change nothing else in the switch, and tell nobody else anything.
 
-- It runs commands, signs in, replies and takes output only as its own client. What it takes before its client leaves is handed over to be written, once and unchanged.
-- It answers only the line that it has just read, and at most once. A command that's held up is tried again, and never after it has been carried out.
-- The payload of a `send` is the rest of its line, byte for byte, and no byte but CR gets it refused.
-- When it ends, its own client leaves, and no other. All that was still waiting for that client is passed to the task that writes. Neither is proved if it crashes, or is stopped for using too much processor time or memory.
-- A client becomes an instructor only after the token that it gave has been accepted. Only an instructor's `compare` is run.
+**Data is never lost or reordered while it waits.** A `send` on one's own call is never refused, unless its data has a CR or its line is too long. The data is added, byte for byte and once, to the output that's waiting for the other end, and to nobody else's. No move or other command disturbs that output. A connection takes only its own client's output and hands it over unchanged to be written, including what's left when the client leaves. So `ok sent` doesn't mean that the data has arrived. Once its turn has come, a `send` or a guaranteed `dial` waits only while the other end has 64 KB waiting.
 
-The compiler also checks that no other code takes output, runs a command or a comparison, makes a client leave or makes an instructor (src/main.stet). An outbox's bytes are private, so no reply or event can quote somebody's waiting data. Others can still tell that it's full, since they have to wait.
+**Calls end only when they should.** A callers' call joins the same two clients until one of them hangs up or leaves, or an instructor fails one of its units. A hangup always ends the call, and a client that leaves also frees its port. An instructor's `clear` ends the practice calls that it names, and no others. A middle unit's failure drops no call if the guarantee is still on without that unit.
 
-The proofs stop at the libraries. They trust those to split lines, check tokens, write to sockets, and commit each change whole, and they assume that memory doesn't run out. Apart from the search for a new call's path, they don't show that the code finishes without a crash. That a client or a port is there is checked at run time on each lookup, and a failed check would end just that connection.
+**Only an instructor gives instructions.** A client becomes one only after its token has been accepted. Anyone else is refused the instructors' commands, and can't watch, run a comparison or change a unit or the rearrangement setting. `explain` and `matrix` change no call, unit, port or count, and tell nobody else anything.
 
-Only tested:
+**A connection acts only for its own client.** It answers only the line that it has just read, and carries that out at most once. When it ends, its own client leaves, and no other. The compiler also checks that no other code takes output, runs a command or a comparison, makes a client leave or makes an instructor.
 
-- That waiting output and held commands get their turn, and so that data really arrives. src/scenes/ does this on a simulated network, and test/load.py with 4,096 real connections. test/notices.py checks that output flows during a `compare`.
-- That a slow reader's commands run at once, however much it's being sent, and that the relay stops reading a client that never reads. src/scenes/ draws such cases, and test/streams.py has some on real sockets.
-- That a client's last output is written and arrives, however it leaves. The same two files test this.
-- That commands work, and clients can leave, while 200 others are behind in their reading.
-- Which middle unit and which chain a call takes, that rearrangement still makes room when too few middle units work for the guarantee, that calls leave a retiring unit as soon as they can and oldest first, that a failure drops only the calls that can't move, and the moves that are reported for anything but a dial. src/model.tests checks long random runs against a plain model.
-- The order in which pairs of middle units are tried, which chain moves when all hold a pin, and that calls leaving a unit ignore pins. src/model.tests checks these too, and test/practice.py pins every call on the largest switch.
-- That `register`, `rearrange`, `fail`, `retire`, `restore` and `watch` take effect, the other replies and notices, a watcher's events, and the counts in `stats`. src/transcript.tests checks every byte that each client is sent against a plain model.
-- That the replies to `explain` and `place` say what the switch forecast and did, `explain`'s lists and reasons, `matrix`, and which error comes first. test/practice.py fills the largest switch with practice calls, and checks each against its `explain`.
-- `show`, the limits and timeouts, and `compare`'s figures and refusals. test/open_files.py tries the advice on open files. The reading rates above were measured by hand.
+The proofs stop at the libraries. They trust those to split lines, check tokens, write to sockets and commit each change whole, and they assume that memory doesn't run out. Apart from the search for a new call's path, they don't show that the code finishes without a crash. Nor do they cover the end of a connection that crashes, or is stopped for using too much processor time or memory. That a client or a port is there is checked at run time on each lookup, and a failed check would end just that connection.
+
+### What's only tested
+
+**Nothing is proved about how soon anything happens, or that data really arrives.** The tests in src/scenes/ run the whole relay on a simulated network. They check that each line is read and taken for the right command, that waiting output and held commands get their turn, and that a slow reader's commands run at once. They also check that a client's last output arrives however it leaves, and that clients that don't read can neither pile up output without end nor keep others from working. `show`, the options, the limits, the timeouts, and `compare`'s figures and refusals are tested there too.
+
+**Which path a call takes is only tested.** src/model.tests compares long random runs with a plain model. That covers which middle unit, pair and chain are chosen, that calls leave a retiring unit as soon as they can, oldest first and whatever is pinned, and that a failure drops only the calls that can't move. It also covers the moves that are reported for anything but a new call.
+
+**Most of what clients are told is only tested.** src/transcript.tests checks every byte that each client is sent against another plain model. That covers the replies, which error comes first, the notices, a watcher's events and the counts in `stats`. It also shows that `register`, `rearrange`, `fail`, `retire`, `restore` and `watch` take effect.
+
+The scripts in test/ run the built relay on real sockets. They fill the largest switch with 4,096 callers and with pinned practice calls, stream to slow readers, check that notices arrive during a `compare`, and try the advice on open files. The advice on reading rates was measured by hand.
 
 ## The files
 
-| In src/ | |
+A folder that's named after a module holds that module's parts.
+
+| In src/ | What's there |
 |-|-|
 | shape, paths, rearrange, fabric | the switch: its size, its links, the chains of moves, and its calls and units |
 | rearrange/terms, proofs/ | the terms that the claims about moves use, and the reasoning behind the longer proofs |
 | tally, traffic | counting dials, and `compare` |
-| exchange, with exchange/ | the state that connections share, and what each command does to it |
+| exchange, with calling, instructing, practice and watching | the state that connections share, and what each command does to it |
 | exchange/promises, exchange/terms | the rules that are proved of every command, and the terms that they use |
 | outbox | a client's waiting output |
-| talk, with talk/ | one connection: reading lines, answering them, comparing, writing output and closing |
-| command, refusal, report, main | parsing commands, the reasons for refusing them, wording replies, and starting up |
+| talk, with reading, answering, comparing, writing and closing | running one connection |
+| command, refusal, report | parsing commands, the reasons for refusing them, and wording replies |
+| main | starting up |
+| scenes/, main.tests | tests of the whole relay, by subject, and the helpers that they share |
+| model.tests, transcript.tests | random runs against plain models. Any other .tests file tests the module of its name |
+
+The Python scripts in test/ share test/relay.py, which starts the relay and talks to it. proofs/found/ holds the proofs that `stet prove` has saved.

@@ -1,6 +1,33 @@
 // Whole lessons, from start to finish.
 import server/scenarios
-import ../main { expect_last, expect_reply, receive, register, send, sign_in, token, with_switch }
+import ../main {
+  expect_last, expect_reply, receive, register, send, sign_in, token, with_relay, with_switch,
+}
+
+const readme: [u8] = embed "../../README.md"
+
+test "README.md's first lesson runs as shown" with scenarios {
+  text = readme.utf8_lossy()
+  lesson = text.split_text("\n## ").first_where(part => part.starts_with("A first lesson"))
+    else panic("there's no lesson")
+  shown = lesson.lines().filter_map(line => line.strip_prefix("    "))
+  expect shown[0] == "stet build" and shown.last() == "     ok compare"
+
+  with_relay(shown[1].replace("tmp/main --listen 127.0.0.1:9000", "").words().list(), () => {
+    var expected = Map<Text, Text>(), heard = Map<Text, Text>(), name = ""
+    for line in shown[2..] {
+      (label, rest) = (line[..5].trim(), "{line[5..]}\n")
+      if not label.is_empty() { name = label.trim_suffix(">") }
+      if label.ends_with(">") {
+        heard.get_or_insert(name, "").add(send(name, rest))
+      } else {
+        expected.get_or_insert(name, "").add(rest)
+      }
+    }
+
+    for client, lines in expected { expect heard[client] + receive(client) == lines }
+  })
+}
 
 test "a whole lesson is set up, explained and cleared" with scenarios {
   with_switch(() => {
