@@ -159,15 +159,15 @@ NOTES.md has the finer rules.
 
 **The guarantee holds.** While it's on, and the entry and exit units work, a `dial` between two idle, registered ports connects, and the dialed port is told. An instructor's plain `place` between two idle, unregistered ports connects too. The search for a new call's path always ends, and can't crash before call numbers run out at 2^63.
 
-**A new call moves others only when it must.** It moves none if there's a free path, if rearrangement is off, or if it's placed with `via`. The switch accepts a `via` exactly when the ports are different and idle, the three units work and both links are free. A new call crosses only working units, and a move changes nothing about a call but its middle unit, which is always a working one. A refused command leaves the switch as it was.
+**A new call moves others only when it must.** It moves none if there's a free path, if rearrangement is off, or if it's placed with `via`. The switch accepts a `via` exactly when the ports are different and idle, the three units work and both links are free. A new call crosses only working units, and a move changes nothing about a call but its middle unit, which is always a working one. A refused `dial` or `place` leaves the switch as it was, and only `place` starts a practice call.
 
-**Forecasts come true.** A new call takes the path and makes the moves that the switch forecast, and is blocked exactly when the forecast says so. The moves that the switch reports for it are the ones that it made. Putting these into the words of a reply is only tested.
+**Forecasts come true.** A new call takes the path and makes the moves that the switch forecast, and is blocked exactly when the forecast says so. A forecast blames the pins only if there are some, rearrangement is on and the guarantee is off. The moves that the switch reports for a new call are the ones that it made. Putting these into the words of a reply is only tested.
 
-**Pins are respected.** While the guarantee is off, a new call moves no pinned call, but while it's on, a pinned call can move. With rearrangement on, pins neither block a new call nor move for it if one chain of unpinned calls would make room. A new call isn't pinned, and only `pin` and `unpin` change a call's mark. They always succeed for an instructor who names a call, change nothing else in the switch, and tell nobody else anything.
+**Pins are respected.** While the guarantee is off, a new call moves no pinned call, but while it's on, a pinned call can move. With rearrangement on, pins neither block a new call nor move for it if one chain of unpinned calls would make room, between a working middle unit that's free at one end and one that's free at the other. A new call isn't pinned, and only `pin` and `unpin` change a call's mark. They always succeed for an instructor who names a call, change nothing else in the switch, and tell nobody else anything.
 
 **Data is never lost or reordered while it waits.** A `send` on one's own call is never refused, unless its data has a CR or its line is too long. The data is added, byte for byte and once, to the output that's waiting for the other end, and to nobody else's. No move or other command disturbs that output. A connection takes only its own client's output and hands it over unchanged to be written, including what's left when the client leaves. So `ok sent` doesn't mean that the data has arrived. Once its turn has come, a `send` or a guaranteed `dial` waits only while the other end has 64 KB waiting.
 
-**Calls end only when they should.** A callers' call joins the same two clients until one of them hangs up or leaves, or an instructor fails one of its units. A hangup always ends the call, and a client that leaves also frees its port. An instructor's `clear` ends the practice calls that it names, and no others. A middle unit's failure drops no call if the guarantee is still on without that unit.
+**Calls end only when they should.** A callers' call joins the same two clients until one of them hangs up or leaves, or an instructor fails one of its units. A `hangup` of one's own call always ends it, and a client that leaves also frees its port. An instructor's `clear` ends the practice calls that it names, and no others. A middle unit's failure drops no call if the guarantee is still on without that unit.
 
 **Only an instructor gives instructions.** A client becomes one only after its token has been accepted. Anyone else is refused the instructors' commands, and can't watch, run a comparison or change a unit or the rearrangement setting. `explain` and `matrix` change no call, unit, port or count, and tell nobody else anything.
 
