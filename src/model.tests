@@ -265,7 +265,7 @@ fn Model.check(self, switch: Fabric) {
 }
 
 // Each column is a mix of steps, and says how many in 1,000 are of each kind.
-table Step      | calls: Int | calm: Int | stormy: Int | practice: Int | pins: Int | everything: Int {
+table Step      | calls: Int | calm: Int | stormy: Int | practice: Int | pins: Int | mixed: Int {
   dial          | 917        | 843       | 642         | 390           | 764       | 325
   hang_up       | 83         | 77        | 58          | 35            | 69        | 29
   rearrange     | 0          | 20        | 75          | 38            | 0         | 38
@@ -340,7 +340,7 @@ test "the fabric follows the rules among practice calls" (seed: Int) {
 
 test "the fabric follows the rules among pinned calls" (seed: Int) {
   shape = Shape { units: 6, ports_per_unit: 3, middles: 4 }
-  _ = walk(shape, seed, steps: 400, step => step.everything)
+  _ = walk(shape, seed, steps: 400, step => step.mixed)
 }
 
 test "a crowded switch works around its pins" {
