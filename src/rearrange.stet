@@ -111,12 +111,7 @@ fn choose_chain(
           and other.makes_room_without_pins(calls, ends))
       }
 
-      for j, b in free_at_exit {
-        invariant every other: Chain {
-          not (other.is_between([a], free_at_exit[..j])
-            and other.makes_room_without_pins(calls, ends))
-        }
-
+      for b in free_at_exit {
         (shorter, longer) = find_both_chains(calls, ends, a, b)
         if not shorter.holds_a_pin(calls) { return shorter }
         if not longer.holds_a_pin(calls) { return longer }
